@@ -1,0 +1,40 @@
+fn number(text: Str) -> Number { Number.read(text) else panic("that's a number") }
+
+test "what isn't plainly a number is refused" {
+  expect Number.read(each("", "n/a", "NaN", "inf", "1,5", "$5", "5%", "1e", "--1", "0x10")) is none
+}
+
+test "numbers are ordered exactly" {
+  rising = [
+    "-1e400", "-10", "-9.5", "-9", "-1e-400", "0", "1e-400", ".1", "0.10000000000000000001", "2",
+    "9007199254740992", "9007199254740993", "1e400",
+  ]
+  (i, j) = (each(0..rising.size), each(0..rising.size))
+  expect number(rising[i]).is_below(number(rising[j])) == (i < j)
+}
+
+test "spellings of one number tie" {
+  (a, b) = each(("1.50", "+15e-1"), ("-0", "0.0"), ("007", "7."))
+  expect not number(a).is_below(number(b)) and not number(b).is_below(number(a))
+}
+
+test "order and levels agree with whole hundredths" (a: i32, b: i32) {
+  (first, second) = (number(decimal.text(a, 2)), number(decimal.text(b, 2)))
+  expect first.is_below(second) == (a < b)
+  expect first.level(-2) == a
+  expect first.level(0) == Int(a).sign() * Int(a).abs().ceil_div(100)
+}
+
+expect number("1e-400").level(0) == 1
+expect number("-1e-400").level(0) == -1
+expect number("999999999999.9").level(0) == max_level
+expect number("0").level(-400) == 0
+
+expect level_text(0, 5) == "0"
+expect level_text(2500, 1) == "25,000"
+expect level_text(-2500, -4) == "-0.25"
+expect level_text(-2500, 20) == "-2.5e23"
+expect level_text(2, -9) == "2e-9"
+
+expect Number.read("1e99999999999999999999") is none
+expect Number.read("1e-99999999999999999999") is none
