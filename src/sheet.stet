@@ -1,0 +1,123 @@
+// Reads a CSV table, and sorts each of its rows into a group or into the unreadable ones.
+import csv
+import unicode
+import ./number { Number }
+
+// The names of the two columns that are charted.
+pub data Columns { value: Text, group: Text }
+
+pub data Row { number: Number, line: Int }
+
+// Why a row is unreadable.
+pub table Flaw | credit: Str {
+  no_value     | "with no value"
+  not_a_number | "with no number to be read"
+  cell_count   | "with too many or too few cells"
+  bad_csv      | "with a stray quote or line end"
+  not_utf8     | "not written in UTF-8"
+}
+
+pub data Unreadable { flaw: Flaw, line: Int }
+
+// Why a whole table can't be charted.
+pub type Problem =
+  | empty
+  | bad_header(csv.ErrorKind)
+  | no_column(name: Text, header: List<Text>)
+  | repeated_column(name: Text)
+
+pub type Sheet {
+  pub readonly row_count: Int = 0,
+  pub readonly groups: Map<Text, List<Row>> = Map(),  // in the order that they first appear
+  pub readonly unreadable: List<Unreadable> = [],
+}
+  // Each row that was read is in one group, or is counted as unreadable.
+  claim @row_count == @groups.values().sum(rows => rows.size) + @unreadable.size
+
+// Where the charted columns are in a row.
+data Layout { value: Size, group: Size, width: Size } where value < width and group < width
+
+// How much of a table is looked at to tell which separator it uses.
+const separator_sample_bytes = 1 << 16
+
+pub fn Sheet.read(input: [u8], columns: Columns) -> Sheet {
+  var sheet = Sheet {}, layout: Layout? = none
+  each_record(input, (line, cells, error) => {
+    if layout is not some(known) {
+      if error is some(kind) { fail Problem.bad_header(kind) }
+      layout = find_layout(cells, columns)
+    } else if error is some(kind) {
+      sheet.set_aside(if kind is :invalid_utf8 { :not_utf8 } else { :bad_csv }, line)
+    } else {
+      sheet.add(cells, known, line)
+    }
+  })
+
+  if layout is none { fail Problem.empty }
+  sheet
+}
+
+// Passes on each record's first line number, its cells, and what's wrong with it, if anything.
+fn each_record<E>(input: [u8], handle: fn(Int, [Text], csv.ErrorKind?) fails E) {
+  sample = input.first_items(separator_sample_bytes).utf8_lossy()
+  var reader = csv.line_reader(csv.guess_separator(sample)), rest = input
+
+  // A quote that's never closed then costs its own line, and not all the rows after it.
+  (reader.reread_after_error, reader.max_row_bytes) = (true, input.size)
+  loop {
+    step = if reader.reread_next() is some(again) {
+      again
+    } else if not rest.is_empty() {
+      end = if rest.find('\n') is some(at) { at + 1 } else { rest.size }
+      line = rest[..end]
+      rest = rest[end..]
+      reader.add_line(line)
+    } else if reader.is_mid_row() {
+      reader.end()
+    } else {
+      break
+    }
+
+    match step {
+      :row => handle(reader.line, reader.row, none)
+      :invalid(kind) => handle(reader.line, [], kind)
+      :need_input => {}
+    }
+  }
+}
+
+fn find_layout(header: [Text], columns: Columns) -> Layout {
+  value = find_column(header, columns.value)
+  group = find_column(header, columns.group)
+  Layout { value, group, width: header.size }
+}
+
+// An exact match wins. Without one, case doesn't matter.
+fn find_column(header: [Text], name: Str) -> Size {
+  names = header.map(cell => unicode.trim(cell))
+  wanted = unicode.trim(name)
+  is_exact = names.has(wanted)
+  matches =
+    names.map(each => if is_exact { each == wanted } else { unicode.equals_no_case(each, wanted) })
+  if matches.count(is_match => is_match) > 1 { fail Problem.repeated_column(name) }
+  matches.find(true) else fail Problem.no_column(name, header)
+}
+
+fn Sheet.add(edit self, cells: [Text], layout: Layout, line: Int) {
+  claim @row_count == old @row_count + 1
+
+  // A row of the wrong length may have a value that was split at a comma, as in 1,200.
+  if cells.size != layout.width { return @set_aside(:cell_count, line) }
+  text = unicode.trim(cells[layout.value])
+  if text.is_empty() { return @set_aside(:no_value, line) }
+  number = Number.read(text) else return @set_aside(:not_a_number, line)
+  @groups.get_or_insert(unicode.trim(cells[layout.group]), []).push(Row { number, line })
+  @row_count += 1
+}
+
+fn Sheet.set_aside(edit self, flaw: Flaw, line: Int) {
+  claim @row_count == old @row_count + 1
+
+  @unreadable.push(Unreadable { flaw, line })
+  @row_count += 1
+}

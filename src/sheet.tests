@@ -1,0 +1,47 @@
+fn read(input: [u8]) -> Sheet { Sheet.read(input, Columns { value: "v", group: "g" }) }
+
+// Lists the groups as in "a=1,2 b=3", and then the unreadable rows as in "no_value@4".
+fn summary(input: [u8]) -> Text {
+  sheet = read(input)
+  groups =
+    sheet.groups.map((name, rows) => "{name}={rows.map(row => row.number.written).join(",")}")
+  (groups + sheet.unreadable.map(row => "{row.flaw.name}@{row.line}")).join(" ")
+}
+
+expect summary("g,v\nb,1\na,2\nb,-3") == "b=1,-3 a=2"
+expect summary("\u{feff} V ,x,x,G\r\n 1 ,,, a \r\n\r\n2,,,\r\n") == "a=1 =2"
+expect summary("V,v,g\n1,2,a\n") == "a=2"
+expect summary("g;v\na,b;1.5\nc;1,5\n") == "a,b=1.5 not_a_number@3"
+expect summary("g\tv\na\t1\n") == "a=1"
+expect summary("g,v\n\"a\nb\",1\nc,\n") == "a\nb=1 no_value@4"
+expect summary("g,v\na,1,200\nb\n") == "cell_count@2 cell_count@3"
+expect summary("g,v\n\"a,1\nb,2\nc,3") == "b=2 c=3 bad_csv@2"
+expect summary("g,v\nb,2\n\"a,1") == "b=2 bad_csv@3"
+expect summary(concat(["g,v\n", [0xe9], ",1\nb,2\n"])) == "b=2 not_utf8@2"
+expect summary("g,v") == ""
+
+expect read("\n\n") fails Problem.empty
+expect read("g,x\n") fails Problem.no_column("v", ["g", "x"])
+expect read("g,v,v\n") fails Problem.repeated_column("v")
+expect read("g,\"v\n") fails Problem.bad_header(:unclosed_quote)
+
+table Line | text: Str   | is_readable: Bool {
+  plain    | "a,1"       | true
+  other    | "b,-2.5"    | true
+  quoted   | "\"c,d\",3" | true
+  blank    | "a,"        | false
+  word     | "a,many"    | false
+  long     | "a,1,2"     | false
+  short    | "a"         | false
+  open     | "\"a,1"     | false
+}
+
+test "each line is kept or counted, whatever its neighbors are" (lines: List<Line>) {
+  sheet = read("g,v\n{lines.map(line => line.text).join("\n")}")
+  expect sheet.row_count == lines.size
+  kept = sheet.groups.values().flat_map(rows => rows.map(row => row.line))
+  for at, line in lines {
+    expect kept.has(at + 2) == line.is_readable
+    expect sheet.unreadable.any(row => row.line == at + 2) != line.is_readable
+  }
+}
