@@ -1,0 +1,16 @@
+import ./cast { Cast }
+import ./sheet { Columns, Sheet }
+
+// Writes a table whose groups are a, b, c and so on, from each one's values, such as "1 2 3".
+pub fn table_of(groups: [Text]) -> Text {
+  var text = "g,v\n"
+  for at, values in groups {
+    for value in values.words() { text.add("{Char(u8(at + 'a'))},{value}\n") }
+  }
+
+  text
+}
+
+pub fn cast_of(groups: [Text]) -> Cast {
+  Cast.of(Sheet.read(table_of(groups), Columns { value: "v", group: "g" }))
+}
