@@ -1,0 +1,45 @@
+import ./helpers { cast_of }
+
+fn hairdos(groups: [Text]) -> List<List<Tip>> {
+  cast = cast_of(groups)
+  scale = Scale.fitting(cast.children)
+  peak = peak_charge(cast.children, scale)
+  cast.children.map(child => tips(child, scale, peak))
+}
+
+fn width(part: [Tip]) -> Int {
+  xs = part.map(tip => tip.x).sorted()
+  (xs[xs.size - 1] - xs[0]) / pixel
+}
+
+test "a steady group wears a wide, flat top" {
+  hairdo = hairdos(["5 ".repeat(30)])[0]
+  expect hairdo.all(tip => tip.y == hairdo[0].y)
+  expect width(hairdo) > 300
+}
+
+test "a divided group bulges at both tiers, and not between them" {
+  hairdo = hairdos(["{"10 ".repeat(20)} 49 50 51 {"90 ".repeat(20)}"])[0]
+  expect width(hairdo[..20]) > 2 * width(hairdo[20..23])
+  expect width(hairdo[23..]) > 2 * width(hairdo[20..23])
+}
+
+test "the more crowded of two heads is the wider" {
+  [sparse, crowded] = hairdos(["5 ".repeat(20), "5 ".repeat(200)]) else panic("two groups")
+  expect width(crowded) > 2 * width(sparse)
+}
+
+test "an outlier stands alone above the middle of the head" {
+  expect hairdos(["{"10 ".repeat(30)} 99"])[0][30].x.abs() <= 12 * pixel
+}
+
+test "equal values push each other apart, even beside a far busier head" {
+  xs = hairdos(["5 ".repeat(8), "5 ".repeat(5000)])[0].map(tip => tip.x).sorted()
+  for at in 1..xs.size { expect xs[at] - xs[at - 1] >= 4 * pixel }
+}
+
+test "drooping hair hangs clear of the face, on both sides" {
+  hairdo = hairdos(["-1 -2 -2 -3 -9"])[0]
+  expect hairdo.all(tip => tip.x.abs() >= parting * pixel)
+  expect hairdo.any(tip => tip.x < 0) and hairdo.any(tip => tip.x > 0)
+}
