@@ -1,0 +1,72 @@
+// Draws each hair as a curve from the scalp to its tip. The head's middle is at x = 0.
+import markup
+import random
+import ./cast { Child }
+import ./hairdo { Tip }
+import ./ink { black, exact, point }
+import ./scale { pixel }
+
+const head_radius = 48.0
+
+pub fn draw(child: Child, tips: [Tip], crown_y: Int) -> Html {
+  var rng = random.new(tips.size), hairs: Html = ""
+  crown = F64(crown_y) / F64(pixel)
+  for i, tip in tips {
+    reading = child.readings[i]
+    curve = if reading.level < 0 {
+      drooping(tip, crown, edit rng)
+    } else {
+      rising(tip, crown, edit rng)
+    }
+
+    // The tip is written from its exact position, so no curve can move it.
+    hairs.add("""
+      <path d="{curve} {exact(tip.x)} {exact(tip.y)}"><title>line {reading.line}: {reading.number.written}</title></path>\n
+      """)
+  }
+
+  // A thick head of hair is drawn finer, so that it doesn't turn into a blot.
+  fineness = (60.0 / F64(tips.size)).pow(0.4).clamp(0.06, 1.3)
+  """
+    <g class="hairdo" fill="none" stroke="{black}" stroke-width="{(1.05 * fineness).to_fixed(2)}" stroke-opacity=".8" stroke-linecap="round" marker-end="url(#tip)">
+    {hairs}</g>
+    """
+}
+
+// Returns a place on the scalp, `angle` radians clockwise from the crown.
+fn root(angle: F64, crown: F64, edit rng: random.Rng) -> (F64, F64) {
+  radius = head_radius - 1.0 - 11.0 * rng.float()
+  (radius * angle.sin(), crown + head_radius - radius * angle.cos())
+}
+
+// Returns a path that lacks only its last point. The hair climbs with the others and flares out
+// near its own height, so that the hairdo has a waist wherever values are scarce. No control point
+// is above the tip, so the hair isn't either.
+fn rising(tip: Tip, crown: F64, edit rng: random.Rng) -> Text {
+  (x, y) = (F64(tip.x) / F64(pixel), F64(tip.y) / F64(pixel))
+  (root_x, root_y) = root(x.atan2(crown - y + 90.0) * 0.7 + x / 330.0, crown, edit rng)
+  climb = root_y - y
+  flare = min(climb * 0.7, 22.0 + x.abs() * 0.3)
+  (waist_x, waist_y) = (root_x * 0.8 + x * 0.14 + wobble(4.0, edit rng), y + flare)
+  stalk = root_y - waist_y
+  sway = wobble(min(stalk * 0.12, 13.0), edit rng)
+  [
+    "M{point(root_x, root_y)}",
+    "C{point(root_x * 1.1 + sway, root_y - stalk * 0.35)}",
+    point(waist_x - x * 0.08 - sway, waist_y + stalk * 0.4),
+    point(waist_x, waist_y),
+    "Q{point(waist_x + (x - waist_x) * 0.22, y + flare * 0.3)}",
+  ].join(" ")
+}
+
+// Returns a path that lacks only its last point. The hair slips off the side of the head and falls.
+fn drooping(tip: Tip, crown: F64, edit rng: random.Rng) -> Text {
+  (x, y) = (F64(tip.x) / F64(pixel), F64(tip.y) / F64(pixel))
+  side = if x < 0.0 { -1.0 } else { 1.0 }
+  (root_x, root_y) = root(side * (0.1 + 0.7 * rng.float()), crown, edit rng)
+  drop = y - crown
+  bend_x = x * 0.62 + side * 26.0
+  "M{point(root_x, root_y)} C{point(bend_x, crown - min(drop * 0.2, 12.0))} {point(x * 0.86, crown + drop * 0.45)}"
+}
+
+fn wobble(most: F64, edit rng: random.Rng) -> F64 { (rng.float() * 2.0 - 1.0) * most }

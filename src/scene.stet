@@ -1,0 +1,67 @@
+// Draws the frame in which a child appears, in front of the shared ruler.
+import markup
+import ./cast { Cast, Child }
+import ./hair
+import ./hairdo
+import ./ink { black, brown, cream, exact, frame_height, frame_width }
+import ./number { level_text }
+import ./scale { Scale, pixel }
+
+const head_x = 264
+
+// What all the scenes of a film have in common.
+pub type Stage { scale: Scale, peak_charge: F64, ruler: Html }
+
+pub fn Stage.of(cast: Cast) -> Stage {
+  scale = Scale.fitting(cast.children)
+  peak_charge = hairdo.peak_charge(cast.children, scale)
+  Stage { scale, peak_charge, ruler: ruler(scale, cast.power) }
+}
+
+// Returns the drawings that scenes refer to by id.
+pub fn Stage.definitions(self) -> Html {
+  """
+    <marker id="tip" overflow="visible"><circle r="2.1" fill="{black}"/></marker>
+    <g id="stage">
+    <rect width="{frame_width}" height="{frame_height}" fill="#e9dcbb"/>
+    {@ruler}
+    </g>
+    """
+}
+
+pub fn Stage.scene(self, child: Child) -> Html {
+  tips = hairdo.tips(child, @scale, @peak_charge)
+  """
+    <use href="#stage"/>
+    <g class="child" transform="translate({head_x})">
+    {hair.draw(child, tips, @scale.crown_y)}
+    {placard(child)}
+    </g>
+    """
+}
+
+fn ruler(scale: Scale, power: Int) -> Html {
+  marks =
+    scale.gridlines().map(level => gridline(level_text(level, power), scale.y(level), level == 0))
+  """
+    <g class="ruler" text-anchor="start" fill="{black}">
+    {marks}</g>
+    """
+}
+
+fn gridline(text: Str, y: Int, is_crown: Bool) -> Html {
+  dashes = if is_crown { "none" } else { "1 5" }
+  size = ink.size_to_fit(text, 16, 66)
+  """
+    <path d="M12 {exact(y)}H{frame_width - 12}" stroke="{brown}" stroke-dasharray="{dashes}" stroke-linecap="round"/><text x="16" y="{exact(y - 4 * pixel)}" font-size="{size.to_fixed(1)}">{text}</text>\n
+    """
+}
+
+fn placard(child: Child) -> Html {
+  """
+    <g class="placard"><title>{child.name}</title>
+    <path d="M-160 620h320l-12 23 12 23h-320l12-23z" fill="{black}" stroke="{cream}" stroke-width="1.5"/>
+    <g fill="{cream}">{ink.line(ink.label(child.name), 644, 23, 284)}{ink.line(child.readings.size.with_noun("hair", "hairs"), 659, 12)}</g>
+    </g>
+    """
+}
