@@ -1,0 +1,145 @@
+// Finds what's remarkable about one child's readings. Each function's claims are what a card may
+// say of its result, and the rest of the function decides whether that's worth a gasp.
+//
+// `span` is how many levels the picture has room for. A shape that's too small to see isn't
+// reported.
+import ./cast { Child, Reading }
+
+const fewest_for_a_shape = 5
+
+// `lone` is the position of an outlier, and `nearest` is that of the reading next to it.
+pub data Strand { lone: Size, nearest: Size, gap: Int }
+
+// How many readings are in the lower and the upper tier.
+pub data Tiers { lower: Size, upper: Size, gap: Int }
+
+// Returns the one reading that's far above or far below all the others.
+pub fn strand(child: Child, span: Int) -> Strand? {
+  claim if result is some(found) { stands_alone(child.readings, found) }
+
+  readings = child.readings
+  if readings.size < fewest_for_a_shape { return none }
+  last = readings.size - 1
+  above = Strand { lone: last, nearest: last - 1, gap: gap_before(readings, last) }
+  below = Strand { lone: 0, nearest: 1, gap: gap_before(readings, 1) }
+  found = if above.gap >= below.gap { above } else { below }
+  if found.gap <= 2 * middle_half(readings) or found.gap * 12 < span { return none }
+  found
+}
+
+// Every other reading is at `nearest` or on the far side of it.
+pub spec fn stands_alone(readings: [Reading], found: Strand) -> Bool {
+  found.lone < readings.size and found.nearest < readings.size and {
+    (lone, nearest) = (readings[found.lone].level, readings[found.nearest].level)
+    every i in 0..readings.size {
+      i == found.lone
+        or if found.lone > found.nearest {
+          readings[i].level <= nearest < lone
+        } else {
+          lone < nearest <= readings[i].level
+        }
+    }
+  }
+}
+
+// Returns two large, tight clusters with a wide gap between them. An empty gap is best, but one
+// reading in twenty may stray into it.
+pub fn tiers(child: Child, span: Int) -> Tiers? {
+  claim if result is some(found) { is_divided(child.readings, found) }
+
+  tiers_with(child, span, 0) else tiers_with(child, span, child.readings.size / 20)
+}
+
+// Each tier has exactly the readings at or beyond its inner edge, and they have nearly all of them.
+pub spec fn is_divided(readings: [Reading], found: Tiers) -> Bool {
+  size = readings.size
+  1 <= found.lower
+    and 1 <= found.upper
+    and 0 <= (size - found.lower - found.upper) * 20 <= size
+    and {
+      (lower_edge, upper_edge) =
+        (readings[found.lower - 1].level, readings[size - found.upper].level)
+      readings.count(each => each.level <= lower_edge) == found.lower
+        and readings.count(each => each.level >= upper_edge) == found.upper
+        and lower_edge < upper_edge
+    }
+}
+
+fn tiers_with(child: Child, span: Int, strays: Size) -> Tiers? {
+  require strays * 20 <= child.readings.size
+  claim if result is some(found) { is_divided(child.readings, found) }
+
+  readings = child.readings
+  smallest_tier = max(3, readings.size / 5)
+  var start = 0, gap = 0
+  for at in smallest_tier..=readings.size - smallest_tier - strays {
+    invariant gap == 0
+      or (1 <= start < readings.size - strays
+        and gap == readings[start + strays].level - readings[start - 1].level)
+
+    width = readings[at + strays].level - readings[at - 1].level
+    if width > gap { (start, gap) = (at, width) }
+  }
+
+  if gap <= 0 or gap * 12 < span { return none }
+
+  // A tier takes in every reading that ties with its edge.
+  lower = count_below(child, readings[start - 1].level + 1)
+  upper_start = count_below(child, readings[start + strays].level)
+  for tier in [readings[..lower], readings[upper_start..]] {
+    if gap * 2 < middle_half(tier) * 3 or gap < widest_gap(tier) * 2 { return none }
+  }
+
+  Tiers { lower, upper: readings.size - upper_start, gap }
+}
+
+// Returns how far apart the readings are, if that's little both in the picture and for their size.
+// The second test keeps another child's giant outlier from making everyone else look steady.
+pub fn flat_top(child: Child, span: Int) -> Int? {
+  claim if result is some(range) {
+    range * 16 <= span and every each in child.readings {
+      child.lowest().level <= each.level <= child.highest().level
+        and each.level - child.lowest().level <= range
+    }
+  }
+
+  (low, high) = (child.lowest().level, child.highest().level)
+  if child.readings.size < fewest_for_a_shape or (high - low) * 16 > span { return none }
+
+  // Rounding to levels may hide up to one level of the range, except at zero.
+  is_all_zero = low == 0 and high == 0
+  if is_all_zero or (high - low + 1) * 4 <= min(low.abs(), high.abs()) { high - low } else { none }
+}
+
+// Returns how many readings are negative, if at least a quarter are.
+pub fn droop(child: Child) -> Size? {
+  spec negatives = child.readings.count(each => each.level < 0)
+  claim if result is some(count) { count == negatives and count >= 1 }
+  claim (result is not none) == (negatives * 4 >= child.readings.size)
+
+  count = count_below(child, 0)
+  if count * 4 >= child.readings.size { count } else { none }
+}
+
+fn count_below(child: Child, level: Int) -> Size {
+  claim result == child.readings.count(each => each.level < level) and result <= child.readings.size
+  claim every i, each in child.readings { (each.level < level) == (i < result) }
+
+  child.readings.partition_point(each => each.level < level)
+}
+
+// Returns the distance between the quartiles of readings that are in order.
+pub fn middle_half(readings: [Reading]) -> Int {
+  require readings.size > 0
+
+  quarter = readings.size / 4
+  readings[readings.size - 1 - quarter].level - readings[quarter].level
+}
+
+fn widest_gap(readings: [Reading]) -> Int {
+  var widest = 0
+  for at in 1..readings.size { widest = max(widest, gap_before(readings, at)) }
+  widest
+}
+
+fn gap_before(readings: [Reading], at: Size) -> Int { readings[at].level - readings[at - 1].level }

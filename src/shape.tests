@@ -1,0 +1,43 @@
+import ./helpers { cast_of }
+import ./scale { Scale }
+
+// Names the shapes of the first group.
+fn shapes(groups: [Text]) -> Text {
+  children = cast_of(groups).children
+  (child, span) = (children[0], Scale.fitting(children).span)
+  var names = List<Text>()
+  if strand(child, span) is some(found) {
+    names.push("strand {child.readings[found.lone].number.written}")
+  }
+
+  if tiers(child, span) is some(found) { names.push("tiers {found.lower}+{found.upper}") }
+  if flat_top(child, span) is not none { names.push("flat") }
+  if droop(child) is some(count) { names.push("droop {count}") }
+  names.join(", ")
+}
+
+expect shapes(["1 2 3 4 5 6 7 8 9 10"]) == ""
+expect shapes(["7"]) == ""
+
+expect shapes(["10 11 12 13 90"]) == "strand 90"
+expect shapes(["90 80 85 81 10"]) == "strand 10"
+expect shapes(["10 11 90"]) == ""                       // too few to have an outlier
+expect shapes(["1 2 3 4 5 6 7 8 9 10 11 90 90"]) == ""  // not alone
+
+expect shapes(["10 11 12 50 51 52 53"]) == "tiers 3+4"
+expect shapes(["0 0 0 1 1 1"]) == "tiers 3+3"
+expect shapes(["{"10 12 14 ".repeat(7)} 26 38 {"50 52 54 ".repeat(7)}"]) == "tiers 21+21"
+expect shapes(["1 1 1 1 2 2 2 2 2 2 2 2 2 2 3"]) == ""  // three levels aren't two tiers
+expect shapes(["1 2 3 4 5 ".repeat(20)]) == ""
+
+expect shapes(["50 50.5 51 50 49"]) == "flat"
+expect shapes(["0 0 0 0 0"]) == "flat"
+
+// A giant flattens the others' hair, but that doesn't make them steady.
+expect shapes(["1 20 40 60 80", "1e6"]) == ""
+expect shapes(["1 20 40 60 80", "1e40"]) == ""
+
+expect shapes(["-1 0 1 2"]) == "droop 1"
+expect shapes(["-0 0 1 2"]) == ""
+expect shapes(["-1e-40 0 1 2"]) == "droop 1"
+expect shapes(["-1 0 1 2 3"]) == ""
