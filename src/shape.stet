@@ -121,7 +121,7 @@ pub fn droop(child: Child) -> Size? {
   if count * 4 >= child.readings.size { count } else { none }
 }
 
-fn count_below(child: Child, level: Int) -> Size {
+pub fn count_below(child: Child, level: Int) -> Size {
   claim result == child.readings.count(each => each.level < level) and result <= child.readings.size
   claim every i, each in child.readings { (each.level < level) == (i < result) }
 

@@ -1,0 +1,100 @@
+// Compares the children, and chooses the findings that get a title card.
+import ./cast { Child, Reading }
+import ./shape { Strand, Tiers }
+
+pub type Finding = towering | record | strand(Strand) | tiers(Tiers) | flat_top | droop(Size)
+
+// `child` is a position in the cast.
+pub data Gasp { child: Size, finding: Finding }
+
+// Gives each kind of finding to the one child who shows it best, so that no card is repeated.
+pub fn gasps(children: [Child], span: Int) -> List<Gasp> {
+  var found = List<Gasp>()
+  if towering(children) is some(child) { found.push(Gasp { child, finding: :towering }) }
+  candidates = [
+    best(
+      children,
+      child => shape.strand(child, span).map(each => (each.gap, Finding.strand(each))),
+    ),
+    best(children, child => shape.tiers(child, span).map(each => (each.gap, Finding.tiers(each)))),
+    best(children, child => shape.flat_top(child, span).map(range => (-range, Finding.flat_top))),
+    best(children, child => shape.droop(child).map(count => (count, Finding.droop(count)))),
+  ]
+  found.append(candidates.filter_map(each => each))
+  if found.is_empty() and record_holder(children) is some(child) {
+    found.push(Gasp { child, finding: :record })
+  }
+
+  found
+}
+
+// `judge` gives a score and a finding. The first of the highest scores wins.
+fn best(children: [Child], judge: fn(Child) -> (Int, Finding)?) -> Gasp? {
+  var leader: Gasp? = none, top_score = Int.min_value()
+  for at, child in children {
+    if judge(child) is some((score, finding)) and score > top_score {
+      (leader, top_score) = (Gasp { child: at, finding }, score)
+    }
+  }
+
+  leader
+}
+
+// The highest reading that most of the child's readings reach.
+pub fn low_median(child: Child) -> read Reading { child.readings[(child.readings.size - 1) / 2] }
+
+fn high_median(child: Child) -> read Reading { child.readings[child.readings.size / 2] }
+
+spec fn most_reach(child: Child, level: Int) -> Bool {
+  child.readings.count(each => each.level >= level) * 2 > child.readings.size
+}
+
+proof fn most_reach_the_low_median(child: Child, level: Int) {
+  claim most_reach(child, level) == (level <= low_median(child).level)
+
+  below = child.readings.count(each => each.level < level)
+  prove child.readings.count(each => each.level >= level) == child.readings.size - below
+  prove below == shape.count_below(child, level)
+}
+
+// Returns the child whose median is clearly the highest, if there are others to compare it with.
+pub fn towering(children: [Child]) -> Size? {
+  claim if result is some(winner) {
+    children.size >= 2 and winner < children.size and every at, child in children {
+      most_reach(child, low_median(children[winner]).level) == (at == winner)
+    }
+  }
+
+  if children.size < 2 { return none }
+  leader = try children.find_max_by(child => low_median(child).level)
+  bar = low_median(children[leader]).level
+
+  // A lead that's tiny beside the leader's own spread is no finding.
+  margin = shape.middle_half(children[leader].readings) / 4
+  for at, child in children {
+    if at != leader and high_median(child).level + margin >= bar { return none }
+  }
+
+  prove every child in children { most_reach(child, bar) == (bar <= low_median(child).level) } by {
+    most_reach_the_low_median(child, bar)
+  }
+
+  leader
+}
+
+// Returns the child whose highest reading is above all of the others' readings.
+pub fn record_holder(children: [Child]) -> Size? {
+  claim if result is some(winner) {
+    children.size >= 2 and winner < children.size and every at, child in children {
+      at == winner or every each in child.readings { each.level < children[winner].highest().level }
+    }
+  }
+
+  if children.size < 2 { return none }
+  leader = try children.find_max_by(child => child.highest().level)
+  for at, child in children {
+    if at != leader and child.highest().level >= children[leader].highest().level { return none }
+  }
+
+  leader
+}
