@@ -1,19 +1,27 @@
 // Puts the frames of a film in order.
 import markup
+import ./card
 import ./cast { Cast }
-import ./ink
+import ./findings
 import ./scene { Stage }
 import ./sheet { Columns, Sheet }
 import ./strip { Across }
+import ./wording
 
 // Returns the film as an SVG file.
 pub fn shoot(sheet: Sheet, columns: Columns, most_across: Across) -> Text {
   cast = Cast.of(sheet)
   stage = Stage.of(cast)
-  title = "{ink.label(columns.value)}, by {ink.label(columns.group)}"
-  var frames: List<Html> = [
-    "<g fill=\"{ink.cream}\" transform=\"translate(240)\">{ink.line(title, 340, 30)}</g>",
-  ]
-  for child in cast.children { frames.push(stage.scene(child)) }
-  strip.print(title, stage.definitions(), frames, most_across)
+  gasps = findings.gasps(cast.children, stage.scale.span)
+  var frames: List<Html> = [card.draw(wording.opening(columns)), card.draw(wording.legend(columns))]
+  for at, child in cast.children {
+    for gasp in gasps {
+      if gasp.child == at { frames.push(card.draw(wording.gasp(child, gasp.finding))) }
+    }
+
+    frames.push(stage.scene(child))
+  }
+
+  definitions: Html = "{card.definitions}{stage.definitions()}"
+  strip.print(wording.subject(columns), definitions, frames, most_across)
 }

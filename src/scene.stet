@@ -10,7 +10,7 @@ import ./scale { Scale, pixel }
 const head_x = 264
 
 // What all the scenes of a film have in common.
-pub type Stage { scale: Scale, peak_charge: F64, ruler: Html }
+pub type Stage { pub readonly scale: Scale, peak_charge: F64, ruler: Html }
 
 pub fn Stage.of(cast: Cast) -> Stage {
   scale = Scale.fitting(cast.children)

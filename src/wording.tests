@@ -1,0 +1,41 @@
+import ./card
+import ./helpers { cast_of }
+import ./scale { Scale }
+
+fn cards(groups: [Text]) -> List<Text> {
+  children = cast_of(groups).children
+  found = findings.gasps(children, Scale.fitting(children).span)
+  found.map(each => card.transcript(gasp(children[each.child], each.finding)))
+}
+
+expect cards(["1 2 3", "7 8.0 9 10"])
+  == ["And then came b! Most of its 4 readings are 8.0 or more. No other group can say the same."]
+
+expect cards(["-1", "2"]) == [
+  "And then came b! Its only reading is 2. No other group has most of its readings that high.",
+  "Oh, what a droop, a! Its only reading is below zero, at -1.",
+]
+
+expect cards(["1 5 9", "1 5 8"])
+  == ["Hats off to a! Its highest reading is 9. No other group gets that high."]
+
+expect cards(["1 2 3 4 1e2"])
+  == ["Good heavens, a! One lone reading soars to 1e2. None of its other 4 is above 4."]
+
+expect cards(["1 92 93 94 95"])
+  == ["Good heavens, a! One lone reading sinks to 1. None of its other 4 is below 92."]
+
+expect cards(["1 2 3 50 51 52 53"]) == [
+  "In two minds, are we, a? 3 of its readings are 3 or less, and 4 are 50 or more. Not one lies between.",
+]
+
+expect cards(["5 5 5.0 5 5"])
+  == ["Not a hair out of place, a! All 5 of its readings are exactly 5."]
+
+expect cards(["-1 -2 3 4"])
+  == ["Oh, what a droop, a! 2 of its 4 readings are below zero. The lowest is -2."]
+
+// These would all be one float.
+expect cards(["9007199254740993 {"9007199254740992 ".repeat(4)}"]) == [
+  "Not a hair out of place, a! All 5 of its readings lie from 9007199254740992 to 9007199254740993.",
+]
