@@ -22,6 +22,7 @@ pub fn shoot(sheet: Sheet, columns: Columns, most_across: Across) -> Text {
     frames.push(stage.scene(child))
   }
 
+  frames.push(card.draw(wording.credits(sheet)))
   definitions: Html = "{card.definitions}{stage.definitions()}"
   strip.print(wording.subject(columns), definitions, frames, most_across)
 }

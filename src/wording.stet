@@ -5,7 +5,7 @@ import ./cast { Child }
 import ./findings { Finding }
 import ./ink { label }
 import ./shape { Strand, Tiers }
-import ./sheet { Columns }
+import ./sheet { Columns, Flaw, Sheet }
 
 pub fn opening(columns: Columns) -> List<Passage> {
   [
@@ -27,6 +27,33 @@ pub fn legend(columns: Columns) -> List<Passage> {
     :say(:plain, "The height of its tip is its “{label(columns.value)}”. The crown is zero."),
     :say(:plain, "Where values crowd, the hair bulges."),
   ]
+}
+
+pub fn credits(sheet: Sheet) -> List<Passage> {
+  hairs = sheet.row_count - sheet.unreadable.size
+  heads = sheet.groups.size.with_noun("head", "heads")
+  var passages: List<Passage> = [
+    :say(:shout, "The End"),
+    :flourish,
+    :say(:plain, "{sheet.row_count.with_noun("row", "rows")} auditioned."),
+    :say(:plain, "Starring {hairs.with_noun("hair", "hairs")} on {heads}."),
+  ]
+  if sheet.unreadable.is_empty() { return passages + [:say(:plain, "No row was unreadable.")] }
+
+  unreadable = sheet.unreadable.size.with_noun("unreadable row", "unreadable rows")
+  passages.push(:say(:plain, "Left on the cutting-room floor, {unreadable}:"))
+  for flaw in Flaw.all {
+    lines = sheet.unreadable.filter_map(row => if row.flaw == flaw { row.line } else { none })
+    if lines.is_empty() { continue }
+    passages.push(:say(:aside, "{lines.size.with_commas()} {flaw.credit} ({line_list(lines)})"))
+  }
+
+  passages
+}
+
+fn line_list(lines: [Int]) -> Text {
+  first_few = lines.first_items(3).map(line => "{line}").join(", ")
+  "{if lines.size == 1 { "line" } else { "lines" }} {first_few}{if lines.size > 3 { ", …" } else { "" }}"
 }
 
 pub fn gasp(child: Child, finding: Finding) -> List<Passage> {

@@ -39,3 +39,23 @@ expect cards(["-1 -2 3 4"])
 expect cards(["9007199254740993 {"9007199254740992 ".repeat(4)}"]) == [
   "Not a hair out of place, a! All 5 of its readings lie from 9007199254740992 to 9007199254740993.",
 ]
+
+fn credits_for(rows: Str) -> Text {
+  card.transcript(credits(Sheet.read("g,v\n{rows}", Columns { value: "v", group: "g" })))
+}
+
+expect credits_for("a,1")
+  == "The End 1 row auditioned. Starring 1 hair on 1 head. No row was unreadable."
+
+expect credits_for("")
+  == "The End 0 rows auditioned. Starring 0 hairs on 0 heads. No row was unreadable."
+
+test "the credits count the unreadable rows, and say where they are" {
+  expect credits_for("a,1\nb,2\nc,\n{"a,x\n".repeat(1200)}")
+    == [
+      "The End 1,203 rows auditioned. Starring 2 hairs on 2 heads.",
+      "Left on the cutting-room floor, 1,201 unreadable rows:",
+      "1 with no value (line 4)",
+      "1,200 with no number to be read (lines 5, 6, 7, …)",
+    ].join(" ")
+}
