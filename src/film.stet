@@ -19,7 +19,7 @@ pub fn shoot(sheet: Sheet, columns: Columns, most_across: Across) -> Text {
       if gasp.child == at { frames.push(card.draw(wording.gasp(child, gasp.finding))) }
     }
 
-    frames.push(stage.scene(child))
+    frames.push(stage.scene(child, at))
   }
 
   frames.push(card.draw(wording.credits(sheet)))

@@ -5,6 +5,7 @@ import ./hair
 import ./hairdo
 import ./ink { black, brown, cream, exact, frame_height, frame_width }
 import ./number { level_text }
+import ./portrait
 import ./scale { Scale, pixel }
 
 const head_x = 264
@@ -21,6 +22,7 @@ pub fn Stage.of(cast: Cast) -> Stage {
 // Returns the drawings that scenes refer to by id.
 pub fn Stage.definitions(self) -> Html {
   """
+    {portrait.definitions}
     <marker id="tip" overflow="visible"><circle r="2.1" fill="{black}"/></marker>
     <g id="stage">
     <rect width="{frame_width}" height="{frame_height}" fill="#e9dcbb"/>
@@ -29,11 +31,14 @@ pub fn Stage.definitions(self) -> Html {
     """
 }
 
-pub fn Stage.scene(self, child: Child) -> Html {
+// `place` is the child's position in the cast.
+pub fn Stage.scene(self, child: Child, place: Size) -> Html {
+  face = portrait.face(child, @scale.span, place)
   tips = hairdo.tips(child, @scale, @peak_charge)
   """
     <use href="#stage"/>
     <g class="child" transform="translate({head_x})">
+    {portrait.draw(face, place, @scale.crown_y)}
     {hair.draw(child, tips, @scale.crown_y)}
     {placard(child)}
     </g>

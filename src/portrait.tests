@@ -1,0 +1,18 @@
+import ./helpers { cast_of }
+import ./scale { Scale }
+
+fn face_of(values: Str) -> Face {
+  children = cast_of([values]).children
+  face(children[0], Scale.fitting(children).span, 0)
+}
+
+expect face_of("1 2 3 4 99") == :awed
+expect face_of("1 2 3 50 51 52") == :torn
+expect face_of("5 5 5 5 5") == :smug
+expect face_of("-1 -2 3") == :glum
+expect face_of("1 2 3") == :grinning
+
+test "every face and collar has a drawing" {
+  expect definitions.text().contains("id=\"face-{each(Face.all).name}\"")
+  expect definitions.text().contains("id=\"collar-{each(Collar.all).name}\"")
+}
