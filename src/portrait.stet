@@ -23,7 +23,7 @@ pub fn face(child: Child, span: Int, place: Size) -> Face {
   if shape.tiers(child, span) is not none { return :torn }
   if shape.droop(child) is not none { return :glum }
   if shape.flat_top(child, span) is not none { return :smug }
-  plain_faces[(place + place / 4) % plain_faces.size]
+  plain_faces[place % plain_faces.size]
 }
 
 pub fn draw(face: Face, place: Size, crown_y: Int) -> Html {

@@ -3,10 +3,11 @@ import markup
 import ./cast { Cast, Child }
 import ./hair
 import ./hairdo
-import ./ink { black, brown, cream, exact, frame_height, frame_width }
+import ./ink { black, brown, cream, exact, frame_width }
 import ./number { level_text }
 import ./portrait
 import ./scale { Scale, pixel }
+import ./scenery
 
 const head_x = 264
 
@@ -23,9 +24,10 @@ pub fn Stage.of(cast: Cast) -> Stage {
 pub fn Stage.definitions(self) -> Html {
   """
     {portrait.definitions}
+    {scenery.definitions}
     <marker id="tip" overflow="visible"><circle r="2.1" fill="{black}"/></marker>
     <g id="stage">
-    <rect width="{frame_width}" height="{frame_height}" fill="#e9dcbb"/>
+    {scenery.draw(head_x, @scale.crown_y)}
     {@ruler}
     </g>
     """
