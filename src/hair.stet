@@ -8,21 +8,29 @@ import ./scale { pixel }
 
 const head_radius = 48.0
 
-pub fn draw(child: Child, tips: [Tip], crown_y: Int) -> Html {
+// `outlier` is the position of the hair that's drawn as a magnificent strand, if there is one.
+pub fn draw(child: Child, tips: [Tip], outlier: Size?, crown_y: Int) -> Html {
   var rng = random.new(tips.size), hairs: Html = ""
   crown = F64(crown_y) / F64(pixel)
   for i, tip in tips {
     reading = child.readings[i]
     curve = if reading.level < 0 {
       drooping(tip, crown, edit rng)
+    } else if outlier == i {
+      magnificent(tip, crown)
     } else {
       rising(tip, crown, edit rng)
     }
 
     // The tip is written from its exact position, so no curve can move it.
-    hairs.add("""
+    hair: Html = """
       <path d="{curve} {exact(tip.x)} {exact(tip.y)}"><title>line {reading.line}: {reading.number.written}</title></path>\n
-      """)
+      """
+    if outlier == i {
+      hairs.add("<g stroke-width=\"2.4\" stroke-opacity=\"1\">\n{hair}</g>")
+    } else {
+      hairs.add(hair)
+    }
   }
 
   // A thick head of hair is drawn finer, so that it doesn't turn into a blot.
@@ -43,7 +51,7 @@ fn root(angle: F64, crown: F64, edit rng: random.Rng) -> (F64, F64) {
 // near its own height, so that the hairdo has a waist wherever values are scarce. No control point
 // is above the tip, so the hair isn't either.
 fn rising(tip: Tip, crown: F64, edit rng: random.Rng) -> Text {
-  (x, y) = (F64(tip.x) / F64(pixel), F64(tip.y) / F64(pixel))
+  (x, y) = tip.in_pixels()
   (root_x, root_y) = root(x.atan2(crown - y + 90.0) * 0.7 + x / 330.0, crown, edit rng)
   climb = root_y - y
   flare = min(climb * 0.7, 22.0 + x.abs() * 0.3)
@@ -59,9 +67,30 @@ fn rising(tip: Tip, crown: F64, edit rng: random.Rng) -> Text {
   ].join(" ")
 }
 
+// Returns a path that lacks only its last point. The hair snakes up in waves that swell and then
+// fade.
+fn magnificent(tip: Tip, crown: F64) -> Text {
+  (x, y) = tip.in_pixels()
+  root_y = crown + 8.0
+  waves = ((root_y - y) / 36.0).to_int_clamped(1, 12)
+  var path = "M{point(0.0, root_y)}"
+  for wave in 0..waves {
+    if wave > 0 {
+      start = F64(wave) / F64(waves)
+      path.add(" {point(x * start, root_y + (y - root_y) * start)}")
+    }
+
+    middle = (F64(wave) + 0.5) / F64(waves)
+    swing = (if wave % 2 == 0 { 1.0 } else { -1.0 }) * 150.0 * middle * middle * (1.0 - middle)
+    path.add(" Q{point(x * middle + swing, root_y + (y - root_y) * middle)}")
+  }
+
+  path
+}
+
 // Returns a path that lacks only its last point. The hair slips off the side of the head and falls.
 fn drooping(tip: Tip, crown: F64, edit rng: random.Rng) -> Text {
-  (x, y) = (F64(tip.x) / F64(pixel), F64(tip.y) / F64(pixel))
+  (x, y) = tip.in_pixels()
   side = if x < 0.0 { -1.0 } else { 1.0 }
   (root_x, root_y) = root(side * (0.1 + 0.7 * rng.float()), crown, edit rng)
   drop = y - crown

@@ -13,6 +13,8 @@ const elbow_room = 8.0  // Tips that are closer than this push each other apart.
 // Both are in hundredths of a pixel, and x is measured from the middle of the head.
 pub data Tip { x: Int, y: Int }
 
+pub fn Tip.in_pixels(self) -> (F64, F64) { (F64(@x) / F64(pixel), F64(@y) / F64(pixel)) }
+
 pub spec fn is_true_to(tips: [Tip], child: Child, scale: Scale) -> Bool {
   tips.size == child.readings.size and every i in 0..tips.size {
     tips[i].y == scale.y(child.readings[i].level) and tips[i].x.abs() <= reach * pixel

@@ -8,6 +8,8 @@ import ./number { level_text }
 import ./portrait
 import ./scale { Scale, pixel }
 import ./scenery
+import ./shape
+import ./sparks
 
 const head_x = 264
 
@@ -25,6 +27,7 @@ pub fn Stage.definitions(self) -> Html {
   """
     {portrait.definitions}
     {scenery.definitions}
+    {sparks.definitions}
     <marker id="tip" overflow="visible"><circle r="2.1" fill="{black}"/></marker>
     <g id="stage">
     {scenery.draw(head_x, @scale.crown_y)}
@@ -36,12 +39,14 @@ pub fn Stage.definitions(self) -> Html {
 // `place` is the child's position in the cast.
 pub fn Stage.scene(self, child: Child, place: Size) -> Html {
   face = portrait.face(child, @scale.span, place)
+  outlier = shape.strand(child, @scale.span)?.lone
   tips = hairdo.tips(child, @scale, @peak_charge)
   """
     <use href="#stage"/>
     <g class="child" transform="translate({head_x})">
     {portrait.draw(face, place, @scale.crown_y)}
-    {hair.draw(child, tips, @scale.crown_y)}
+    {sparks.draw(tips, outlier)}
+    {hair.draw(child, tips, outlier, @scale.crown_y)}
     {placard(child)}
     </g>
     """
