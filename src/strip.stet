@@ -1,5 +1,6 @@
 // Prints frames on film stock, and lays the lengths of film one under another.
 import markup
+import ./grain
 import ./ink { frame_height, frame_width }
 
 pub type Across = Int where it >= 1
@@ -18,7 +19,8 @@ pub fn print(title: Str, definitions: Html, frames: [Html], most_across: Across)
   across = frames.size.ceil_div(rows)
   var cells: Html = ""
   for at, frame in frames {
-    cells.add(cell(frame, gap + at % across * pitch, gap + at / across * (stock_height + gap)))
+    worn: Html = "{frame}{grain.wear(at)}"
+    cells.add(cell(worn, gap + at % across * pitch, gap + at / across * (stock_height + gap)))
   }
 
   (width, height) = (across * pitch + 2 * gap, rows * (stock_height + gap) + gap)
@@ -27,6 +29,7 @@ pub fn print(title: Str, definitions: Html, frames: [Html], most_across: Across)
     <title>{title}</title>
     <defs>
     {stock()}
+    {grain.definitions()}
     {definitions}
     </defs>
     <rect width="{width}" height="{height}" fill="#d8cdb6"/>
