@@ -7,6 +7,7 @@ import ./ink { black, exact, point }
 import ./scale { pixel }
 
 const head_radius = 48.0
+const strand_width = 2.4
 
 // `outlier` is the position of the hair that's drawn as a magnificent strand, if there is one.
 pub fn draw(child: Child, tips: [Tip], outlier: Size?, crown_y: Int) -> Html {
@@ -23,23 +24,23 @@ pub fn draw(child: Child, tips: [Tip], outlier: Size?, crown_y: Int) -> Html {
     }
 
     // The tip is written from its exact position, so no curve can move it.
-    hair: Html = """
-      <path d="{curve} {exact(tip.x)} {exact(tip.y)}"><title>line {reading.line}: {reading.number.written}</title></path>\n
-      """
-    if outlier == i {
-      hairs.add("<g stroke-width=\"2.4\" stroke-opacity=\"1\">\n{hair}</g>")
-    } else {
-      hairs.add(hair)
-    }
+    end = "{exact(tip.x)} {exact(tip.y)}"
+    width = if outlier == i { strand_width } else { width_for(tip.charge) }
+    hairs.add("""
+      <path d="{curve} {end}" stroke-width="{width.round_to(2)}"><title>line {reading.line}: {reading.number.written}</title></path>\n
+      """)
   }
 
-  // A thick head of hair is drawn finer, so that it doesn't turn into a blot.
-  fineness = (60.0 / F64(tips.size)).pow(0.4).clamp(0.06, 1.3)
   """
-    <g class="hairdo" fill="none" stroke="{black}" stroke-width="{(1.05 * fineness).to_fixed(2)}" stroke-opacity=".8" stroke-linecap="round" marker-end="url(#tip)">
+    <g class="hairdo" fill="none" stroke="{black}" stroke-opacity=".85" stroke-linecap="round" marker-end="url(#tip)">
     {hairs}</g>
     """
 }
+
+// Crowded hair is drawn finer, so that it isn't a blot, and a stray stays bold on the fullest head.
+fn width_for(charge: F64) -> F64 { max(1.1 * (32.0 / max(charge, 32.0)).pow(0.6), 0.05) }
+
+expect width_for(0.0) == 1.1 and width_for(1000.0) < 0.2 and width_for(1e9) > 0.0
 
 // Returns a place on the scalp, `angle` radians clockwise from the crown.
 fn root(angle: F64, crown: F64, edit rng: random.Rng) -> (F64, F64) {

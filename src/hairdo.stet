@@ -10,8 +10,9 @@ const charge_range = 22  // How far up and down a tip's charge is felt.
 const full_charge = 16.0  // A table needs this much charge at some height to use all of `reach`.
 const elbow_room = 8.0  // Tips that are closer than this push each other apart.
 
-// Both are in hundredths of a pixel, and x is measured from the middle of the head.
-pub data Tip { x: Int, y: Int }
+// The position is in hundredths of a pixel, and x is measured from the middle of the head. `charge`
+// is about how many other tips are at the same height.
+pub data Tip { x: Int, y: Int, charge: F64 }
 
 pub fn Tip.in_pixels(self) -> (F64, F64) { (F64(@x) / F64(pixel), F64(@y) / F64(pixel)) }
 
@@ -21,8 +22,7 @@ pub spec fn is_true_to(tips: [Tip], child: Child, scale: Scale) -> Bool {
   }
 }
 
-// Returns the strongest charge that any tip feels. All the heads share it, so that their bulges can
-// be compared.
+// Returns the strongest charge that any tip in the film feels.
 pub fn peak_charge(children: [Child], scale: Scale) -> F64 {
   var peak = full_charge
   for child in children {
@@ -37,14 +37,16 @@ pub fn tips(child: Child, scale: Scale, peak: F64) -> List<Tip> {
   claim is_true_to(result, child, scale)
 
   heights = heights_of(child, scale)
-  var shoves = fan_out(charges(heights), peak)
+  felt = charges(heights)
+  var shoves = fan_out(felt, peak)
   jostle(edit shoves, heights)
   List.filled_by(child.readings.size, i => {
     level = child.readings[i].level
     x = if level < 0 { parted(shoves[i]) } else { shoves[i] }
 
     // The frame's edge is a wall that no shove gets past.
-    Tip { x: (x * F64(pixel)).to_int_clamped(-reach * pixel, reach * pixel), y: scale.y(level) }
+    walled_x = (x * F64(pixel)).to_int_clamped(-reach * pixel, reach * pixel)
+    Tip { x: walled_x, y: scale.y(level), charge: felt[i] }
   })
 }
 
@@ -71,8 +73,12 @@ fn charges(heights: [Int]) -> List<F64> {
 // Spreads the tips, in pixels, over a width that grows with their charge. They go left and right by
 // turns, and steps of the golden ratio fill each side evenly however many there are.
 fn fan_out(felt: [F64], peak: F64) -> List<F64> {
+  // A head is measured halfway between its own peak and the film's. A busier head is still wider,
+  // but a small group beside a huge one isn't squeezed into a stick with no shape.
+  own_peak = max(felt.max() else panic("every child has a hair"), full_charge)
+  widest_charge = (own_peak * peak).sqrt()
   List.filled_by(felt.size, i => {
-    half_width = lone_sway + (F64(reach) - lone_sway) * (felt[i] / peak).pow(0.6)
+    half_width = lone_sway + (F64(reach) - lone_sway) * (felt[i] / widest_charge).pow(0.6)
     turns = 0.35 + F64(i) * 0.309016994
     side = if i % 2 == 0 { -1.0 } else { 1.0 }
     side * half_width * (turns - turns.floor())

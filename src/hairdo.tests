@@ -26,7 +26,12 @@ test "a divided group bulges at both tiers, and not between them" {
 
 test "the more crowded of two heads is the wider" {
   [sparse, crowded] = hairdos(["5 ".repeat(20), "5 ".repeat(200)]) else panic("two groups")
-  expect width(crowded) > 2 * width(sparse)
+  expect width(crowded) * 10 > 18 * width(sparse)
+}
+
+test "a small group keeps its shape beside a huge one" {
+  hairdo = hairdos(["{"5 ".repeat(30)} 8", "9 ".repeat(5000)])[0]
+  expect width(hairdo[..30]) > 80 and hairdo[30].x.abs() <= 12 * pixel
 }
 
 test "an outlier stands alone above the middle of the head" {

@@ -45,7 +45,7 @@ fn run(options: Options) {
   }
 
   if sheet.unreadable.first() is some(first) {
-    count = "{sheet.unreadable.size} of {sheet.row_count.with_noun("row", "rows")}"
+    count = "{sheet.unreadable.size.with_commas()} of {sheet.row_count.with_noun("row", "rows")}"
     io.print_error("stand-on-end: {count} couldn't be read, starting at line {first.line}")
   }
 }

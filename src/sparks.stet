@@ -5,7 +5,7 @@ import ./ink { point }
 import ./scale { pixel }
 
 pub const definitions: Html = """
-  <g id="bolt" fill="#fffef6" stroke="#6f5a3e" stroke-linejoin="round"><path d="M8 0L19-7L20-2L34-7L23 5L21 0z"/></g>
+  <path id="bolt" d="M7 0L18-8L18-3L27-9L27-4L38-8L23 5L23 0L14 6L14 0z" fill="#fffef6" stroke="#6f5a3e" stroke-linejoin="round"/>
   <path id="halo" d="M0-24L4-10L15-15L10-4L24 0L10 4L15 15L4 10L0 24L-4 10L-15 15L-10 4L-24 0L-10-4L-15-15L-4-10z" fill="#fffef6" stroke="#6f5a3e" stroke-linejoin="round"/>
   """
 
@@ -36,7 +36,8 @@ pub fn draw(tips: [Tip], outlier: Size?) -> Html {
 }
 
 test "only the outermost tips spark, and the outlier has the halo" {
-  tips = [-9000, -100, 100, 9000].map(x => Tip { x, y: 30000 }) + [Tip { x: 0, y: 7200 }]
+  tips = [-9000, -100, 100, 9000].map(x => Tip { x, y: 30000, charge: 3.0 })
+    + [Tip { x: 0, y: 7200, charge: 0.0 }]
   drawn = draw(tips, 4).into_text()
   expect drawn.count("#bolt") == 2 and drawn.contains("(-90 300)") and drawn.contains("(90 300)")
   expect drawn.contains("#halo\" transform=\"translate(0 72)")
