@@ -37,12 +37,14 @@ pub type Sheet {
 // Where the charted columns are in a row.
 data Layout { value: Size, group: Size, width: Size } where value < width and group < width
 
+const separators: List<csv.Separator> = [',', ';', '\t', '|']
+
 // How much of a table is looked at to tell which separator it uses.
 const separator_sample_bytes = 1 << 16
 
 pub fn Sheet.read(input: [u8], columns: Columns) -> Sheet {
   var sheet = Sheet {}, layout: Layout? = none
-  each_record(input, (line, cells, error) => {
+  each_record(input, find_separator(input, columns), (line, cells, error) => {
     if layout is not some(known) {
       if error is some(kind) { fail Problem.bad_header(kind) }
       layout = find_layout(cells, columns)
@@ -57,10 +59,28 @@ pub fn Sheet.read(input: [u8], columns: Columns) -> Sheet {
   sheet
 }
 
-// Passes on each record's first line number, its cells, and what's wrong with it, if anything.
-fn each_record<E>(input: [u8], handle: fn(Int, [Text], csv.ErrorKind?) fails E) {
+// The header decides, so that no damaged row can change how the others are read. If no separator
+// gives it both columns, a guess makes for the most helpful complaint.
+fn find_separator(input: [u8], columns: Columns) -> csv.Separator {
   sample = input.first_items(separator_sample_bytes).utf8_lossy()
-  var reader = csv.line_reader(csv.guess_separator(sample)), rest = input
+  for separator in separators {
+    var reader = csv.reader(sample, separator)
+    has_header = reader.next() catch _ { continue }
+    if not has_header { break }
+    _ = find_layout(reader.row, columns) catch _ { continue }
+    return separator
+  }
+
+  csv.guess_separator(sample)
+}
+
+// Passes on each record's first line number, its cells, and what's wrong with it, if anything.
+fn each_record<E>(
+  input: [u8],
+  separator: csv.Separator,
+  handle: fn(Int, [Text], csv.ErrorKind?) fails E,
+) {
+  var reader = csv.line_reader(separator), rest = input
 
   // A quote that's never closed then costs its own line, and not all the rows after it.
   (reader.reread_after_error, reader.max_row_bytes) = (true, input.size)

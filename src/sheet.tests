@@ -20,6 +20,10 @@ expect summary("g,v\nb,2\n\"a,1") == "b=2 bad_csv@3"
 expect summary(concat(["g,v\n", [0xe9], ",1\nb,2\n"])) == "b=2 not_utf8@2"
 expect summary("g,v") == ""
 
+// Rows that are full of tabs don't make it a table of tabs.
+expect summary("g,v\na\t1\nb\t2\nc\t3\n") == "cell_count@2 cell_count@3 cell_count@4"
+expect summary("\u{feff}weight, kg;g;v\n1,5;a;2\n") == "a=2"
+
 expect read("\n\n") fails Problem.empty
 expect read("g,x\n") fails Problem.no_column("v", ["g", "x"])
 expect read("g,v,v\n") fails Problem.repeated_column("v")
