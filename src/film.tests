@@ -1,0 +1,35 @@
+import ./helpers { table_of }
+
+const columns = Columns { value: "v", group: "g" }
+
+fn film_of(input: [u8], most_across: Across = 5) -> Text {
+  shoot(Sheet.read(input, columns), columns, most_across)
+}
+
+test "frames are cut into even lengths, or left in one" {
+  input = table_of(["1", "1", "1"])  // Three scenes and three cards.
+  expect film_of(input).contains("viewBox=\"0 0 1540 1628\"")
+  expect film_of(input, Int.max_value()).contains("viewBox=\"0 0 3040 824\"")
+}
+
+test "any numbers give one hair for each row" (cells: List<(Bool, Int, i8)>) {
+  rows = cells.map(((group, digits, exponent)) => "{group},{digits}e{exponent}\n")
+  expect film_of("g,v\n{rows.join("")}").count("<title>line ") == cells.size
+}
+
+test "the most extreme exponents can share a table" {
+  input = table_of(["1e72057594037927935 -1e72057594037927935", "1e-72057594037927935 0"])
+  expect film_of(input).count("<title>line ") == 4
+}
+
+test "any name can be lettered" (name: Text) {
+  input = "g,v\n\"{name.replace("\"", "\"\"")}\",-1\n"
+  expect film_of(input).count("<title>line 2: -1<") == 1
+}
+
+test "after any damage, each row is still a hair or is counted" (damage: List<(u8, u8)>) {
+  var rows = copy "a,1\r\n\"b,\"\"c\",-2.5e1\n\n\"d\ne\",3\né,\n".bytes
+  for (at, byte) in damage { rows[Int(at) % rows.size] = byte }
+  sheet = Sheet.read(concat(["g,v\n", rows]), columns)
+  expect shoot(sheet, columns, 5).count("<title>line ") + sheet.unreadable.size == sheet.row_count
+}

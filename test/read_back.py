@@ -1,0 +1,183 @@
+#!/usr/bin/env python3
+"""Reads finished films back as a viewer would, and holds them against their tables.
+
+It shares nothing with the program: it parses the SVG as XML, measures each tip against the ruler
+that's drawn behind it, and checks each sentence on the cards in exact fractions.
+"""
+import collections
+import csv
+import io
+import os
+import random
+import re
+import subprocess
+import xml.etree.ElementTree as ET
+from fractions import Fraction
+
+SVG = "{http://www.w3.org/2000/svg}"
+DRAWING_TAGS = """svg title defs g use path rect circle ellipse text marker pattern clipPath
+    radialGradient stop""".split()
+UNREADABLE = ["", "n/a", "NaN", "inf", "1,5", "12 volts"]
+
+
+def count(text):
+    return int(text.replace(",", ""))
+
+
+def of_class(element, name):
+    return [each for each in element.iter() if each.get("class") == name]
+
+
+def title(element):
+    return element.find(SVG + "title").text or ""
+
+
+# Each sentence that a card may say, and when it's true of a group's values and the other groups'.
+def most_reach(values, bar):
+    return 2 * sum(value >= Fraction(bar) for value in values) > len(values)
+
+
+def stands_alone(own, sign, lone, others, nearest):
+    *rest, extreme = sorted(sign * value for value in own)
+    return (extreme == sign * Fraction(lone) and len(rest) == count(others)
+            and max(rest) == sign * Fraction(nearest) < extreme)
+
+
+def is_divided(own, lower, low, upper, high, strays):
+    low, high = Fraction(low), Fraction(high)
+    return (low < high and sum(value <= low for value in own) == count(lower)
+            and sum(value >= high for value in own) == count(upper)
+            and sum(low < value < high for value in own) == count(strays or "0"))
+
+
+SENTENCES = {
+    r"Most of its (\S+) readings are (\S+) or more\. No other group can say the same\.":
+        lambda own, others, n, bar: len(own) == count(n) and most_reach(own, bar)
+        and not any(most_reach(other, bar) for other in others),
+    r"Its only reading is (\S+)\. No other group has most of its readings that high\.":
+        lambda own, others, bar: own == [Fraction(bar)]
+        and not any(most_reach(other, bar) for other in others),
+    r"Its highest reading is (\S+)\. No other group gets that high\.":
+        lambda own, others, top: max(own) == Fraction(top) > max(map(max, others)),
+    r"One lone reading soars to (\S+)\. None of its other (\S+) is above (\S+)\.":
+        lambda own, _, *said: stands_alone(own, 1, *said),
+    r"One lone reading sinks to (\S+)\. None of its other (\S+) is below (\S+)\.":
+        lambda own, _, *said: stands_alone(own, -1, *said),
+    r"(\S+) of its readings are (\S+) or less, and (\S+) are (\S+) or more\. "
+    r"(?:Not one|Only (\S+)) lies? between\.":
+        lambda own, _, *said: is_divided(own, *said),
+    r"All (\S+) of its readings are exactly (\S+)\.":
+        lambda own, _, n, value: own == [Fraction(value)] * count(n),
+    r"All (\S+) of its readings lie from (\S+) to (\S+)\.":
+        lambda own, _, n, low, high:
+        (len(own), min(own), max(own)) == (count(n), Fraction(low), Fraction(high)),
+    r"(\S+) of its (\S+) readings (?:is|are) below zero\. The lowest is (\S+)\.":
+        lambda own, _, below, n, low: (sum(value < 0 for value in own), len(own), min(own))
+        == (count(below), count(n), Fraction(low)),
+    r"Its only reading is below zero, at (\S+)\.":
+        lambda own, _, value: own == [Fraction(value)] and own[0] < 0,
+}
+heard = collections.Counter()
+
+
+def check_card(card, name, groups):
+    own, others = groups[name], [values for other, values in groups.items() if other != name]
+    said = " ".join(text.text for text in card.iter(SVG + "text"))
+    for pattern, is_true in SENTENCES.items():
+        if match := re.fullmatch(r".* (\S+)[!?] " + pattern, said):
+            assert match[1] == name and is_true(own, others, *match.groups()[1:]), (said, groups)
+            heard[pattern] += 1
+            return
+    raise AssertionError(f"a card says something unknown: {said}")
+
+
+def read_ruler(film):
+    """Returns the y of each value that the ruler marks."""
+    [ruler] = of_class(film, "ruler")
+    return {Fraction(text.text.replace(",", "")): Fraction(re.match(r"M\d+ (.*)H", line.get("d"))[1])
+            for line, text in zip(ruler.iter(SVG + "path"), ruler.iter(SVG + "text"))}
+
+
+def check_hairs(child, values, ruler):
+    crown, mark = ruler[0], max(ruler, key=abs)
+    pixels_per_unit = (crown - ruler[mark]) / mark if mark else 0
+    head_x = int(re.fullmatch(r"translate\((\d+)\)", child.get("transform"))[1])
+    [hairdo] = of_class(child, "hairdo")
+    drawn = []
+    for hair in hairdo:
+        value = Fraction(title(hair).split(": ")[1])
+        numbers = [Fraction(each) for each in re.findall(r"-?[\d.]+", hair.get("d"))]
+        xs, ys = numbers[0::2], numbers[1::2]
+
+        # The tip and the ruler's mark are each drawn to a hundredth of a pixel.
+        assert abs(crown - value * pixels_per_unit - ys[-1]) < 0.03, (value, hair.get("d"), ruler)
+        assert all(0 < head_x + x < 480 for x in xs) and all(0 < y < 680 for y in ys)
+        drawn.append(value)
+    assert sorted(drawn) == sorted(values)
+
+
+def shoot(rows):
+    table = io.StringIO()
+    csv.writer(table).writerows([("g", "v")] + rows)
+    command = [os.environ["PROGRAM"], "-", "--value", "v", "--group", "g"]
+    done = subprocess.run(command, input=table.getvalue().encode(), capture_output=True, check=True)
+    film = ET.fromstring(done.stdout)
+    assert {each.tag for each in film.iter()} <= {SVG + tag for tag in DRAWING_TAGS}
+    ids = {"#" + each.get("id", "") for each in film.iter()}
+    assert all(each.get("href") in ids for each in film.iter(SVG + "use"))
+    return film
+
+
+def check(rows):
+    groups = {}
+    for name, cell in rows:
+        if cell not in UNREADABLE:
+            groups.setdefault(name, []).append(Fraction(cell))
+
+    film = shoot(rows)
+    ruler, names, cards = read_ruler(film), [], []
+    _opening, _legend, *story, credits = of_class(film, "frame")
+    for frame in story:
+        cards += of_class(frame, "card")
+        for child in of_class(frame, "child"):
+            names.append(title(of_class(child, "placard")[0]))
+            check_hairs(child, groups[names[-1]], ruler)
+            while cards:
+                check_card(cards.pop(), names[-1], groups)
+    assert names == list(groups) and not cards
+
+    said = " ".join(text.text for text in credits.iter(SVG + "text"))
+    unreadable = re.search(r"(\S+) unreadable row", said)
+    assert count(unreadable[1] if unreadable else "0") == sum(cell in UNREADABLE for _, cell in rows)
+    assert count(re.search(r"Starring (\S+)", said)[1]) == sum(map(len, groups.values()))
+
+
+def made_up_values(rng):
+    size, middle = rng.choice([1, 2, 5, 6, 12, 45]), rng.choice([0, 20, 21, 90, -40])
+    spread = rng.choice([0, 1, 3, 30])
+    values = [middle + rng.randint(-spread, spread) for _ in range(size)]
+    if rng.random() < 0.3:
+        values += [value + 100 for value in values] + [middle + 50] * rng.randrange(3)
+    if rng.random() < 0.3:
+        values.append(rng.choice([-300, 300]))
+    return values
+
+
+def made_up_table(rng):
+    rows = []
+    for name in "abcd"[:rng.randint(1, 4)]:
+        # The last two make numbers that differ only far beyond a float's digits.
+        form = rng.choice(["{}"] * 6 + ["{}.5", "{}e-2", "{}e400", "{}e-400", "{}.{:020}", "7{1:020}"])
+        rows += [(name, form.format(value, rng.randrange(3))) for value in made_up_values(rng)]
+    rows += [(rng.choice("ae"), rng.choice(UNREADABLE)) for _ in range(rng.randrange(3))]
+    rng.shuffle(rows)
+    return rows
+
+
+check([])
+for seed in range(400):
+    check(made_up_table(random.Random(seed)))
+assert set(heard) == set(SENTENCES), f"never tried: {set(SENTENCES) - set(heard)}"
+
+for hostile in ["</title><script>alert(1)</script>", '"&]]><!--', "\x00\x1b\uffff", "a\nb", "長" * 999]:
+    assert len(of_class(shoot([(hostile, "-1"), ("other", "-2")]), "child")) == 2
