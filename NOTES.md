@@ -14,3 +14,30 @@
 4. A card never says anything that my table doesn't show. A tie is never called a win.
 5. Whatever is in my table, I get a picture that opens, and nothing in a cell can run as markup.
 6. My table is never overwritten, and the same table always gives the same film.
+
+## Other rules that a user would notice
+- Cells are split at commas, semicolons, tabs or bars: the first that gives the header both columns.
+- Spaces around names and values are ignored. A column's case is ignored unless one matches exactly.
+  A group's case matters.
+- A value is a plain decimal, such as `12`, `-.5` or `1.2e-7`. `1,200`, `1,5`, `$5` and `NaN` are
+  unreadable, and aren't guessed at. So is an exponent of 2^56 or more.
+- A row is also unreadable if it has more or fewer cells than the header, has a stray quote, or isn't
+  UTF-8. An unclosed quote costs only its own line. An empty line isn't a row.
+- Unreadable rows also get one line on standard error. A table with no readable row still gets its
+  titles and credits.
+- Children appear in the order that their groups first do. A name is cut at 48 columns, and its
+  placard's tooltip has all of it.
+- The scale is linear and always includes zero. If negative hair would reach the floor, every child
+  sits on the same pile of cushions.
+- Drooping hair is parted to clear the face, so its bulge shows in how thick the two bunches are.
+- A busier head is wider, but not in proportion, so that a small group still shows its shape.
+- Each kind of finding gets at most one card, just before the child who shows it best. A table with
+  nothing remarkable gets none. A child's face reacts to its shape, with or without a card.
+- "And then came…" needs a median that leads all the others by over a quarter of its own group's
+  interquartile range. If there's no other card, the single highest reading gets one, unless it's tied.
+- An outlier is one reading, of five or more, whose gap from the rest is over twice the interquartile
+  range and at least a twelfth of the scale.
+- Tiers each have about a fifth of the group or more, and at least three readings. Their gap is at
+  least a twelfth of the scale, and much wider than either tier's own spread and gaps.
+- A flat top has five or more readings, which are all zero or differ by under a quarter of their size.
+- A group droops if at least a quarter of its readings are negative.
