@@ -53,7 +53,6 @@ proof fn most_reach_the_low_median(child: Child, level: Int) {
   claim most_reach(child, level) == (level <= low_median(child).level)
 
   below = child.readings.count(each => each.level < level)
-  prove child.readings.count(each => each.level >= level) == child.readings.size - below
   prove below == shape.count_below(child, level)
 }
 
