@@ -28,21 +28,22 @@ option or a file that can't be read, and 3 if the film couldn't be written. A mi
 ## What's proved
 The proofs are about *levels*: the table's numbers, rounded to the twelfth digit of the largest one.
 
-- Each row that the CSV reader yields goes to one group or is counted as unreadable. The children have
-  as many readings as the groups have rows, and each reading gets one tip.
+- The children's readings and the unreadable rows add up to the count of rows that were read, and each
+  reading gets one tip.
 - A tip's height above the crown is in proportion to its level, to a hundredth of a pixel, however it
   was shoved. A greater level is never lower, a negative one is never above the crown, and the scale
   has room for every reading of every child between the bunting and the floor.
-- A finding that's reported is true of the levels. Most of the towering child's readings reach its
+- Whatever finding is made is true of the levels. Most of the towering child's readings reach its
   median, and that's so of no other child. A record beats every other child's readings. An outlier is
   beyond all the rest of its group. The tiers hold just the readings that they count, which are at
   least 95% of the group. A flat top fits in a sixteenth of the scale. A droop's count is exact.
 
 ## What's only tested
-Splitting the file into rows, reading numbers and rounding them to levels, which findings are noticed,
-the bulges, and everything that turns tips and findings into SVG and words.
+Splitting the file into rows and groups, reading numbers and rounding them to levels, which findings
+are noticed and whose card they go on, the bulges, giving every scene the same scale, and everything
+that turns tips and findings into SVG and words.
 
-test/read_back.py covers those ends of the proofs on 400 made-up tables. It parses each film, measures
+test/read_back.py tries the whole program on 400 made-up tables. It parses each film, measures
 every tip against the drawn ruler, checks the credits, and checks each sentence on the findings' cards
 in exact fractions. It also tries names that look like markup. The other tests cover the hairdos'
 shapes, damaged and huge tables, and that `--out` never overwrites the table. Overflow and indexes are
