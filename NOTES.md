@@ -1,9 +1,7 @@
 # Notes
 
 ## Open questions
-- Should the strip be one unbroken length? A week of children and their cards would be ten times as
-  wide as it is tall, so it is cut into lengths that lie one under another. `--across` undoes that.
-- Is a row with a number but no group unreadable? It's taken as readable, and goes to an unnamed child.
+None.
 
 ## Rules that must always hold
 1. Every row of my table is either one hair on its own group's head, or is counted in the credits.
@@ -23,8 +21,10 @@
   unreadable, and aren't guessed at. So is an exponent of 2^56 or more.
 - A row is also unreadable if it has more or fewer cells than the header, has a stray quote, or isn't
   UTF-8. An unclosed quote costs only its own line. An empty line isn't a row.
+- A row with a number but no group is readable, and is a hair on an unnamed child.
 - Unreadable rows also get one line on standard error. A table with no readable row still gets its
   titles and credits.
+- The film is cut into even lengths that lie one under another. A large `--across` gives one strip.
 - Children appear in the order that their groups first do. A name is cut at 48 columns, and its
   placard's tooltip has all of it.
 - The scale is linear and always includes zero. If negative hair would reach the floor, every child
