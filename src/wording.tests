@@ -35,6 +35,34 @@ expect cards(["5 5 5.0 5 5"])
 expect cards(["-1 -2 3 4"])
   == ["Oh, what a droop, a! 2 of its 4 readings are below zero. The lowest is -2."]
 
+fn droop_cards(groups: [Text]) -> List<Text> {
+  cards(groups).filter(said => said.starts_with("Oh, what a droop"))
+}
+
+test "the droop card goes to the deepest droop, and not to the most negative readings" {
+  expect droop_cards(["-45 -46 -44", "-80 -85 -75"])
+    == ["Oh, what a droop, b! 3 of its 3 readings are below zero. The lowest is -85."]
+  expect droop_cards(["-1 -1 -1 2 3 4 5 6 7 8 9 10", "-20 -25"])
+    == ["Oh, what a droop, b! 2 of its 2 readings are below zero. The lowest is -25."]
+}
+
+test "one low reading doesn't make a deep droop" {
+  expect droop_cards(["-50 -1 -1 -1 -1", "-10 -9 5 6 7 8 9 10"])
+    == ["Oh, what a droop, b! 2 of its 8 readings are below zero. The lowest is -10."]
+}
+
+test "equal droops go by their share of negative readings, and then to the earlier child" {
+  expect droop_cards(["-4 1 2 3", "-4.0 -3 -2 -1", "-4 -3 -2 -1"])
+    == ["Oh, what a droop, b! 4 of its 4 readings are below zero. The lowest is -4.0."]
+  expect droop_cards(["-4 -4 -4 1 2 3 4 5", "-4 1"])
+    == ["Oh, what a droop, b! 1 of its 2 readings is below zero. The lowest is -4."]
+}
+
+test "depths that round to one level are still told apart" {
+  expect droop_cards(["-45 -46", "-80 1", "1e40"])
+    == ["Oh, what a droop, b! 1 of its 2 readings is below zero. The lowest is -80."]
+}
+
 // These would all be one float.
 expect cards(["9007199254740993 {"9007199254740992 ".repeat(4)}"]) == [
   "Not a hair out of place, a! All 5 of its readings lie from 9007199254740992 to 9007199254740993.",
