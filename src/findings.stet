@@ -9,6 +9,10 @@ pub data Gasp { child: Size, finding: Finding }
 
 // Gives each kind of finding to the one child who shows it best, so that no card is repeated.
 pub fn gasps(children: [Child], span: Int) -> List<Gasp> {
+  claim every gasp in result {
+    if gasp.finding is :droop(_) { droops_deepest(children, gasp.child) }
+  }
+
   var found = List<Gasp>()
   if towering(children) is some(child) { found.push(Gasp { child, finding: :towering }) }
   candidates = [
@@ -79,6 +83,19 @@ pub fn towering(children: [Child]) -> Size? {
   }
 
   leader
+}
+
+spec fn quarter_sink_to(child: Child, level: Int) -> Bool {
+  child.readings.count(each => each.level <= level) * 4 >= child.readings.size
+}
+
+// However far down a quarter of any child's readings go, so do a quarter of the winner's.
+spec fn droops_deepest(children: [Child], winner: Int) -> Bool {
+  0 <= winner < children.size and every child in children {
+    every level: Int {
+      if quarter_sink_to(child, level) { quarter_sink_to(children[winner], level) }
+    }
+  }
 }
 
 // Returns the child whose highest reading is above all of the others' readings.

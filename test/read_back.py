@@ -87,8 +87,21 @@ def check_card(card, name, groups):
         if match := re.fullmatch(r".* (\S+)[!?] " + pattern, said):
             assert match[1] == name and is_true(own, others, *match.groups()[1:]), (said, groups)
             heard[pattern] += 1
-            return
+            return said
     raise AssertionError(f"a card says something unknown: {said}")
+
+
+def deepest_droop(groups):
+    """Returns a list of the one name that's due the droop card, or an empty list."""
+    def share(name, is_counted):
+        return Fraction(sum(map(is_counted, groups[name])), len(groups[name]))
+
+    def depth(name):
+        return min(bar for bar in groups[name] if share(name, lambda value: value <= bar) >= 0.25)
+
+    negative = {name: share(name, lambda value: value < 0) for name in groups}
+    drooping = [name for name in groups if negative[name] >= 0.25]
+    return sorted(drooping, key=lambda name: (depth(name), -negative[name]))[:1]
 
 
 def read_ruler(film):
@@ -135,7 +148,7 @@ def check(rows):
             groups.setdefault(name, []).append(Fraction(cell))
 
     film = shoot(rows)
-    ruler, names, cards = read_ruler(film), [], []
+    ruler, names, cards, droops = read_ruler(film), [], [], []
     _opening, _legend, *story, credits = of_class(film, "frame")
     for frame in story:
         cards += of_class(frame, "card")
@@ -143,8 +156,10 @@ def check(rows):
             names.append(title(of_class(child, "placard")[0]))
             check_hairs(child, groups[names[-1]], ruler)
             while cards:
-                check_card(cards.pop(), names[-1], groups)
+                if check_card(cards.pop(), names[-1], groups).startswith("Oh, what a droop"):
+                    droops.append(names[-1])
     assert names == list(groups) and not cards
+    assert droops == deepest_droop(groups), (droops, groups)
 
     said = " ".join(text.text for text in credits.iter(SVG + "text"))
     unreadable = re.search(r"(\S+) unreadable row", said)
@@ -174,9 +189,17 @@ def made_up_table(rng):
     return rows
 
 
+def close_droops(rng):
+    """Makes a table in which depths and shares often tie, or differ only beyond a float's digits."""
+    cells = ["-3", "-2", "-2.0", "-2.00000000000000000001", "-1", "0", "1", "2"]
+    return [(name, rng.choice(cells)) for name in "abcd" for _ in range(rng.randint(1, 9))]
+
+
 check([])
 for seed in range(400):
     check(made_up_table(random.Random(seed)))
+for seed in range(150):
+    check(close_droops(random.Random(seed)))
 assert set(heard) == set(SENTENCES), f"never tried: {set(SENTENCES) - set(heard)}"
 
 for hostile in ["</title><script>alert(1)</script>", '"&]]><!--', "\x00\x1b\uffff", "a\nb", "長" * 999]:
