@@ -12,6 +12,7 @@ None.
 4. A card never says anything that my table doesn't show. A tie is never called a win.
 5. Whatever is in my table, I get a picture that opens, and nothing in a cell can run as markup.
 6. My table is never overwritten, and the same table always gives the same film.
+7. No child droops deeper than the one who gets the droop card.
 
 ## Other rules that a user would notice
 - Cells are split at commas, semicolons, tabs or bars: the first that gives the header both columns.
@@ -40,4 +41,6 @@ None.
 - Tiers each have about a fifth of the group or more, and at least three readings. Their gap is at
   least a twelfth of the scale, and much wider than either tier's own spread and gaps.
 - A flat top has five or more readings, which are all zero or differ by under a quarter of their size.
-- A group droops if at least a quarter of its readings are negative.
+- A group droops if at least a quarter of its readings are negative. Its depth is the lowest value that
+  at least a quarter of its readings are at or below. The droop card goes to the lowest depth, compared
+  exactly, then to the larger share of negative readings, and then to the earlier child.

@@ -37,17 +37,21 @@ The proofs are about *levels*: the table's numbers, rounded to the twelfth digit
   median, and that's so of no other child. A record beats every other child's readings. An outlier is
   beyond all the rest of its group. The tiers hold just the readings that they count, which are at
   least 95% of the group. A flat top fits in a sixteenth of the scale. A droop's count is exact.
+- No child droops deeper than the one who gets the droop card: however far down a quarter of any
+  child's readings go, so do a quarter of that one's. Who gets it when depths share a level is only
+  tested.
 
 ## What's only tested
 Splitting the file into rows and groups, reading numbers and rounding them to levels, which findings
-are noticed and whose card they go on, the bulges, giving every scene the same scale, and everything
-that turns tips and findings into SVG and words.
+are noticed and whose card the other shapes go on, the bulges, giving every scene the same scale, and
+everything that turns tips and findings into SVG and words.
 
-test/read_back.py tries the whole program on 400 made-up tables. It parses each film, measures
+test/read_back.py tries the whole program on 550 made-up tables. It parses each film, measures
 every tip against the drawn ruler, checks the credits, and checks each sentence on the findings' cards
-in exact fractions. It also tries names that look like markup. The other tests cover the hairdos'
-shapes, damaged and huge tables, and that `--out` never overwrites the table. Overflow and indexes are
-checked at run time wherever they aren't proved.
+in exact fractions, as well as who gets the droop card. It also tries names that look like markup.
+
+The other tests cover the hairdos' shapes, damaged and huge tables, and that `--out` never overwrites
+the table. Overflow and indexes are checked at run time wherever they aren't proved.
 
 ## The code
 In src/, a table passes through `sheet` (rows), `cast` (levels), `scale` (heights) and `hairdo` (tips).

@@ -22,7 +22,7 @@ pub fn gasps(children: [Child], span: Int) -> List<Gasp> {
     ),
     best(children, child => shape.tiers(child, span).map(each => (each.gap, Finding.tiers(each)))),
     best(children, child => shape.flat_top(child, span).map(range => (-range, Finding.flat_top))),
-    best(children, child => shape.droop(child).map(count => (count, Finding.droop(count)))),
+    deepest_droop(children),
   ]
   found.append(candidates.filter_map(each => each))
   if found.is_empty() and record_holder(children) is some(child) {
@@ -34,6 +34,12 @@ pub fn gasps(children: [Child], span: Int) -> List<Gasp> {
 
 // `judge` gives a score and a finding. The first of the highest scores wins.
 fn best(children: [Child], judge: fn(Child) -> (Int, Finding)?) -> Gasp? {
+  claim if result is some(gasp) {
+    gasp.child < children.size
+      and judge(children[gasp.child]) is some((_, finding))
+      and finding == gasp.finding
+  }
+
   var leader: Gasp? = none, top_score = Int.min_value()
   for at, child in children {
     if judge(child) is some((score, finding)) and score > top_score {
@@ -95,6 +101,56 @@ spec fn droops_deepest(children: [Child], winner: Int) -> Bool {
     every level: Int {
       if quarter_sink_to(child, level) { quarter_sink_to(children[winner], level) }
     }
+  }
+}
+
+// Of children who droop alike, the first gets the card.
+fn deepest_droop(children: [Child]) -> Gasp? {
+  claim if result is some(gasp) { droops_deepest(children, gasp.child) }
+  claim (result is not none) == any child in children { quarter_sink_to(child, -1) }
+
+  if children.is_empty() { return none }
+  var leader = 0
+  for at, child in children {
+    invariant 0 <= leader < children.size
+    invariant every each in children[..at] { depth(children[leader]).level <= depth(each).level }
+
+    if droops_more(child, children[leader]) { leader = at }
+  }
+
+  prove every child in children {
+    every level: Int {
+      quarter_sink_to(child, level) == (depth(child).level <= level)
+    }
+  } by {
+    a_quarter_sink_to_the_depth(child, level)
+  }
+
+  // If the deepest child doesn't droop, nobody does.
+  Gasp { child: leader, finding: :droop(try shape.droop(children[leader])) }
+}
+
+// The lower depth wins, and then the larger share of negative readings.
+fn droops_more(child: Child, other: Child) -> Bool {
+  (own, others) = (depth(child), depth(other))
+  if own.level != others.level { return own.level < others.level }
+
+  // Beside a far larger number, different depths can round to one level.
+  if own.number.is_below(others.number) { return true }
+  if others.number.is_below(own.number) { return false }
+  shape.count_below(child, 0) * other.readings.size
+    > shape.count_below(other, 0) * child.readings.size
+}
+
+// The lowest reading that at least a quarter of the child's readings are at or below.
+fn depth(child: Child) -> read Reading { child.readings[child.readings.size.ceil_div(4) - 1] }
+
+proof fn a_quarter_sink_to_the_depth(child: Child, level: Int) {
+  claim quarter_sink_to(child, level) == (depth(child).level <= level)
+
+  if level < child.highest().level {
+    sunk = child.readings.count(each => each.level <= level)
+    prove sunk == shape.count_below(child, level + 1)
   }
 }
 
