@@ -7,6 +7,7 @@ that's drawn behind it, and checks each sentence on the cards in exact fractions
 import collections
 import csv
 import io
+import math
 import os
 import random
 import re
@@ -18,6 +19,7 @@ SVG = "{http://www.w3.org/2000/svg}"
 DRAWING_TAGS = """svg title defs g use path rect circle ellipse text marker pattern clipPath
     radialGradient stop""".split()
 UNREADABLE = ["", "n/a", "NaN", "inf", "1,5", "12 volts"]
+SCALE_HEIGHT = 530  # From the bunting to the floor, in pixels.
 
 
 def count(text):
@@ -78,6 +80,7 @@ SENTENCES = {
         lambda own, _, value: own == [Fraction(value)] and own[0] < 0,
 }
 heard = collections.Counter()
+outliers_seen = set()  # Each one's sign, and whether it's above the rest.
 
 
 def check_card(card, name, groups):
@@ -111,6 +114,53 @@ def read_ruler(film):
             for line, text in zip(ruler.iter(SVG + "path"), ruler.iter(SVG + "text"))}
 
 
+def points(path):
+    numbers = [Fraction(each) for each in re.findall(r"-?[\d.]+", path.get("d"))]
+    return list(zip(numbers[0::2], numbers[1::2]))
+
+
+def painted(element, tooltip=None):
+    """Yields each shape, from the back to the front, with what pointing at it shows."""
+    if element.find(SVG + "title") is not None:
+        tooltip = title(element)
+    if element.tag == SVG + "g":
+        for each in element:
+            yield from painted(each, tooltip)
+    elif element.tag != SVG + "title":
+        yield element, tooltip
+
+
+def check_outlier(child):
+    """Whoever has an outlier has one halo, on its tip, and nothing else is painted over that."""
+    shapes = list(painted(child))
+    tips = {tooltip: points(shape)[-1] for shape, tooltip in shapes
+            if shape.tag == SVG + "path" and (tooltip or "").startswith("line ")}
+    halos = [at for at, (shape, _) in enumerate(shapes) if shape.get("href") == "#halo"]
+    if len(tips) < 5:
+        assert not halos
+        return
+
+    # The rule is measured on the picture, where a gap within rounding of the bar may go either way.
+    ys, quarter, rounding = sorted(y for _, y in tips.values()), len(tips) // 4, 0.1
+    gaps = {ys[0]: ys[1] - ys[0], ys[-1]: ys[-1] - ys[-2]}
+    widest, bar = max(gaps.values()), max(2 * (ys[-1 - quarter] - ys[quarter]), SCALE_HEIGHT / 12)
+    if not halos:
+        assert widest < bar + rounding, "an outlier has no halo"
+        return
+
+    [at] = halos
+    halo, lone = shapes[at]
+    covering = {tooltip for _, tooltip in shapes[at:]} - {lone}
+    assert not covering, f"{len(covering)} other things are painted over an outlier's halo"
+    assert lone in tips, "pointing at a halo doesn't show its reading"
+    assert gaps[tips[lone][1]] > max(widest, bar) - rounding
+    center = map(Fraction, re.findall(r"-?[\d.]+", halo.get("transform")))
+    assert math.dist(center, tips[lone]) < rounding
+
+    value, other = (Fraction(each.split(": ")[1]) for each in (lone, min(tips.keys() - {lone})))
+    outliers_seen.add(((value > 0) - (value < 0), value > other))
+
+
 def check_hairs(child, values, ruler):
     crown, mark = ruler[0], max(ruler, key=abs)
     pixels_per_unit = (crown - ruler[mark]) / mark if mark else 0
@@ -119,8 +169,7 @@ def check_hairs(child, values, ruler):
     drawn = []
     for hair in hairdo:
         value = Fraction(title(hair).split(": ")[1])
-        numbers = [Fraction(each) for each in re.findall(r"-?[\d.]+", hair.get("d"))]
-        xs, ys = numbers[0::2], numbers[1::2]
+        xs, ys = zip(*points(hair))
 
         # The tip and the ruler's mark are each drawn to a hundredth of a pixel.
         assert abs(crown - value * pixels_per_unit - ys[-1]) < 0.03, (value, hair.get("d"), ruler)
@@ -155,6 +204,7 @@ def check(rows):
         for child in of_class(frame, "child"):
             names.append(title(of_class(child, "placard")[0]))
             check_hairs(child, groups[names[-1]], ruler)
+            check_outlier(child)
             while cards:
                 if check_card(cards.pop(), names[-1], groups).startswith("Oh, what a droop"):
                     droops.append(names[-1])
@@ -195,11 +245,25 @@ def close_droops(rng):
     return [(name, rng.choice(cells)) for name in "abcd" for _ in range(rng.randint(1, 9))]
 
 
+def lone_readings(rng):
+    """Makes two crowds that each have a lone reading, so that one of those gets no card."""
+    rows = []
+    for name in "ab":
+        middle, size = rng.choice([-80, -25, 0, 25, 80]), rng.choice([4, 30, 210])
+        rows += [(name, str(middle + rng.randint(-5, 5))) for _ in range(size)]
+        rows.append((name, str(rng.choice([-120, -30, -5, -0.01, 0, 0.01, 5, 30, 120]))))
+    rng.shuffle(rows)
+    return rows
+
+
 check([])
 for seed in range(400):
     check(made_up_table(random.Random(seed)))
 for seed in range(150):
     check(close_droops(random.Random(seed)))
+    check(lone_readings(random.Random(seed)))
+check([("A", "30")] + [("A", str(70 + at % 21)) for at in range(1050)])
+assert len(outliers_seen) == 6, f"tried only these outliers: {outliers_seen}"
 assert set(heard) == set(SENTENCES), f"never tried: {set(SENTENCES) - set(heard)}"
 
 for hostile in ["</title><script>alert(1)</script>", '"&]]><!--', "\x00\x1b\uffff", "a\nb", "長" * 999]:
