@@ -1,7 +1,9 @@
 # Notes
 
 ## Open questions
-None.
+- Should a head with a lone reading at each end have two outliers? As built, only the end with the wider
+  gap counts, or the upper on a tie, and the ticket says that what counts stays the same. So among marks
+  from 70 to 90, a 30 is an ordinary hair, lost in the trunk, if there's also a 140.
 
 ## Rules that must always hold
 1. Every row of my table is either one hair on its own group's head, or is counted in the credits.
@@ -13,6 +15,7 @@ None.
 5. Whatever is in my table, I get a picture that opens, and nothing in a cell can run as markup.
 6. My table is never overwritten, and the same table always gives the same film.
 7. No child droops deeper than the one who gets the droop card.
+8. An outlier's tip and halo are never hidden by other hair, and pointing at them shows its own row.
 
 ## Other rules that a user would notice
 - Cells are split at commas, semicolons, tabs or bars: the first that gives the header both columns.

@@ -1,10 +1,11 @@
 // Draws each hair as a curve from the scalp to its tip. The head's middle is at x = 0.
 import markup
 import random
-import ./cast { Child }
+import ./cast { Child, Reading }
 import ./hairdo { Tip }
 import ./ink { black, exact, point }
 import ./scale { pixel }
+import ./sparks
 
 const head_radius = 48.0
 const strand_width = 2.4
@@ -14,21 +15,24 @@ pub fn draw(child: Child, tips: [Tip], outlier: Size?, crown_y: Int) -> Html {
   var rng = random.new(tips.size), hairs: Html = ""
   crown = F64(crown_y) / F64(pixel)
   for i, tip in tips {
+    if outlier == i { continue }
     reading = child.readings[i]
     curve = if reading.level < 0 {
       drooping(tip, crown, edit rng)
-    } else if outlier == i {
-      magnificent(tip, crown)
     } else {
       rising(tip, crown, edit rng)
     }
 
-    // The tip is written from its exact position, so no curve can move it.
-    end = "{exact(tip.x)} {exact(tip.y)}"
-    width = if outlier == i { strand_width } else { width_for(tip.charge) }
     hairs.add("""
-      <path d="{curve} {end}" stroke-width="{width.round_to(2)}"><title>line {reading.line}: {reading.number.written}</title></path>\n
+      <path d="{ended(curve, tip)}" stroke-width="{width_for(tip.charge).round_to(2)}">{tooltip(reading)}</path>\n
       """)
+  }
+
+  // The strand comes last, so that no other hair can cover it.
+  if outlier is some(at) {
+    (reading, tip) = (child.readings[at], tips[at])
+    curve = if reading.level < 0 { drooping(tip, crown, edit rng) } else { magnificent(tip, crown) }
+    hairs.add(strand(reading, tip, ended(curve, tip)))
   }
 
   """
@@ -36,6 +40,22 @@ pub fn draw(child: Child, tips: [Tip], outlier: Size?, crown_y: Int) -> Html {
     {hairs}</g>
     """
 }
+
+// The halo shares the strand's tooltip, since the pointer can't find the dot on a tip.
+fn strand(reading: Reading, tip: Tip, path: Str) -> Html {
+  """
+    <g class="strand" stroke-opacity="1" marker-end="none">{tooltip(reading)}
+    {sparks.halo(tip)}<path d="{path}" stroke-width="{strand_width}" marker-end="url(#tip)"/>
+    </g>\n
+    """
+}
+
+fn tooltip(reading: Reading) -> Html {
+  "<title>line {reading.line}: {reading.number.written}</title>"
+}
+
+// The tip is written from its exact position, so no curve can move it.
+fn ended(curve: Str, tip: Tip) -> Text { "{curve} {exact(tip.x)} {exact(tip.y)}" }
 
 // Crowded hair is drawn finer, so that it isn't a blot, and a stray stays bold on the fullest head.
 fn width_for(charge: F64) -> F64 { max(1.1 * (32.0 / max(charge, 32.0)).pow(0.6), 0.05) }

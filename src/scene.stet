@@ -45,9 +45,9 @@ pub fn Stage.scene(self, child: Child, place: Size) -> Html {
     <use href="#stage"/>
     <g class="child" transform="translate({head_x})">
     {portrait.draw(face, place, @scale.crown_y)}
+    {placard(child)}
     {sparks.draw(tips, outlier)}
     {hair.draw(child, tips, outlier, @scale.crown_y)}
-    {placard(child)}
     </g>
     """
 }

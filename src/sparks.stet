@@ -11,16 +11,12 @@ pub const definitions: Html = """
 
 const band_height = 44 * pixel
 
-// A bolt jumps from the outermost tip on each side of each band of heights. An outlier gets a halo.
+// A bolt jumps from the outermost tip on each side of each band of heights. An outlier has a
+// halo instead, which is drawn with its strand.
 pub fn draw(tips: [Tip], outlier: Size?) -> Html {
   var outermost = Map<(Int, Bool), Tip>(), sparks: Html = ""
   for i, tip in tips {
-    if outlier == i {
-      (x, y) = tip.in_pixels()
-      sparks.add("<use href=\"#halo\" transform=\"translate({point(x, y)})\"/>")
-      continue
-    }
-
+    if outlier == i { continue }
     edit leader = outermost.get_or_insert((tip.y / band_height, tip.x < 0), tip)
     if tip.x.abs() > leader.x.abs() { leader = tip }
   }
@@ -35,10 +31,15 @@ pub fn draw(tips: [Tip], outlier: Size?) -> Html {
   sparks
 }
 
+pub fn halo(tip: Tip) -> Html {
+  (x, y) = tip.in_pixels()
+  "<use href=\"#halo\" transform=\"translate({point(x, y)})\"/>"
+}
+
 test "only the outermost tips spark, and the outlier has the halo" {
   tips = [-9000, -100, 100, 9000].map(x => Tip { x, y: 30000, charge: 3.0 })
     + [Tip { x: 0, y: 7200, charge: 0.0 }]
   drawn = draw(tips, 4).into_text()
   expect drawn.count("#bolt") == 2 and drawn.contains("(-90 300)") and drawn.contains("(90 300)")
-  expect drawn.contains("#halo\" transform=\"translate(0 72)")
+  expect halo(tips[4]).text().contains("#halo\" transform=\"translate(0 72)")
 }

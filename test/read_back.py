@@ -114,8 +114,8 @@ def read_ruler(film):
             for line, text in zip(ruler.iter(SVG + "path"), ruler.iter(SVG + "text"))}
 
 
-def points(path):
-    numbers = [Fraction(each) for each in re.findall(r"-?[\d.]+", path.get("d"))]
+def points(curve):
+    numbers = [Fraction(each) for each in re.findall(r"-?[\d.]+", curve)]
     return list(zip(numbers[0::2], numbers[1::2]))
 
 
@@ -133,7 +133,7 @@ def painted(element, tooltip=None):
 def check_outlier(child):
     """Whoever has an outlier has one halo, on its tip, and nothing else is painted over that."""
     shapes = list(painted(child))
-    tips = {tooltip: points(shape)[-1] for shape, tooltip in shapes
+    tips = {tooltip: points(shape.get("d"))[-1] for shape, tooltip in shapes
             if shape.tag == SVG + "path" and (tooltip or "").startswith("line ")}
     halos = [at for at, (shape, _) in enumerate(shapes) if shape.get("href") == "#halo"]
     if len(tips) < 5:
@@ -169,10 +169,11 @@ def check_hairs(child, values, ruler):
     drawn = []
     for hair in hairdo:
         value = Fraction(title(hair).split(": ")[1])
-        xs, ys = zip(*points(hair))
+        [curve] = {path.get("d") for path in hair.iter(SVG + "path")}
+        xs, ys = zip(*points(curve))
 
         # The tip and the ruler's mark are each drawn to a hundredth of a pixel.
-        assert abs(crown - value * pixels_per_unit - ys[-1]) < 0.03, (value, hair.get("d"), ruler)
+        assert abs(crown - value * pixels_per_unit - ys[-1]) < 0.03, (value, curve, ruler)
         assert all(0 < head_x + x < 480 for x in xs) and all(0 < y < 680 for y in ys)
         drawn.append(value)
     assert sorted(drawn) == sorted(values)
