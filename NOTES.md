@@ -41,6 +41,8 @@
   interquartile range. If there's no other card, the single highest reading gets one, unless it's tied.
 - An outlier is one reading, of five or more, whose gap from the rest is over twice the interquartile
   range and at least a twelfth of the scale.
+- An outlier is a bold, wavy strand with a halo. If it's the shortest hair on its head, it has a pale
+  edge too. One that ends at the crown, or just above it, curls in from the temple.
 - Tiers each have about a fifth of the group or more, and at least three readings. Their gap is at
   least a twelfth of the scale, and much wider than either tier's own spread and gaps.
 - A flat top has five or more readings, which are all zero or differ by under a quarter of their size.

@@ -2,8 +2,9 @@
 
 Charts a CSV table as an SVG strip of silent film. Each group is a child who has just come off a
 plastic slide. Each row is one hair, and the height of its tip is its value. A steady group wears a
-flat top, a divided one gets two tiers, an outlier reaches for the bunting, and negative values droop
-below the crown. Title cards gasp at the findings, and the credits count the unreadable rows.
+flat top, a divided one gets two tiers, an outlier is one wavy strand with a halo, in front of all the
+rest, and negative values droop below the crown. Title cards gasp at the findings, and the credits count
+the unreadable rows.
 
     stet build
     tmp/main samples/slide.csv --value kilovolts --group day --out tmp/week.svg
@@ -46,9 +47,11 @@ Splitting the file into rows and groups, reading numbers and rounding them to le
 are noticed and whose card the other shapes go on, the bulges, giving every scene the same scale, and
 everything that turns tips and findings into SVG and words.
 
-test/read_back.py tries the whole program on 550 made-up tables. It parses each film, measures
+test/read_back.py tries the whole program on 700 made-up tables. It parses each film, measures
 every tip against the drawn ruler, checks the credits, and checks each sentence on the findings' cards
-in exact fractions, as well as who gets the droop card. It also tries names that look like markup.
+in exact fractions, as well as who gets the droop card. It checks that each outlier has its halo and
+its tooltip, that nothing is painted over them, and that its strand stands out from longer hair without
+hiding a tip. It also tries names that look like markup.
 
 The other tests cover the hairdos' shapes, damaged and huge tables, and that `--out` never overwrites
 the table. Overflow and indexes are checked at run time wherever they aren't proved.

@@ -1,14 +1,19 @@
 // Draws each hair as a curve from the scalp to its tip. The head's middle is at x = 0.
 import markup
 import random
+import vectors { Vec2, vec2 }
 import ./cast { Child, Reading }
 import ./hairdo { Tip }
-import ./ink { black, exact, point }
+import ./ink { black, cream, exact, point }
 import ./scale { pixel }
 import ./sparks
 
 const head_radius = 48.0
 const strand_width = 2.4
+const edge_width = 8.0  // of the strand together with its pale edge
+const shortest_upright = 44.0
+
+type Point = Vec2<F64>
 
 // `outlier` is the position of the hair that's drawn as a magnificent strand, if there is one.
 pub fn draw(child: Child, tips: [Tip], outlier: Size?, crown_y: Int) -> Html {
@@ -30,9 +35,7 @@ pub fn draw(child: Child, tips: [Tip], outlier: Size?, crown_y: Int) -> Html {
 
   // The strand comes last, so that no other hair can cover it.
   if outlier is some(at) {
-    (reading, tip) = (child.readings[at], tips[at])
-    curve = if reading.level < 0 { drooping(tip, crown, edit rng) } else { magnificent(tip, crown) }
-    hairs.add(strand(reading, tip, ended(curve, tip)))
+    hairs.add(strand(child.readings[at], tips[at], tips, crown_y))
   }
 
   """
@@ -42,10 +45,21 @@ pub fn draw(child: Child, tips: [Tip], outlier: Size?, crown_y: Int) -> Html {
 }
 
 // The halo shares the strand's tooltip, since the pointer can't find the dot on a tip.
-fn strand(reading: Reading, tip: Tip, path: Str) -> Html {
+fn strand(reading: Reading, tip: Tip, tips: [Tip], crown_y: Int) -> Html {
+  path = ended(magnificent(tip, F64(crown_y) / F64(pixel), reading.level < 0), tip)
+
+  // The shortest hair has only dark hair behind it, and needs a pale edge to be seen. A longer one
+  // gets clear by itself, and its edge would hide the tips that it passes.
+  is_shortest = tips.all(other => (other.y - crown_y).abs() >= (tip.y - crown_y).abs())
+  edge: Html = if is_shortest {
+    "<path d=\"{path}\" stroke=\"{cream}\" stroke-width=\"{edge_width}\"/>"
+  } else {
+    ""
+  }
+
   """
     <g class="strand" stroke-opacity="1" marker-end="none">{tooltip(reading)}
-    {sparks.halo(tip)}<path d="{path}" stroke-width="{strand_width}" marker-end="url(#tip)"/>
+    {edge}{sparks.halo(tip)}<path d="{path}" stroke-width="{strand_width}" marker-end="url(#tip)"/>
     </g>\n
     """
 }
@@ -88,25 +102,48 @@ fn rising(tip: Tip, crown: F64, edit rng: random.Rng) -> Text {
   ].join(" ")
 }
 
-// Returns a path that lacks only its last point. The hair snakes up in waves that swell and then
-// fade.
-fn magnificent(tip: Tip, crown: F64) -> Text {
+// Returns a path that lacks only its last point. The hair snakes along an arc, in waves that swell
+// and then fade.
+fn magnificent(tip: Tip, crown: F64, is_drooping: Bool) -> Text {
   (x, y) = tip.in_pixels()
-  root_y = crown + 8.0
-  waves = ((root_y - y) / 36.0).to_int_clamped(1, 12)
-  var path = "M{point(0.0, root_y)}"
+  end = vec2(x, y)
+  (start, bend) = strand_arc(end, crown, is_drooping)
+  waves = (((bend - start).length() + (end - bend).length()) / 36.0).to_int_clamped(1, 12)
+  var path = "M"
   for wave in 0..waves {
-    if wave > 0 {
-      start = F64(wave) / F64(waves)
-      path.add(" {point(x * start, root_y + (y - root_y) * start)}")
-    }
-
+    (from, _) = along_arc(start, bend, end, F64(wave) / F64(waves))
     middle = (F64(wave) + 0.5) / F64(waves)
     swing = (if wave % 2 == 0 { 1.0 } else { -1.0 }) * 150.0 * middle * middle * (1.0 - middle)
-    path.add(" Q{point(x * middle + swing, root_y + (y - root_y) * middle)}")
+    (on_arc, heading) = along_arc(start, bend, end, middle)
+    crest = on_arc + heading.perpendicular() * swing
+    if wave > 0 { path.add(" ") }
+    path.add("{point(from.x, from.y)} Q{point(crest.x, crest.y)}")
   }
 
   path
+}
+
+// Returns the strand's root, and the point that it bends toward on the way to its tip.
+fn strand_arc(tip: Point, crown: F64, is_drooping: Bool) -> (Point, Point) {
+  side = if tip.x < 0.0 { -1.0 } else { 1.0 }
+  if is_drooping {
+    clearance = min((tip.y - crown) * 0.2, 45.0)  // This takes it around the ear and the collar.
+    return (vec2(side * 18.0, crown + 8.0), vec2(tip.x + side * clearance, crown - 8.0))
+  }
+
+  // Straight up, a short strand would be all halo, so it curls in from the temple.
+  if crown - tip.y < shortest_upright {
+    return (vec2(side * 43.0, crown + 36.0), vec2(side * 72.0, tip.y - 4.0))
+  }
+
+  scalp = vec2(0.0, crown + 8.0)
+  (scalp, scalp.mix(tip, 0.5))
+}
+
+// Returns the point that's the fraction `t` along a quadratic curve, and the direction there.
+fn along_arc(start: Point, bend: Point, end: Point, t: F64) -> (Point, Point) {
+  (behind, ahead) = (start.mix(bend, t), bend.mix(end, t))
+  (behind.mix(ahead, t), (ahead - behind).normalize_or_zero())
 }
 
 // Returns a path that lacks only its last point. The hair slips off the side of the head and falls.

@@ -20,6 +20,7 @@ DRAWING_TAGS = """svg title defs g use path rect circle ellipse text marker patt
     radialGradient stop""".split()
 UNREADABLE = ["", "n/a", "NaN", "inf", "1,5", "12 volts"]
 SCALE_HEIGHT = 530  # From the bunting to the floor, in pixels.
+HALO_RADIUS = 24
 
 
 def count(text):
@@ -130,7 +131,31 @@ def painted(element, tooltip=None):
         yield element, tooltip
 
 
-def check_outlier(child):
+def trace(curve):
+    """Returns points all along a path that's made of quadratic curves."""
+    knots = [(float(x), float(y)) for x, y in points(curve)]
+    assert curve.count("Q") * 2 + 1 == len(knots)
+    return [tuple((1 - t) ** 2 * a + 2 * t * (1 - t) * b + t * t * c for a, b, c in zip(*knots[at:at + 3]))
+            for at in range(0, len(knots) - 1, 2) for t in (step / 16 for step in range(17))]
+
+
+def check_strand(paths, other_tips, crown):
+    """A strand shows beyond its halo. It has a pale edge among longer hair, and that hides no tip."""
+    *edges, strand = paths
+    line = trace(strand.get("d"))
+    assert max(math.dist(each, line[-1]) for each in line) > 1.5 * HALO_RADIUS, "a strand is all halo"
+
+    height = line[-1][1] - crown
+    if any(abs(y - crown) > abs(height) and (y - crown) * height >= 0 for _, y in other_tips):
+        assert [edge.get("stroke") for edge in edges] == ["#f6ecd2"], "a strand is dark on dark"
+    for edge in edges:
+        width = float(edge.get("stroke-width"))
+        assert width > 2 * float(strand.get("stroke-width"))
+        assert all(math.dist(each, tip) > width for tip in other_tips for each in line)
+    assert all(math.dist(line[-1], tip) > HALO_RADIUS for tip in other_tips)
+
+
+def check_outlier(child, crown):
     """Whoever has an outlier has one halo, on its tip, and nothing else is painted over that."""
     shapes = list(painted(child))
     tips = {tooltip: points(shape.get("d"))[-1] for shape, tooltip in shapes
@@ -156,6 +181,8 @@ def check_outlier(child):
     assert gaps[tips[lone][1]] > max(widest, bar) - rounding
     center = map(Fraction, re.findall(r"-?[\d.]+", halo.get("transform")))
     assert math.dist(center, tips[lone]) < rounding
+    check_strand([shape for shape, tooltip in shapes if tooltip == lone and shape is not halo],
+                 [(float(x), float(y)) for each, (x, y) in tips.items() if each != lone], crown)
 
     value, other = (Fraction(each.split(": ")[1]) for each in (lone, min(tips.keys() - {lone})))
     outliers_seen.add(((value > 0) - (value < 0), value > other))
@@ -205,7 +232,7 @@ def check(rows):
         for child in of_class(frame, "child"):
             names.append(title(of_class(child, "placard")[0]))
             check_hairs(child, groups[names[-1]], ruler)
-            check_outlier(child)
+            check_outlier(child, ruler[0])
             while cards:
                 if check_card(cards.pop(), names[-1], groups).startswith("Oh, what a droop"):
                     droops.append(names[-1])
