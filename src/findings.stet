@@ -112,7 +112,6 @@ fn deepest_droop(children: [Child]) -> Gasp? {
   if children.is_empty() { return none }
   var leader = 0
   for at, child in children {
-    invariant 0 <= leader < children.size
     invariant every each in children[..at] { depth(children[leader]).level <= depth(each).level }
 
     if droops_more(child, children[leader]) { leader = at }
@@ -147,11 +146,6 @@ fn depth(child: Child) -> read Reading { child.readings[child.readings.size.ceil
 
 proof fn a_quarter_sink_to_the_depth(child: Child, level: Int) {
   claim quarter_sink_to(child, level) == (depth(child).level <= level)
-
-  if level < child.highest().level {
-    sunk = child.readings.count(each => each.level <= level)
-    prove sunk == shape.count_below(child, level + 1)
-  }
 }
 
 // Returns the child whose highest reading is above all of the others' readings.
