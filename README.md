@@ -44,7 +44,7 @@ The proofs are about *levels*: the table's numbers, rounded to the twelfth digit
 
 ## What's only tested
 Splitting the file into rows and groups, reading numbers and rounding them to levels, which findings
-are noticed and whose card the other shapes go on, the bulges, giving every scene the same scale, and
+are noticed and who gets the other cards, the bulges, giving every scene the same scale, and
 everything that turns tips and findings into SVG and words.
 
 test/read_back.py tries the whole program on 700 made-up tables. It parses each film, measures
