@@ -28,6 +28,8 @@
 - A row with a number but no group is readable, and is a hair on an unnamed child.
 - Unreadable rows also get one line on standard error. A table with no readable row still gets its
   titles and credits.
+- `--out` is refused if it's the table's own file, by any name. A pipe doesn't say which file fed it, so
+  a piped table also rules out any file that has its header as a line.
 - The film is cut into even lengths that lie one under another. A large `--across` gives one strip.
 - Children appear in the order that their groups first do. A name is cut at 48 columns, and its
   placard's tooltip has all of it.

@@ -50,24 +50,45 @@ fn run(options: Options) {
   }
 }
 
+// Returns the table, unless --out would overwrite it.
 fn read_input(options: Options) -> List<u8> {
-  if options.file.path() is some(source) {
-    refuse_to_overwrite(io.stat(source), options.out)
-    return io.reader(source).read_all()
+  (input, source) = read_source(options.file)
+  if options.out is some(file) and holds_the_table(file.path(), input, source) {
+    fail Failure { exit: :bad_request, message: "--out would overwrite the table" }
   }
 
-  // After `< file`, standard input is a file that --out could name too.
-  redirected = io.open_stdin() else return io.read_stdin()
-  refuse_to_overwrite(redirected.stat(), options.out)
-  redirected.read_all()
+  input
 }
 
-fn refuse_to_overwrite(input: io.Stat?, out: cli.File?) {
-  if input is some(source) and out is some(file) and io.stat(file.path()) is some(target) {
-    if source.is_same_file(target) {
-      fail Failure { exit: :bad_request, message: "--out would overwrite the table" }
-    }
+// Returns the table's bytes, and what they were read from, if that's known.
+fn read_source(file: cli.FileOrDash) -> (List<u8>, io.Stat?) {
+  if file.path() is some(path) { return (io.reader(path).read_all(), io.stat(path)) }
+
+  // After `< file`, standard input is a file that --out could name too.
+  redirected = io.open_stdin() else return (io.read_stdin(), none)
+  (redirected.read_all(), redirected.stat())
+}
+
+fn holds_the_table(out: Path, input: [u8], source: io.Stat?) -> Bool {
+  target = io.stat(out) else return false
+  if source is some(known) and known.is_same_file(target) { return true }
+  if source?.kind == :file or target.kind is not :file { return false }
+
+  // A pipe doesn't say which file fed it, and may carry only some of the rows. The header tells.
+  header = first_line(input) else return false
+  var has_header = false
+  io.reader(out).each_line(line => if line == header { has_header = true })
+  has_header
+}
+
+// Returns the first line that isn't empty, as `each_line` would give it.
+fn first_line(input: [u8]) -> [u8]? {
+  for piece in (input.strip_prefix("\u{feff}") else input).split('\n') {
+    line = piece.strip_suffix("\r") else piece
+    if not line.is_empty() { return line }
   }
+
+  none
 }
 
 fn explain(problem: Problem) -> Text {

@@ -50,3 +50,24 @@ test "the table is never overwritten" with scenarios {
     expect read_file("in.csv") == small_table
   })
 }
+
+test "nor is a table that was piped in, whole or in part" with scenarios {
+  with_tool(() => {
+    saved = each(small_table, "Week 1\r\nday,volts\r\nMon,1\r\n", "\u{feff}{small_table}")
+    piped = each(small_table, "day,volts\r\nMon,1", "\u{feff}\n\n{small_table}")
+    write_file("in.csv", saved)
+    expect run_command("- -v volts -g day -o in.csv", input: piped)
+      == refusal(2, "--out would overwrite the table")
+    expect read_file("in.csv") == saved
+  })
+}
+
+test "any other file is replaced" with scenarios {
+  with_tool(() => {
+    film = run_command("in.csv -v volts -g day").stdout
+    write_file("old", each("", "day,amps\nMon,1\n", run_command("in.csv -v volts -g volts").stdout))
+    expect run_command("{each("-", "in.csv")} -v volts -g day -o old", input: small_table)
+      == CommandResult {}
+    expect read_file("old") == film
+  })
+}

@@ -28,7 +28,22 @@ cmp out film.svg
 ln -s in.csv link.csv
 expect_exit 2 "$PROGRAM" in.csv --value volts --group day --out link.csv
 expect_exit 2 "$PROGRAM" - --value volts --group day --out in.csv < in.csv
+ln in.csv twin.csv
+expect_exit 2 "$PROGRAM" in.csv --value volts --group day --out twin.csv
+
+# In each of these, the program can't ask which file its input is.
+cat in.csv | expect_exit 2 "$PROGRAM" - --value volts --group day --out in.csv
+cat in.csv | expect_exit 2 "$PROGRAM" /dev/stdin --value volts --group day --out in.csv
+expect_text err 'would overwrite the table'
+expect_exit 2 "$PROGRAM" - --value volts --group day --out in.csv <> in.csv
 expect_text in.csv 'Tue,2'
+
+{ echo 'Week 1'; cat in.csv; } > titled.csv
+{ read -r _; expect_exit 2 "$PROGRAM" - --value volts --group day --out titled.csv; } < titled.csv
+expect_text titled.csv 'Tue,2'
+
+# An output that's a pipe is written to, and never searched for the table.
+cat in.csv | "$PROGRAM" - --value volts --group day --out /dev/stdout | cmp - film.svg
 
 expect_exit 2 "$PROGRAM" missing --value volts --group day
 expect_text err 'no such file or folder'
