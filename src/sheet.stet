@@ -39,7 +39,7 @@ data Layout { value: Size, group: Size, width: Size } where value < width and gr
 
 const separators: List<csv.Separator> = [',', ';', '\t', '|']
 
-// How much of a table is looked at to tell which separator it uses.
+// How much of a table is looked at to guess which separator it uses.
 const separator_sample_bytes = 1 << 16
 
 pub fn Sheet.read(input: [u8], columns: Columns) -> Sheet {
@@ -62,16 +62,16 @@ pub fn Sheet.read(input: [u8], columns: Columns) -> Sheet {
 // The header decides, so that no damaged row can change how the others are read. If no separator
 // gives it both columns, a guess makes for the most helpful complaint.
 fn find_separator(input: [u8], columns: Columns) -> csv.Separator {
-  sample = input.first_items(separator_sample_bytes).utf8_lossy()
+  text = input.utf8_lossy()
   for separator in separators {
-    var reader = csv.reader(sample, separator)
+    var reader = csv.reader(text, separator)
     has_header = reader.next() catch _ { continue }
     if not has_header { break }
     _ = find_layout(reader.row, columns) catch _ { continue }
     return separator
   }
 
-  csv.guess_separator(sample)
+  csv.guess_separator(text.first_bytes(separator_sample_bytes))
 }
 
 // Passes on each record's first line number, its cells, and what's wrong with it, if anything.

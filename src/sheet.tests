@@ -24,6 +24,16 @@ expect summary("g,v") == ""
 expect summary("g,v\na\t1\nb\t2\nc\t3\n") == "cell_count@2 cell_count@3 cell_count@4"
 expect summary("\u{feff}weight, kg;g;v\n1,5;a;2\n") == "a=2"
 
+test "the header decides the separator, however late it ends" {
+  expect summary("{"a, b, c;".repeat(9000)}g;v\n{";".repeat(9000)}a;1\n") == "a=1"
+  expect summary("{"\n".repeat(70_000)}g;v\na;1\n") == "a=1"
+}
+
+// Both a semicolon and a bar give this header its columns.
+expect summary("g;v;|g|v\na;1;|b|2\n") == "a=1"
+expect summary("g|v\na|1\n") == "a=1"
+expect summary("g,v\na,1\nA,2\n") == "a=1 A=2"
+
 expect read("\n\n") fails Problem.empty
 expect read("g,x\n") fails Problem.no_column("v", ["g", "x"])
 expect read("g,v,v\n") fails Problem.repeated_column("v")
