@@ -1,5 +1,6 @@
-// Finds what's remarkable about one child's readings. Each function's claims are what a card may
-// say of its result, and the rest of the function decides whether that's worth a gasp.
+// Finds what's remarkable about one child's readings. Each function claims what a card may say of
+// its result, and when it has one. The spec functions spell out the thresholds of NOTES.md for
+// themselves, so that a slip in the code can't move both.
 //
 // `span` is how many levels the picture has room for. A shape that's too small to see isn't
 // reported.
@@ -16,6 +17,8 @@ pub data Tiers { lower: Size, upper: Size, gap: Int }
 // Returns the one reading that's far above or far below all the others.
 pub fn strand(child: Child, span: Int) -> Strand? {
   claim if result is some(found) { stands_alone(child.readings, found) }
+  claim (result is not none) == has_outlier(child.readings, span)
+  claim if result is some(found) { is_at_the_wider_end(child.readings, found) }
 
   readings = child.readings
   if readings.size < fewest_for_a_shape { return none }
@@ -40,6 +43,24 @@ pub spec fn stands_alone(readings: [Reading], found: Strand) -> Bool {
         }
     }
   }
+}
+
+pub spec fn has_outlier(readings: [Reading], span: Int) -> Bool {
+  readings.size >= 5
+    and end_gap(readings) > 2 * interquartile_range(readings)
+    and end_gap(readings) * 12 >= span
+}
+
+// The wider of the gaps beside the lowest and the highest reading.
+pub spec fn end_gap(readings: [Reading]) -> Int {
+  max(distance(readings, 0, 1), distance(readings, readings.size - 2, readings.size - 1))
+}
+
+// A tie goes to the upper end.
+pub spec fn is_at_the_wider_end(readings: [Reading], found: Strand) -> Bool {
+  last = readings.size - 1
+  found.gap == end_gap(readings)
+    and found.lone == if distance(readings, last - 1, last) == found.gap { last } else { 0 }
 }
 
 // Returns two large, tight clusters with a wide gap between them. An empty gap is best, but one
@@ -97,11 +118,10 @@ fn tiers_with(child: Child, span: Int, strays: Size) -> Tiers? {
 // The second test keeps another child's giant outlier from making everyone else look steady.
 pub fn flat_top(child: Child, span: Int) -> Int? {
   claim if result is some(range) {
-    range * 16 <= span and every each in child.readings {
-      child.lowest().level <= each.level <= child.highest().level
-        and each.level - child.lowest().level <= range
-    }
+    range == full_range(child.readings) and fits_in_a_sixteenth(child.readings, span)
   }
+
+  claim (result is not none) == is_steady(child.readings, span)
 
   (low, high) = (child.lowest().level, child.highest().level)
   if child.readings.size < fewest_for_a_shape or (high - low) * 16 > span { return none }
@@ -109,6 +129,18 @@ pub fn flat_top(child: Child, span: Int) -> Int? {
   // Rounding to levels may hide up to one level of the range, except at zero.
   is_all_zero = low == 0 and high == 0
   if is_all_zero or (high - low + 1) * 4 <= min(low.abs(), high.abs()) { high - low } else { none }
+}
+
+pub spec fn fits_in_a_sixteenth(readings: [Reading], span: Int) -> Bool {
+  every one in readings {
+    every other in readings { (one.level - other.level) * 16 <= span }
+  }
+}
+
+pub spec fn is_steady(readings: [Reading], span: Int) -> Bool {
+  is_all_zero = every each in readings { each.level == 0 }
+  is_close = every each in readings { (full_range(readings) + 1) * 4 <= each.level.abs() }
+  readings.size >= 5 and full_range(readings) * 16 <= span and (is_all_zero or is_close)
 }
 
 // Returns how many readings are negative, if at least a quarter are.
@@ -131,6 +163,7 @@ pub fn count_below(child: Child, level: Int) -> Size {
 // Returns the distance between the quartiles of readings that are in order.
 pub fn middle_half(readings: [Reading]) -> Int {
   require readings.size > 0
+  claim result == interquartile_range(readings)
 
   quarter = readings.size / 4
   readings[readings.size - 1 - quarter].level - readings[quarter].level
@@ -143,3 +176,15 @@ fn widest_gap(readings: [Reading]) -> Int {
 }
 
 fn gap_before(readings: [Reading], at: Size) -> Int { readings[at].level - readings[at - 1].level }
+
+// How far the reading at `high` is above the one at `low`, or 0 if there aren't two such readings.
+spec fn distance(readings: [Reading], low: Int, high: Int) -> Int {
+  if 0 <= low <= high < readings.size { readings[high].level - readings[low].level } else { 0 }
+}
+
+pub spec fn full_range(readings: [Reading]) -> Int { distance(readings, 0, readings.size - 1) }
+
+// The range that's left when a quarter of the readings, rounded down, are dropped from each end.
+pub spec fn interquartile_range(readings: [Reading]) -> Int {
+  distance(readings, readings.size / 4, readings.size - 1 - readings.size / 4)
+}

@@ -41,3 +41,29 @@ expect shapes(["-1 0 1 2"]) == "droop 1"
 expect shapes(["-0 0 1 2"]) == ""
 expect shapes(["-1e-40 0 1 2"]) == "droop 1"
 expect shapes(["-1 0 1 2 3"]) == ""
+
+// The second group makes the scale exactly 240 tall, so a twelfth is 20 and a sixteenth is 15.
+fn on_fixed_scale(values: Str) -> Text { shapes([values, "-120 120"]) }
+
+test "an outlier is over twice the interquartile range, and a twelfth of the scale, from the rest" {
+  expect on_fixed_scale("0 10 20 30 70.001") == "strand 70.001"
+  expect on_fixed_scale("0 10 20 30 70") == ""
+  expect on_fixed_scale("0 0 0 0 20") == "strand 20"
+  expect on_fixed_scale("0 0 0 0 19.999") == ""
+  expect on_fixed_scale("0 0 0 99") == ""
+}
+
+test "of two lone readings, the outlier is the further, or else the upper" {
+  expect on_fixed_scale("9.999 50 50 50 90") == "strand 9.999"
+  expect on_fixed_scale("10 50 50 50 90") == "strand 90"
+}
+
+test "a flat top is five readings, within a quarter of their size and a sixteenth of the scale" {
+  expect on_fixed_scale("40 42 45 48 49.999") == "flat"
+  expect on_fixed_scale("40 42 45 48 50") == ""
+  expect on_fixed_scale("-40 -42 -45 -48 -49.999") == "flat, droop 5"
+  expect on_fixed_scale("-40 -42 -45 -48 -50") == "droop 5"
+  expect on_fixed_scale("100 104 108 112 115") == "flat"
+  expect on_fixed_scale("100 104 108 112 115.001") == ""
+  expect on_fixed_scale("50 50 50 50") == ""
+}
