@@ -66,7 +66,22 @@ pub spec fn is_at_the_wider_end(readings: [Reading], found: Strand) -> Bool {
 // Returns two large, tight clusters with a wide gap between them. An empty gap is best, but one
 // reading in twenty may stray into it.
 pub fn tiers(child: Child, span: Int) -> Tiers? {
-  claim if result is some(found) { is_divided(child.readings, found) }
+  spec readings = child.readings
+  claim if result is some(found) {
+    is_divided(readings, found) and is_striking(readings, found, span)
+  }
+
+  // An empty gap between two tiers is never missed.
+  claim every at in 0..readings.size {
+    if are_tiers(readings, at, at, span) {
+      result is some(found) and found.lower == at and found.upper == readings.size - at
+    }
+  }
+
+  // Nor is one with strays in it, unless another with as many is as wide.
+  claim every at in 0..readings.size {
+    if is_sole_divide(readings, at, readings.size / 20, span) { result is not none }
+  }
 
   tiers_with(child, span, 0) else tiers_with(child, span, child.readings.size / 20)
 }
@@ -86,17 +101,59 @@ pub spec fn is_divided(readings: [Reading], found: Tiers) -> Bool {
     }
 }
 
+pub spec fn is_striking(readings: [Reading], found: Tiers, span: Int) -> Bool {
+  are_tiers(readings, found.lower, readings.size - found.upper, span)
+    and found.gap == distance(readings, found.lower - 1, readings.size - found.upper)
+}
+
+// The readings before `lower_end`, and those from `upper_start` on, are fit to be called tiers.
+spec fn are_tiers(readings: [Reading], lower_end: Int, upper_start: Int, span: Int) -> Bool {
+  gap = distance(readings, lower_end - 1, upper_start)
+  gap > 0
+    and gap * 12 >= span
+    and is_tier(readings, 0, lower_end, gap)
+    and is_tier(readings, upper_start, readings.size, gap)
+}
+
+spec fn is_tier(readings: [Reading], start: Int, end: Int, gap: Int) -> Bool {
+  0 <= start
+    and end <= readings.size
+    and end - start >= max(3, readings.size / 5)
+    and gap * 2 >= 3 * interquartile_range(readings[start..end])
+    and every at in start + 1..end { gap >= 2 * distance(readings, at - 1, at) }
+}
+
+// There are tiers around the `strays` readings from `at` on, and no other such gap is as wide.
+spec fn is_sole_divide(readings: [Reading], at: Int, strays: Int, span: Int) -> Bool {
+  are_tiers(readings, at, at + strays, span)
+    and distance(readings, at - 1, at) > 0
+    and distance(readings, at + strays - 1, at + strays) > 0
+    and every other in 1..readings.size - strays {
+      other == at
+        or distance(readings, other - 1, other + strays) < distance(readings, at - 1, at + strays)
+    }
+}
+
 fn tiers_with(child: Child, span: Int, strays: Size) -> Tiers? {
   require strays * 20 <= child.readings.size
   claim if result is some(found) { is_divided(child.readings, found) }
+  claim if result is some(found) { is_striking(child.readings, found, span) }
+  claim every at in 0..child.readings.size {
+    if is_sole_divide(child.readings, at, strays, span) {
+      result is some(found)
+        and found.lower == at
+        and found.upper == child.readings.size - at - strays
+    }
+  }
 
   readings = child.readings
   smallest_tier = max(3, readings.size / 5)
   var start = 0, gap = 0
-  for at in smallest_tier..=readings.size - smallest_tier - strays {
+  for at in smallest_tier..readings.size - smallest_tier - strays + 1 {
     invariant gap == 0
-      or (1 <= start < readings.size - strays
+      or (smallest_tier <= start <= readings.size - smallest_tier - strays
         and gap == readings[start + strays].level - readings[start - 1].level)
+    invariant every each in smallest_tier..at { distance(readings, each - 1, each + strays) <= gap }
 
     width = readings[at + strays].level - readings[at - 1].level
     if width > gap { (start, gap) = (at, width) }
@@ -170,6 +227,9 @@ pub fn middle_half(readings: [Reading]) -> Int {
 }
 
 fn widest_gap(readings: [Reading]) -> Int {
+  claim every at in 1..readings.size { distance(readings, at - 1, at) <= result }
+  claim result == 0 or any at in 1..readings.size { distance(readings, at - 1, at) == result }
+
   var widest = 0
   for at in 1..readings.size { widest = max(widest, gap_before(readings, at)) }
   widest

@@ -67,3 +67,25 @@ test "a flat top is five readings, within a quarter of their size and a sixteent
   expect on_fixed_scale("100 104 108 112 115.001") == ""
   expect on_fixed_scale("50 50 50 50") == ""
 }
+
+test "a tier has a fifth of its group, and at least three readings" {
+  expect shapes(["{"10 ".repeat(20)}{"90 ".repeat(80)}"]) == "tiers 20+80"
+  expect shapes(["{"10 ".repeat(19)}{"90 ".repeat(81)}"]) == ""
+  expect shapes(["{"10 ".repeat(80)}{"90 ".repeat(20)}"]) == "tiers 80+20"
+  expect shapes(["{"10 ".repeat(81)}{"90 ".repeat(19)}"]) == ""
+  expect shapes(["10 10 90 90 90 90"]) == ""
+}
+
+test "the gap between tiers is a twelfth of the scale, and wide beside their spread and gaps" {
+  expect on_fixed_scale("0 0 0 20 20 20") == "tiers 3+3"
+  expect on_fixed_scale("0 0 0 19.999 20 20") == ""
+  expect on_fixed_scale("0 10 20 50 50 50") == "tiers 3+3"
+  expect on_fixed_scale("0 10 20 49.999 50 50") == ""
+  expect on_fixed_scale("0 0 0 40 40 40 40 60") == "tiers 3+5"
+  expect on_fixed_scale("0 0 0 40 40 40 40 60.001") == ""
+}
+
+test "one reading in twenty may stray between the tiers" {
+  expect shapes(["{"10 ".repeat(19)} 40 60 {"90 ".repeat(19)}"]) == "tiers 19+19"
+  expect shapes(["{"10 ".repeat(19)} 40 60 {"90 ".repeat(18)}"]) == ""
+}
