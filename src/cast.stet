@@ -46,5 +46,14 @@ fn Child.of(name: Str, rows: [Row], power: Int) -> Child {
   Child { name, readings }
 }
 
-pub fn Child.lowest(self) -> read Reading { @readings[0] }
-pub fn Child.highest(self) -> read Reading { @readings[@readings.size - 1] }
+pub fn Child.lowest(self) -> read Reading {
+  claim @readings.has(result) and every each in @readings { result.level <= each.level }
+
+  @readings[0]
+}
+
+pub fn Child.highest(self) -> read Reading {
+  claim @readings.has(result) and every each in @readings { each.level <= result.level }
+
+  @readings[@readings.size - 1]
+}

@@ -66,6 +66,16 @@ proof fn most_reach_the_low_median(child: Child, level: Int) {
   prove below == shape.count_below(child, level)
 }
 
+// Its median leads each of the others by over a quarter of its own interquartile range. Of two
+// middle readings, the one that makes the lead smaller counts.
+spec fn leads_clearly(children: [Child], winner: Int) -> Bool {
+  children.size >= 2 and 0 <= winner < children.size and every at, child in children {
+    (own, others) = (children[winner].readings, child.readings)
+    lead = own[(own.size - 1) / 2].level - others[others.size / 2].level
+    at == winner or lead * 4 > shape.interquartile_range(own)
+  }
+}
+
 // Returns the child whose median is clearly the highest, if there are others to compare it with.
 pub fn towering(children: [Child]) -> Size? {
   claim if result is some(winner) {
@@ -73,6 +83,8 @@ pub fn towering(children: [Child]) -> Size? {
       most_reach(child, low_median(children[winner]).level) == (at == winner)
     }
   }
+
+  claim every at in 0..children.size { (result == at) == leads_clearly(children, at) }
 
   if children.size < 2 { return none }
   leader = try children.find_max_by(child => low_median(child).level)
@@ -148,12 +160,17 @@ proof fn a_quarter_sink_to_the_depth(child: Child, level: Int) {
   claim quarter_sink_to(child, level) == (depth(child).level <= level)
 }
 
+spec fn holds_the_record(children: [Child], winner: Int) -> Bool {
+  children.size >= 2 and 0 <= winner < children.size and every at, child in children {
+    at == winner or every each in child.readings { each.level < children[winner].highest().level }
+  }
+}
+
 // Returns the child whose highest reading is above all of the others' readings.
 pub fn record_holder(children: [Child]) -> Size? {
-  claim if result is some(winner) {
-    children.size >= 2 and winner < children.size and every at, child in children {
-      at == winner or every each in child.readings { each.level < children[winner].highest().level }
-    }
+  claim if result is some(winner) { holds_the_record(children, winner) }
+  claim every at in 0..children.size {
+    if holds_the_record(children, at) { result == at }
   }
 
   if children.size < 2 { return none }

@@ -19,6 +19,13 @@ expect found(["5", "5.0"]) == []
 expect found(["10 50 99", "10 51 90"]) == [(0, :record)]
 expect found(["5 5", "0 100"]) == [(1, :record)]
 
+test "a median has to lead by over a quarter of its own group's interquartile range" {
+  expect found(["39.999", "30 50 70"]) == [(1, :towering)]
+  expect found(["40", "30 50 70"]) == [(1, :record)]
+  expect found(["1", "30 50 70", "40"]) == [(1, :record)]
+  expect found(["0 49 99", "50"]) == [(1, :towering)]  // The other's spread doesn't count.
+}
+
 test "a kind of finding goes to the child who shows it best" {
   expect found(["1 2 3 4 50", "1 2 3 4 99"]) is [(1, :strand(Strand { lone: 4, nearest: 3, .. }))]
   expect found(["-1 5 9", "-2 -1 5 6 7"]) == [(1, :droop(2))]
