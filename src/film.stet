@@ -16,7 +16,7 @@ pub fn shoot(sheet: Sheet, columns: Columns, most_across: Across) -> Text {
   var frames: List<Html> = [card.draw(wording.opening(columns)), card.draw(wording.legend(columns))]
   for at, child in cast.children {
     for gasp in gasps {
-      if gasp.child == at { frames.push(card.draw(wording.gasp(child, gasp.finding))) }
+      if gasp.child == at { frames.push(card.draw(wording.gasp(cast.children, gasp))) }
     }
 
     frames.push(stage.scene(child, at))

@@ -7,8 +7,25 @@ pub type Finding = towering | record | strand(Strand) | tiers(Tiers) | flat_top 
 // `child` is a position in the cast.
 pub data Gasp { child: Size, finding: Finding }
 
+// What the card says is true of the child that it names.
+pub spec fn is_true(children: [Child], gasp: Gasp) -> Bool {
+  gasp.child < children.size and {
+    readings = children[gasp.child].readings
+    match gasp.finding {
+      :towering => towers_alone(children, gasp.child)
+      :record => holds_the_record(children, gasp.child)
+      :strand(found) => shape.stands_alone(readings, found)
+      :tiers(found) => shape.is_divided(readings, found)
+      :flat_top => shape.is_steady(readings)
+      :droop(count) =>
+        count == readings.count(each => each.level < 0) and count * 4 >= readings.size
+    }
+  }
+}
+
 // Gives each kind of finding to the one child who shows it best, so that no card is repeated.
 pub fn gasps(children: [Child], span: Int) -> List<Gasp> {
+  claim every gasp in result { is_true(children, gasp) }
   claim every gasp in result {
     if gasp.finding is :droop(_) { droops_deepest(children, gasp.child) }
   }
@@ -66,6 +83,12 @@ proof fn most_reach_the_low_median(child: Child, level: Int) {
   prove below == shape.count_below(child, level)
 }
 
+spec fn towers_alone(children: [Child], winner: Int) -> Bool {
+  children.size >= 2 and 0 <= winner < children.size and every at, child in children {
+    most_reach(child, low_median(children[winner]).level) == (at == winner)
+  }
+}
+
 // Its median leads each of the others by over a quarter of its own interquartile range. Of two
 // middle readings, the one that makes the lead smaller counts.
 spec fn leads_clearly(children: [Child], winner: Int) -> Bool {
@@ -78,12 +101,7 @@ spec fn leads_clearly(children: [Child], winner: Int) -> Bool {
 
 // Returns the child whose median is clearly the highest, if there are others to compare it with.
 pub fn towering(children: [Child]) -> Size? {
-  claim if result is some(winner) {
-    children.size >= 2 and winner < children.size and every at, child in children {
-      most_reach(child, low_median(children[winner]).level) == (at == winner)
-    }
-  }
-
+  claim if result is some(winner) { towers_alone(children, winner) }
   claim every at in 0..children.size { (result == at) == leads_clearly(children, at) }
 
   if children.size < 2 { return none }

@@ -178,7 +178,7 @@ pub fn flat_top(child: Child, span: Int) -> Int? {
     range == full_range(child.readings) and fits_in_a_sixteenth(child.readings, span)
   }
 
-  claim (result is not none) == is_steady(child.readings, span)
+  claim (result is not none) == has_flat_top(child.readings, span)
 
   (low, high) = (child.lowest().level, child.highest().level)
   if child.readings.size < fewest_for_a_shape or (high - low) * 16 > span { return none }
@@ -188,16 +188,20 @@ pub fn flat_top(child: Child, span: Int) -> Int? {
   if is_all_zero or (high - low + 1) * 4 <= min(low.abs(), high.abs()) { high - low } else { none }
 }
 
-pub spec fn fits_in_a_sixteenth(readings: [Reading], span: Int) -> Bool {
+spec fn fits_in_a_sixteenth(readings: [Reading], span: Int) -> Bool {
   every one in readings {
     every other in readings { (one.level - other.level) * 16 <= span }
   }
 }
 
-pub spec fn is_steady(readings: [Reading], span: Int) -> Bool {
+pub spec fn has_flat_top(readings: [Reading], span: Int) -> Bool {
+  is_steady(readings) and full_range(readings) * 16 <= span
+}
+
+pub spec fn is_steady(readings: [Reading]) -> Bool {
   is_all_zero = every each in readings { each.level == 0 }
   is_close = every each in readings { (full_range(readings) + 1) * 4 <= each.level.abs() }
-  readings.size >= 5 and full_range(readings) * 16 <= span and (is_all_zero or is_close)
+  readings.size >= 5 and (is_all_zero or is_close)
 }
 
 // Returns how many readings are negative, if at least a quarter are.

@@ -2,7 +2,7 @@
 // written.
 import ./card { Passage }
 import ./cast { Child }
-import ./findings { Finding }
+import ./findings { Gasp }
 import ./ink { label }
 import ./shape { Strand, Tiers }
 import ./sheet { Columns, Flaw, Sheet }
@@ -56,7 +56,11 @@ fn line_list(lines: [Int]) -> Text {
   "{if lines.size == 1 { "line" } else { "lines" }} {first_few}{if lines.size > 3 { ", …" } else { "" }}"
 }
 
-pub fn gasp(child: Child, finding: Finding) -> List<Passage> {
+pub fn gasp(children: [Child], chosen: Gasp) -> List<Passage> {
+  proved require findings.is_true(children, chosen)
+
+  child = children[chosen.child]
+  finding = chosen.finding
   (lead_in, evidence) = match finding {
     :towering => ("And then came", towering(child))
     :record => ("Hats off to", record(child))

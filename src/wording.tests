@@ -5,7 +5,7 @@ import ./scale { Scale }
 fn cards(groups: [Text]) -> List<Text> {
   children = cast_of(groups).children
   found = findings.gasps(children, Scale.fitting(children).span)
-  found.map(each => card.transcript(gasp(children[each.child], each.finding)))
+  found.map(each => card.transcript(gasp(children, each)))
 }
 
 expect cards(["1 2 3", "7 8.0 9 10"])
