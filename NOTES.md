@@ -37,17 +37,22 @@
   sits on the same pile of cushions.
 - Drooping hair is parted to clear the face, so its bulge shows in how thick the two bunches are.
 - A busier head is wider, but not in proportion, so that a small group still shows its shape.
-- Each kind of finding gets at most one card, just before the child who shows it best. A table with
-  nothing remarkable gets none. A child's face reacts to its shape, with or without a card.
+- Each kind of finding gets at most one card, just before the child who shows it best. That's the
+  widest gap for an outlier or tiers, the smallest range for a flat top, and the earlier child on a tie.
+  A table with nothing remarkable gets none. A child's face reacts to its shape, with or without a card.
 - "And then came…" needs a median that leads all the others by over a quarter of its own group's
-  interquartile range. If there's no other card, the single highest reading gets one, unless it's tied.
+  interquartile range. Of two middle readings, the one that makes the lead smaller counts. If there's no
+  other card, the single highest reading gets one, unless another group ties with it.
+- An interquartile range is what's left when a quarter of the readings, rounded down, go from each end.
 - An outlier is one reading, of five or more, whose gap from the rest is over twice the interquartile
   range and at least a twelfth of the scale.
 - An outlier is a bold, wavy strand with a halo. If it's the shortest hair on its head, it has a pale
   edge too. One that ends at the crown, or just above it, curls in from the temple.
-- Tiers each have about a fifth of the group or more, and at least three readings. Their gap is at
-  least a twelfth of the scale, and much wider than either tier's own spread and gaps.
-- A flat top has five or more readings, which are all zero or differ by under a quarter of their size.
+- Tiers each have a fifth of the group or more, rounded down, and at least three readings. Their gap is
+  at least a twelfth of the scale, one and a half times either tier's interquartile range, and twice any
+  gap inside a tier. If no empty gap will do, one reading in twenty may stray into it.
+- A flat top has five or more readings, which fit in a sixteenth of the scale, and are all zero or
+  differ by under a quarter of the smallest one's size.
 - A group droops if at least a quarter of its readings are negative. Its depth is the lowest value that
   at least a quarter of its readings are at or below. The droop card goes to the lowest depth, compared
   exactly, then to the larger share of negative readings, and then to the earlier child.

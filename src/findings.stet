@@ -26,19 +26,30 @@ pub spec fn is_true(children: [Child], gasp: Gasp) -> Bool {
 // Gives each kind of finding to the one child who shows it best, so that no card is repeated.
 pub fn gasps(children: [Child], span: Int) -> List<Gasp> {
   claim every gasp in result { is_true(children, gasp) }
-  claim every gasp in result {
-    if gasp.finding is :droop(_) { droops_deepest(children, gasp.child) }
+  claim every gasp in result { is_best_of_its_kind(children, span, gasp) }
+
+  // Each kind that some child shows gets one card. A record gets one only if nothing else does.
+  claim every i, gasp in result {
+    every j in 0..i { kind_of(result[j].finding) != kind_of(gasp.finding) }
+  }
+
+  claim has_card(result, :towering) == any at in 0..children.size { leads_clearly(children, at) }
+  claim has_card(result, :strand) == any each in children { shape.has_outlier(each.readings, span) }
+  claim has_card(result, :tiers) == any each in children { shape.tiers(each, span) is not none }
+  claim has_card(result, :flat_top)
+    == any each in children { shape.has_flat_top(each.readings, span) }
+  claim has_card(result, :droop) == any each in children { quarter_sink_to(each, -1) }
+  claim if has_card(result, :record) { result.size == 1 }
+  claim every at in 0..children.size {
+    if holds_the_record(children, at) { result.size > 0 }
   }
 
   var found = List<Gasp>()
   if towering(children) is some(child) { found.push(Gasp { child, finding: :towering }) }
   candidates = [
-    best(
-      children,
-      child => shape.strand(child, span).map(each => (each.gap, Finding.strand(each))),
-    ),
-    best(children, child => shape.tiers(child, span).map(each => (each.gap, Finding.tiers(each)))),
-    best(children, child => shape.flat_top(child, span).map(range => (-range, Finding.flat_top))),
+    loneliest_strand(children, span),
+    widest_tiers(children, span),
+    flattest_top(children, span),
     deepest_droop(children),
   ]
   found.append(candidates.filter_map(each => each))
@@ -49,6 +60,87 @@ pub fn gasps(children: [Child], span: Int) -> List<Gasp> {
   found
 }
 
+spec fn is_best_of_its_kind(children: [Child], span: Int, gasp: Gasp) -> Bool {
+  match gasp.finding {
+    :towering => leads_clearly(children, gasp.child)
+    :record => holds_the_record(children, gasp.child)
+    :droop(_) => droops_deepest(children, gasp.child)
+    :strand(_) | :tiers(_) | :flat_top =>
+      scores_best(children, span, kind_of(gasp.finding), gasp.child)
+  }
+}
+
+// The winner has that shape, no other child scores more for it, and no earlier one as much.
+spec fn scores_best(children: [Child], span: Int, kind: Kind, winner: Int) -> Bool {
+  0 <= winner < children.size
+    and score_of(children[winner], span, kind) is some(top)
+    and every at, child in children {
+      if score_of(child, span, kind) is some(score) {
+        score < top or (score == top and at >= winner)
+      }
+    }
+}
+
+// An outlier or tiers score by the width of the gap, and a flat top by how thin it is.
+spec fn score_of(child: Child, span: Int, kind: Kind) -> Int? {
+  match kind {
+    :strand if shape.has_outlier(child.readings, span) => shape.end_gap(child.readings)
+    :tiers if shape.tiers(child, span) is some(found) => found.gap
+    :flat_top if shape.has_flat_top(child.readings, span) => -shape.full_range(child.readings)
+    else => none
+  }
+}
+
+spec type Kind = towering | record | strand | tiers | flat_top | droop
+
+spec fn kind_of(finding: Finding) -> Kind {
+  match finding {
+    :towering => :towering
+    :record => :record
+    :strand(_) => :strand
+    :tiers(_) => :tiers
+    :flat_top => :flat_top
+    :droop(_) => :droop
+  }
+}
+
+spec fn has_card(found: [Gasp], kind: Kind) -> Bool {
+  any gasp in found { kind_of(gasp.finding) == kind }
+}
+
+fn loneliest_strand(children: [Child], span: Int) -> Gasp? {
+  claim (result is not none) == any each in children { shape.has_outlier(each.readings, span) }
+  claim if result is some(gasp) {
+    kind_of(gasp.finding) == :strand
+      and is_true(children, gasp)
+      and scores_best(children, span, :strand, gasp.child)
+  }
+
+  best(children, child => shape.strand(child, span).map(each => (each.gap, Finding.strand(each))))
+}
+
+fn widest_tiers(children: [Child], span: Int) -> Gasp? {
+  claim (result is not none) == any each in children { shape.tiers(each, span) is not none }
+  claim if result is some(gasp) {
+    kind_of(gasp.finding) == :tiers
+      and is_true(children, gasp)
+      and scores_best(children, span, :tiers, gasp.child)
+  }
+
+  best(children, child => shape.tiers(child, span).map(each => (each.gap, Finding.tiers(each))))
+}
+
+fn flattest_top(children: [Child], span: Int) -> Gasp? {
+  claim (result is not none) == any each in children { shape.has_flat_top(each.readings, span) }
+  claim if result is some(gasp) {
+    kind_of(gasp.finding) == :flat_top
+      and is_true(children, gasp)
+      and scores_best(children, span, :flat_top, gasp.child)
+  }
+
+  best(children, child => shape.flat_top(child, span).map(range => (-range, Finding.flat_top)))
+}
+
 // `judge` gives a score and a finding. The first of the highest scores wins.
 fn best(children: [Child], judge: fn(Child) -> (Int, Finding)?) -> Gasp? {
   claim if result is some(gasp) {
@@ -57,9 +149,26 @@ fn best(children: [Child], judge: fn(Child) -> (Int, Finding)?) -> Gasp? {
       and finding == gasp.finding
   }
 
-  var leader: Gasp? = none, top_score = Int.min_value()
+  claim (result is none) == every child in children { judge(child) is none }
+  claim if result is some(gasp) and judge(children[gasp.child]) is some((top, _)) {
+    every at, child in children {
+      if judge(child) is some((score, _)) { score < top or (score == top and at >= gasp.child) }
+    }
+  }
+
+  var leader: Gasp? = none, top_score = 0
   for at, child in children {
-    if judge(child) is some((score, finding)) and score > top_score {
+    invariant if leader is some(gasp) {
+      gasp.child < at and judge(children[gasp.child]) == (top_score, gasp.finding)
+    }
+
+    invariant every i in 0..at {
+      if judge(children[i]) is some((score, _)) {
+        leader is some(gasp) and (score < top_score or (score == top_score and i >= gasp.child))
+      }
+    }
+
+    if judge(child) is some((score, finding)) and (leader is none or score > top_score) {
       (leader, top_score) = (Gasp { child: at, finding }, score)
     }
   }
@@ -136,6 +245,7 @@ spec fn droops_deepest(children: [Child], winner: Int) -> Bool {
 
 // Of children who droop alike, the first gets the card.
 fn deepest_droop(children: [Child]) -> Gasp? {
+  claim if result is some(gasp) { kind_of(gasp.finding) == :droop and is_true(children, gasp) }
   claim if result is some(gasp) { droops_deepest(children, gasp.child) }
   claim (result is not none) == any child in children { quarter_sink_to(child, -1) }
 

@@ -32,6 +32,15 @@ test "a kind of finding goes to the child who shows it best" {
   expect found(["49 50 50 50 51", "50 50 50 50 50"]) == [(1, :flat_top)]
 }
 
+test "the tiers card goes to the widest gap" {
+  expect found(["5 5 5 50 50 50", "1 1 1 50 50 50"]) is [(1, :tiers(_))]
+}
+
+test "of children who show a shape equally well, the first gets the card" {
+  values = each("1 2 3 4 99", "1 1 1 50 50 50", "50 50 50 50 50")
+  expect found(["0", values, values]) is [(1, _)]
+}
+
 test "one child can have two cards" {
   expect found(["1 2 3", "50 50 50 50 50"]) == [(1, :towering), (1, :flat_top)]
 }
