@@ -16,15 +16,41 @@ pub data Cast { children: List<Child>, power: Int }
 pub fn Cast.of(sheet: Sheet) -> Cast {
   claim result.children.sum(child => child.readings.size) + sheet.unreadable.size == sheet.row_count
 
+  // Each group becomes one child, in the same order, with its own name and its own rows.
+  claim result.children.size == sheet.groups.size and every at, group in sheet.groups.entry_list() {
+    is_made_of(result.children[at], group.key, group.value)
+  }
+
+  // All the levels are on one grid.
+  claim every child in result.children {
+    every each in child.readings {
+      is_within(each.number, result.power + 12) and each.level == each.number.level(result.power)
+    }
+  }
+
   power = level_power(sheet)
   Cast { children: sheet.groups.map((name, rows) => Child.of(name, rows, power)), power }
 }
 
+spec fn is_made_of(child: Child, name: Str, rows: [Row]) -> Bool {
+  child.name == name and is_permutation(child.readings.map(row_of), rows)
+}
+
+spec fn row_of(reading: Reading) -> Row { Row { number: reading.number, line: reading.line } }
+
 // Picks the finest grid that holds the table's largest number.
 fn level_power(sheet: Sheet) -> Int {
+  claim every _, rows in sheet.groups { are_within(rows, result + 12) }
+
   var largest: Int? = none
   for _, rows in sheet.groups {
-    for row in rows {
+    invariant every name, done in sheet.groups { _rest.has(name) or are_within(done, largest) }
+
+    spec before = largest
+    for at, row in rows {
+      invariant are_within(rows[..at], largest)
+      invariant if before is some(earlier) { largest is some(now) and now >= earlier }
+
       if row.number.sign == 0 { continue }
       largest = max(largest else row.number.magnitude, row.number.magnitude)
     }
@@ -33,16 +59,31 @@ fn level_power(sheet: Sheet) -> Int {
   if largest is some(magnitude) { magnitude - level_digits } else { 0 }
 }
 
+spec fn are_within(rows: [Row], magnitude: Int?) -> Bool {
+  every row in rows { is_within(row.number, magnitude) }
+}
+
+spec fn is_within(value: Number, magnitude: Int?) -> Bool {
+  value.sign == 0 or (magnitude is some(most) and value.magnitude <= most)
+}
+
 fn Child.of(name: Str, rows: [Row], power: Int) -> Child {
-  claim result.readings.size == rows.size
+  claim result.readings.size == rows.size and is_made_of(result, name, rows)
+  claim every each in result.readings {
+    is_within(each.number, power + 12) and each.level == each.number.level(power)
+  }
 
   var readings = rows.map(row => {
     Reading { level: row.number.level(power), number: row.number, line: row.line }
   })
 
+  spec unsorted = readings
+  prove unsorted.map(row_of) == rows
+
   // The second sort is stable, so numbers that share a level stay in their exact order.
   readings.sort_with((a, b) => a.number.is_below(b.number))
   readings.sort_by(reading => reading.level)
+  proof permutation_map(readings, unsorted, row_of)
   Child { name, readings }
 }
 

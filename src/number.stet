@@ -23,6 +23,8 @@ pub type Number {
 
 // Reads text such as "12", "-.5" or "1.2e-7".
 pub fn Number.read(text: Str) -> Number? {
+  claim if result is some(number) { number.written == text }
+
   parts = try decimal.split(text)
   if parts.exponent.abs() == saturated_exponent { return none }
   (digits, last_power) = parts.significant()

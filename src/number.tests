@@ -25,6 +25,27 @@ test "order and levels agree with whole hundredths" (a: i32, b: i32) {
   expect first.level(0) == Int(a).sign() * Int(a).abs().ceil_div(100)
 }
 
+type Places = Int where 0 <= it <= 18
+
+// The proofs are about levels, and the cards quote numbers. This is what ties the two together.
+test "order and levels agree with exact arithmetic" (
+  a: Int,
+  b: Int,
+  a_places: Places,
+  b_places: Places,
+) {
+  (first, second) = (number("{a}e-{a_places}"), number(decimal.text(b, b_places)))
+  (exact_a, exact_b) = (i128(a) * 10.pow(18 - a_places), i128(b) * 10.pow(18 - b_places))
+  expect first.is_below(second) == (exact_a < exact_b)
+
+  power = max(max(first.magnitude, second.magnitude) - level_digits, -18)
+  var unit: i128 = 1
+  for _ in -18..power { unit *= 10 }
+  for (level, exact) in [(first.level(power), exact_a), (second.level(power), exact_b)] {
+    expect level == (if exact < 0 { exact - unit + 1 } else { exact + unit - 1 }) / unit
+  }
+}
+
 expect number("1e-400").level(0) == 1
 expect number("-1e-400").level(0) == -1
 expect number("999999999999.9").level(0) == max_level

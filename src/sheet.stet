@@ -126,6 +126,20 @@ fn find_column(header: [Text], name: Str) -> Size {
 fn Sheet.add(edit self, cells: [Text], layout: Layout, line: Int) {
   claim @row_count == old @row_count + 1
 
+  // A row with a number joins its own group and no other, and any other row is set aside.
+  spec cell = if cells.size == layout.width { unicode.trim(cells[layout.value]) } else { "" }
+  claim if not cell.is_empty() and Number.read(cell) is some(value) {
+    name = unicode.trim(cells[layout.group])
+    @unreadable == old @unreadable
+      and @groups.get(name) == ((old @groups).get(name) else []) + [Row { number: value, line }]
+      and every other: Text {
+        other == name or @groups.get(other) == (old @groups).get(other)
+      }
+  } else {
+    identical(@groups, old @groups)
+      and @unreadable.map(row => row.line) == (old @unreadable).map(row => row.line) + [line]
+  }
+
   // A row of the wrong length may have a value that was split at a comma, as in 1,200.
   if cells.size != layout.width { return @set_aside(:cell_count, line) }
   text = unicode.trim(cells[layout.value])
