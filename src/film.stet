@@ -10,6 +10,9 @@ import ./wording
 
 // Returns the film as an SVG file.
 pub fn shoot(sheet: Sheet, columns: Columns, most_across: Across) -> Text {
+  // There's one stage, so all the scenes share its scale and its ruler.
+  claim Stage.of.calls.size == 1
+
   cast = Cast.of(sheet)
   stage = Stage.of(cast)
   gasps = findings.gasps(cast.children, stage.scale.span)

@@ -3,9 +3,9 @@ import markup
 import random
 import vectors { Vec2, vec2 }
 import ./cast { Child, Reading }
-import ./hairdo { Tip }
+import ./hairdo { Tip, is_true_to }
 import ./ink { black, cream, exact, point }
-import ./scale { pixel }
+import ./scale { Scale, pixel }
 import ./sparks
 
 const head_radius = 48.0
@@ -16,9 +16,11 @@ const shortest_upright = 44.0
 type Point = Vec2<F64>
 
 // `outlier` is the position of the hair that's drawn as a magnificent strand, if there is one.
-pub fn draw(child: Child, tips: [Tip], outlier: Size?, crown_y: Int) -> Html {
+pub fn draw(child: Child, tips: [Tip], outlier: Size?, scale: Scale) -> Html {
+  proved require is_true_to(tips, child, scale)
+
   var rng = random.new(tips.size), hairs: Html = ""
-  crown = F64(crown_y) / F64(pixel)
+  crown = F64(scale.crown_y) / F64(pixel)
   for i, tip in tips {
     if outlier == i { continue }
     reading = child.readings[i]
@@ -35,7 +37,7 @@ pub fn draw(child: Child, tips: [Tip], outlier: Size?, crown_y: Int) -> Html {
 
   // The strand comes last, so that no other hair can cover it.
   if outlier is some(at) {
-    hairs.add(strand(child.readings[at], tips[at], tips, crown_y))
+    hairs.add(strand(child.readings[at], tips[at], tips, scale.crown_y))
   }
 
   """

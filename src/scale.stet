@@ -23,11 +23,21 @@ pub type Scale {
   claim @low <= 0 <= @high and @span >= 1
   claim bunting_y <= @crown_y - rise(@high, @span) and @crown_y - rise(@low, @span) <= floor_y
 
+  // No room is wasted. With one level less, the whole range, the rising hair or the drooping hair
+  // wouldn't fit.
+  claim @span == max(@high - @low, 1)
+    or @high * full_height > (@span - 1) * (resting_crown_y - bunting_y)
+    or -@low * full_height > (@span - 1) * (floor_y - highest_crown_y)
+
+pub spec fn has_room(scale: Scale, child: Child) -> Bool {
+  every reading in child.readings { scale.low <= reading.level <= scale.high }
+}
+
 // Returns the largest scale that has room for every reading.
 pub fn Scale.fitting(children: [Child]) -> Scale {
-  claim every child in children {
-    every reading in child.readings { result.low <= reading.level <= result.high }
-  }
+  claim every child in children { has_room(result, child) }
+  claim result.low == 0 or any child in children { child.lowest().level == result.low }
+  claim result.high == 0 or any child in children { child.highest().level == result.high }
 
   var low: Level = 0, high: Level = 0
   for child in children {

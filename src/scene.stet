@@ -6,7 +6,7 @@ import ./hairdo
 import ./ink { black, brown, cream, exact, frame_width }
 import ./number { level_text }
 import ./portrait
-import ./scale { Scale, pixel }
+import ./scale { Scale, bunting_y, floor_y, has_room, pixel }
 import ./scenery
 import ./shape
 import ./sparks
@@ -17,6 +17,8 @@ const head_x = 264
 pub type Stage { pub readonly scale: Scale, peak_charge: F64, ruler: Html }
 
 pub fn Stage.of(cast: Cast) -> Stage {
+  claim every child in cast.children { has_room(result.scale, child) }
+
   scale = Scale.fitting(cast.children)
   peak_charge = hairdo.peak_charge(cast.children, scale)
   Stage { scale, peak_charge, ruler: ruler(scale, cast.power) }
@@ -38,6 +40,15 @@ pub fn Stage.definitions(self) -> Html {
 
 // `place` is the child's position in the cast.
 pub fn Stage.scene(self, child: Child, place: Size) -> Html {
+  proved require has_room(@scale, child)
+
+  // The hair is this child's, on the stage's scale, and every tip is in the frame.
+  claim before hair.draw(whose, drawn, _, used) {
+    identical(whose, child) and used == @scale and every tip in drawn {
+      0 < head_x * pixel + tip.x < frame_width * pixel and bunting_y <= tip.y <= floor_y
+    }
+  }
+
   face = portrait.face(child, @scale.span, place)
   outlier = shape.strand(child, @scale.span)?.lone
   tips = hairdo.tips(child, @scale, @peak_charge)
@@ -47,7 +58,7 @@ pub fn Stage.scene(self, child: Child, place: Size) -> Html {
     {portrait.draw(face, place, @scale.crown_y)}
     {placard(child)}
     {sparks.draw(tips, outlier)}
-    {hair.draw(child, tips, outlier, @scale.crown_y)}
+    {hair.draw(child, tips, outlier, @scale)}
     </g>
     """
 }
