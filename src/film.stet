@@ -8,8 +8,8 @@ import ./sheet { Columns, Sheet }
 import ./strip { Across }
 import ./wording
 
-// Returns the film as an SVG file.
-pub fn shoot(sheet: Sheet, columns: Columns, most_across: Across) -> Text {
+// Returns the film as an SVG file. It uses no port, so the same sheet always gives the same film.
+pub fn shoot(sheet: Sheet, columns: Columns, most_across: Across) -> Text uses nothing {
   // There's one stage, so all the scenes share its scale and its ruler.
   claim Stage.of.calls.size == 1
 

@@ -29,6 +29,13 @@ table Exit    | code: u8 {
 
 data Failure { exit: Exit, message: Text }
 
+// The film is all that's ever written, and never to a file that was found to hold the table.
+claim never uses files except [files.read, io.save_or_print]
+
+claim before io.save_or_print(out, _) {
+  if out is some(path) { last holds_the_table(out: path) returned false }
+}
+
 fn run(options: Options) {
   columns = Columns { value: options.value, group: options.group }
   input = read_input(options) catch io.Error(e) {

@@ -42,7 +42,7 @@ const separators: List<csv.Separator> = [',', ';', '\t', '|']
 // How much of a table is looked at to guess which separator it uses.
 const separator_sample_bytes = 1 << 16
 
-pub fn Sheet.read(input: [u8], columns: Columns) -> Sheet {
+pub fn Sheet.read(input: [u8], columns: Columns) -> Sheet uses nothing {
   var sheet = Sheet {}, layout: Layout? = none
   each_record(input, find_separator(input, columns), (line, cells, error) => {
     if layout is not some(known) {
