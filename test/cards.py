@@ -1,0 +1,82 @@
+"""Holds a film's cards against its table, in exact fractions, for read_back.py."""
+import collections
+import re
+from fractions import Fraction
+
+from viewer import SVG
+
+
+def count(text):
+    return int(text.replace(",", ""))
+
+
+# Each sentence that a card may say, and when it's true of a group's values and the other groups'.
+def most_reach(values, bar):
+    return 2 * sum(value >= Fraction(bar) for value in values) > len(values)
+
+
+def stands_alone(own, sign, lone, others, nearest):
+    *rest, extreme = sorted(sign * value for value in own)
+    return (extreme == sign * Fraction(lone) and len(rest) == count(others)
+            and max(rest) == sign * Fraction(nearest) < extreme)
+
+
+def is_divided(own, lower, low, upper, high, strays):
+    low, high = Fraction(low), Fraction(high)
+    return (low < high and sum(value <= low for value in own) == count(lower)
+            and sum(value >= high for value in own) == count(upper)
+            and sum(low < value < high for value in own) == count(strays or "0"))
+
+
+SENTENCES = {
+    r"Most of its (\S+) readings are (\S+) or more\. No other group can say the same\.":
+        lambda own, others, n, bar: len(own) == count(n) and most_reach(own, bar)
+        and not any(most_reach(other, bar) for other in others),
+    r"Its only reading is (\S+)\. No other group has most of its readings that high\.":
+        lambda own, others, bar: own == [Fraction(bar)]
+        and not any(most_reach(other, bar) for other in others),
+    r"Its highest reading is (\S+)\. No other group gets that high\.":
+        lambda own, others, top: max(own) == Fraction(top) > max(map(max, others)),
+    r"One lone reading soars to (\S+)\. None of its other (\S+) is above (\S+)\.":
+        lambda own, _, *said: stands_alone(own, 1, *said),
+    r"One lone reading sinks to (\S+)\. None of its other (\S+) is below (\S+)\.":
+        lambda own, _, *said: stands_alone(own, -1, *said),
+    r"(\S+) of its readings are (\S+) or less, and (\S+) are (\S+) or more\. "
+    r"(?:Not one|Only (\S+)) lies? between\.":
+        lambda own, _, *said: is_divided(own, *said),
+    r"All (\S+) of its readings are exactly (\S+)\.":
+        lambda own, _, n, value: own == [Fraction(value)] * count(n),
+    r"All (\S+) of its readings lie from (\S+) to (\S+)\.":
+        lambda own, _, n, low, high:
+        (len(own), min(own), max(own)) == (count(n), Fraction(low), Fraction(high)),
+    r"(\S+) of its (\S+) readings (?:is|are) below zero\. The lowest is (\S+)\.":
+        lambda own, _, below, n, low: (sum(value < 0 for value in own), len(own), min(own))
+        == (count(below), count(n), Fraction(low)),
+    r"Its only reading is below zero, at (\S+)\.":
+        lambda own, _, value: own == [Fraction(value)] and own[0] < 0,
+}
+heard = collections.Counter()
+
+
+def check_card(card, name, groups):
+    own, others = groups[name], [values for other, values in groups.items() if other != name]
+    said = " ".join(text.text for text in card.iter(SVG + "text"))
+    for pattern, is_true in SENTENCES.items():
+        if match := re.fullmatch(r".* (\S+)[!?] " + pattern, said):
+            assert match[1] == name and is_true(own, others, *match.groups()[1:]), (said, groups)
+            heard[pattern] += 1
+            return said
+    raise AssertionError(f"a card says something unknown: {said}")
+
+
+def deepest_droop(groups):
+    """Returns a list of the one name that's due the droop card, or an empty list."""
+    def share(name, is_counted):
+        return Fraction(sum(map(is_counted, groups[name])), len(groups[name]))
+
+    def depth(name):
+        return min(bar for bar in groups[name] if share(name, lambda value: value <= bar) >= 0.25)
+
+    negative = {name: share(name, lambda value: value < 0) for name in groups}
+    drooping = [name for name in groups if negative[name] >= 0.25]
+    return sorted(drooping, key=lambda name: (depth(name), -negative[name]))[:1]
