@@ -3,11 +3,19 @@ import collections
 import re
 from fractions import Fraction
 
-from viewer import SVG
+from viewer import painted_over, part, read
 
 
 def count(text):
     return int(text.replace(",", ""))
+
+
+def read_card(card):
+    """Returns what a card says, having checked that it's lettered in front, from the top down."""
+    lines = part(card, "card", "text")
+    assert all(mark.tag == "text" or "flourish" in mark.part_of for mark in painted_over(card, lines[0]))
+    assert all(above.anchor()[1] + 10 < below.anchor()[1] for above, below in zip(lines, lines[1:]))
+    return " ".join(read(lines, part(card, "card", "rect")[0].fill))
 
 
 # Each sentence that a card may say, and when it's true of a group's values and the other groups'.
@@ -60,7 +68,7 @@ heard = collections.Counter()
 
 def check_card(card, name, groups):
     own, others = groups[name], [values for other, values in groups.items() if other != name]
-    said = " ".join(text.text for text in card.iter(SVG + "text"))
+    said = read_card(card)
     for pattern, is_true in SENTENCES.items():
         if match := re.fullmatch(r".* (\S+)[!?] " + pattern, said):
             assert match[1] == name and is_true(own, others, *match.groups()[1:]), (said, groups)

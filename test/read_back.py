@@ -1,8 +1,8 @@
 #!/usr/bin/env python3
 """Reads finished films back as a viewer would, and holds them against their tables.
 
-It shares nothing with the program: it parses the SVG as XML, measures each tip against the ruler
-that's drawn behind it, and checks each sentence on the cards in exact fractions.
+It shares nothing with the program: viewer.py works out what's painted where, scenes.py measures each
+tip against the ruler behind it, and cards.py checks each sentence on the cards in exact fractions.
 """
 import csv
 import io
@@ -10,15 +10,12 @@ import os
 import random
 import re
 import subprocess
-import xml.etree.ElementTree as ET
 from fractions import Fraction
 
-from cards import SENTENCES, check_card, count, deepest_droop, heard
+from cards import SENTENCES, check_card, count, deepest_droop, heard, read_card
 from scenes import check_hairs, check_outlier, outliers_seen, read_ruler
-from viewer import SVG, of_class, title
+from viewer import frames, part
 
-DRAWING_TAGS = """svg title defs g use path rect circle ellipse text marker pattern clipPath
-    radialGradient stop""".split()
 UNREADABLE = ["", "n/a", "NaN", "inf", "1,5", "12 volts"]
 
 
@@ -27,11 +24,7 @@ def shoot(rows):
     csv.writer(table).writerows([("g", "v")] + rows)
     command = [os.environ["PROGRAM"], "-", "--value", "v", "--group", "g"]
     done = subprocess.run(command, input=table.getvalue().encode(), capture_output=True, check=True)
-    film = ET.fromstring(done.stdout)
-    assert {each.tag for each in film.iter()} <= {SVG + tag for tag in DRAWING_TAGS}
-    ids = {"#" + each.get("id", "") for each in film.iter()}
-    assert all(each.get("href") in ids for each in film.iter(SVG + "use"))
-    return film
+    return frames(done.stdout)
 
 
 def check(rows):
@@ -40,22 +33,24 @@ def check(rows):
         if cell not in UNREADABLE:
             groups.setdefault(name, []).append(Fraction(cell))
 
-    film = shoot(rows)
-    ruler, names, cards, droops = read_ruler(film), [], [], []
-    _opening, _legend, *story, credits = of_class(film, "frame")
+    names, cards, droops = [], [], []
+    _opening, _legend, *story, credits = shoot(rows)
     for frame in story:
-        cards += of_class(frame, "card")
-        for child in of_class(frame, "child"):
-            names.append(title(of_class(child, "placard")[0]))
-            check_hairs(child, groups[names[-1]], ruler)
-            check_outlier(child, ruler[0])
-            while cards:
-                if check_card(cards.pop(), names[-1], groups).startswith("Oh, what a droop"):
-                    droops.append(names[-1])
+        if part(frame, "card"):
+            cards.append(frame)
+            continue
+
+        names.append(part(frame, "placard")[0].tooltip)
+        ruler = read_ruler(frame)
+        check_hairs(frame, groups[names[-1]], ruler)
+        check_outlier(frame, ruler[0])
+        while cards:
+            if check_card(cards.pop(), names[-1], groups).startswith("Oh, what a droop"):
+                droops.append(names[-1])
     assert names == list(groups) and not cards
     assert droops == deepest_droop(groups), (droops, groups)
 
-    said = " ".join(text.text for text in credits.iter(SVG + "text"))
+    said = read_card(credits)
     unreadable = re.search(r"(\S+) unreadable row", said)
     assert count(unreadable[1] if unreadable else "0") == sum(cell in UNREADABLE for _, cell in rows)
     assert count(re.search(r"Starring (\S+)", said)[1]) == sum(map(len, groups.values()))
@@ -111,4 +106,4 @@ assert len(outliers_seen) == 6, f"tried only these outliers: {outliers_seen}"
 assert set(heard) == set(SENTENCES), f"never tried: {set(SENTENCES) - set(heard)}"
 
 for hostile in ["</title><script>alert(1)</script>", '"&]]><!--', "\x00\x1b\uffff", "a\nb", "長" * 999]:
-    assert len(of_class(shoot([(hostile, "-1"), ("other", "-2")]), "child")) == 2
+    assert sum(bool(part(frame, "child")) for frame in shoot([(hostile, "-1"), ("other", "-2")])) == 2
