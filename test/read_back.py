@@ -13,7 +13,7 @@ import subprocess
 from fractions import Fraction
 
 from cards import SENTENCES, check_card, count, deepest_droop, heard, read_card
-from scenes import check_hairs, check_outlier, outliers_seen, read_ruler
+from scenes import check_hairs, check_outlier, check_seat, outliers_seen, read_ruler
 from viewer import frames, part
 
 UNREADABLE = ["", "n/a", "NaN", "inf", "1,5", "12 volts"]
@@ -33,7 +33,7 @@ def check(rows):
         if cell not in UNREADABLE:
             groups.setdefault(name, []).append(Fraction(cell))
 
-    names, cards, droops = [], [], []
+    names, cards, droops, scales = [], [], [], []
     _opening, _legend, *story, credits = shoot(rows)
     for frame in story:
         if part(frame, "card"):
@@ -42,12 +42,15 @@ def check(rows):
 
         names.append(part(frame, "placard")[0].tooltip)
         ruler = read_ruler(frame)
+        scales.append({value: round(y - frame[0].clip.top, 2) for value, y in ruler.items()})
+        check_seat(frame, ruler[0])
         check_hairs(frame, groups[names[-1]], ruler)
         check_outlier(frame, ruler[0])
         while cards:
             if check_card(cards.pop(), names[-1], groups).startswith("Oh, what a droop"):
                 droops.append(names[-1])
     assert names == list(groups) and not cards
+    assert all(scale == scales[0] for scale in scales), "the heads don't share a scale"
     assert droops == deepest_droop(groups), (droops, groups)
 
     said = read_card(credits)

@@ -2,10 +2,12 @@
 import math
 from fractions import Fraction
 
-from viewer import painted_over, part, read
+from viewer import painted_over, part, read, stands_out
 
 SCALE_HEIGHT = 530  # From the bunting to the floor, in pixels.
+CHILD_HEIGHT = 182
 HALO_RADIUS = 24
+ROUNDING = 0.03  # A tip and the ruler's marks are each drawn to a hundredth of a pixel.
 outliers_seen = set()  # Each one's sign, and whether it's above the rest.
 
 
@@ -27,11 +29,40 @@ def value_of(tooltip):
     return Fraction(tooltip.split(": ")[1])
 
 
+def true_y(ruler, value):
+    mark = max(ruler, key=abs)
+    return ruler[0] + (float(value / mark) * (ruler[mark] - ruler[0]) if value else 0)
+
+
 def read_ruler(scene):
     """Returns the y of each value that the scene's ruler marks."""
-    labels = read(part(scene, "ruler", "text"), wall_of(scene))
-    return {Fraction(label.replace(",", "")): line.points()[0][1]
-            for label, line in zip(labels, part(scene, "ruler", "path"), strict=True)}
+    wall, ruler = wall_of(scene), {}
+    lines, labels = part(scene, "ruler", "path"), part(scene, "ruler", "text")
+    for line, label, text in zip(lines, labels, read(labels, wall), strict=True):
+        (left, y), (right, right_y) = line.points()
+        assert y == right_y and left < line.clip.left + 20 and right > line.clip.right - 20
+        assert stands_out(line.stroke, wall), "a gridline can't be seen"
+        assert 0 <= y - label.anchor()[1] < 8, "a label isn't on its gridline"
+        assert ruler.setdefault(Fraction(text.replace(",", "")), y) == y
+    assert all(abs(y - true_y(ruler, value)) < ROUNDING for value, y in ruler.items()), ruler
+    assert all({"ruler", "child"} & set(mark.part_of) for mark in painted_over(scene, lines[0]))
+    return ruler
+
+
+def check_seat(scene, crown):
+    """The top of the head is at zero, its hair grows from it, and it sits on the slide's foot."""
+    [head] = part(scene, "head", "circle")
+    center, radius = head.anchor(), head.number("r") * head.zoom
+    assert head.fill and abs(center[1] - radius - head.stroke_width / 2 - crown) < 0.5, "zero isn't the crown"
+    for *_, hair in hairs_of(scene).values():
+        assert math.dist(hair.points()[0], center) <= radius + 1, "a hair has no root"
+    assert math.dist(part(scene, "slide")[0].anchor(), (center[0], crown)) < ROUNDING
+
+    # Cushions fill all the height between the floor and the child.
+    _wall, floor, *cushions = (mark.box() for mark in part(scene, "stage", "rect"))
+    tops = [box.top for box in [floor] + cushions]
+    bottoms = [box.bottom for box in cushions] + [crown + CHILD_HEIGHT]
+    assert all(abs(top - bottom) < ROUNDING for top, bottom in zip(tops, bottoms)), "a child floats"
 
 
 def trace(path):
@@ -88,16 +119,12 @@ def check_outlier(scene, crown):
 
 
 def check_hairs(scene, values, ruler):
-    crown, mark = ruler[0], max(ruler, key=abs)
     drawn = []
     for tooltip, (*edges, hair) in hairs_of(scene).items():
         value, points = value_of(tooltip), hair.points()
         assert len(edges) <= ("strand" in hair.part_of), "a row has two hairs"
         assert all(edge.points() == points for edge in edges)
-
-        # The tip and the ruler's mark are each drawn to a hundredth of a pixel.
-        height = float(value / mark) * (crown - ruler[mark]) if value else 0
-        assert abs(crown - height - points[-1][1]) < 0.03, ("a tip is off", value, points, ruler)
+        assert abs(points[-1][1] - true_y(ruler, value)) < ROUNDING, ("a tip is off", value, points, ruler)
         assert all(hair.clip.holds(point) for point in points), "a hair leaves its frame"
         drawn.append(value)
     assert sorted(drawn) == sorted(values)
