@@ -13,7 +13,7 @@ import subprocess
 from fractions import Fraction
 
 from cards import SENTENCES, check_card, count, deepest_droop, heard, read_card
-from scenes import check_hairs, check_outlier, check_seat, outliers_seen, read_ruler
+from scenes import check_hairs, check_ink, check_outlier, check_seat, outliers_seen, read_ruler
 from viewer import frames, part
 
 UNREADABLE = ["", "n/a", "NaN", "inf", "1,5", "12 volts"]
@@ -45,6 +45,7 @@ def check(rows):
         scales.append({value: round(y - frame[0].clip.top, 2) for value, y in ruler.items()})
         check_seat(frame, ruler[0])
         check_hairs(frame, groups[names[-1]], ruler)
+        check_ink(frame)
         check_outlier(frame, ruler[0])
         while cards:
             if check_card(cards.pop(), names[-1], groups).startswith("Oh, what a droop"):

@@ -112,6 +112,13 @@ def check_outlier(scene, crown):
     assert lone in tips, "pointing at a halo doesn't show its reading"
     assert gaps[tips[lone][1]] > max(widest, bar) - rounding
     assert math.dist(halo.anchor(), tips[lone]) < rounding
+    assert halo.fill and halo.fill > 0.9 and stands_out(halo.stroke, wall_of(scene)), "a halo can't be seen"
+    assert halo.zoom == 1 and halo.style["pointer-events"] != "none"
+
+    # The strand, and then the dot on its tip, are all that's in front of the halo.
+    strand, dot = painted_over(scene, halo)
+    assert strand == hairs[lone][-1] and dot.number("r") * dot.zoom >= 4
+    assert all(strand.stroke_width > 2 * paths[-1].stroke_width for each, paths in hairs.items() if each != lone)
     check_strand(hairs[lone], [tip for each, tip in tips.items() if each != lone], crown)
 
     value, other = value_of(lone), value_of(min(tips.keys() - {lone}))
@@ -128,3 +135,17 @@ def check_hairs(scene, values, ruler):
         assert all(hair.clip.holds(point) for point in points), "a hair leaves its frame"
         drawn.append(value)
     assert sorted(drawn) == sorted(values)
+
+
+def check_ink(scene):
+    """Every hair can be seen and pointed at, and has a dot on its tip. Only hair is in front of it."""
+    hairs, dots, wall = hairs_of(scene), part(scene, "tip"), wall_of(scene)
+    assert [dot.tooltip for dot in dots] == list(hairs), "a tip has no dot, or has two"
+    for dot, (*_, hair) in zip(dots, hairs.values()):
+        assert stands_out(hair.stroke, wall) and stands_out(dot.fill, wall), "a hair can't be seen"
+        assert hair.stroke_width >= (1 if len(hairs) <= 30 else 0.05)
+        assert hair.style["stroke-dasharray"] == "none" and hair.style["pointer-events"] != "none"
+        radius = dot.number("r") * dot.zoom
+        assert radius > 1.5 * hair.stroke_width and math.dist(dot.anchor(), hair.points()[-1]) < 0.001
+        assert dot.clip.holds(dot.anchor(), margin=max(radius, HALO_RADIUS))
+    assert all("hairdo" in mark.part_of for mark in painted_over(scene, part(scene, "hairdo")[0]))
