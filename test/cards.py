@@ -5,9 +5,19 @@ from fractions import Fraction
 
 from viewer import painted_over, part, read
 
+# Cells that make a row unreadable, under what the credits say of them.
+FLAWS = {
+    "with no value": [""],
+    "with no number to be read": ["n/a", "NaN", "inf", "1,5", "12 volts"],
+}
+
 
 def count(text):
     return int(text.replace(",", ""))
+
+
+def counted(size, noun):
+    return f"{size:,} {noun}{'' if size == 1 else 's'}"
 
 
 def read_card(card):
@@ -88,3 +98,16 @@ def deepest_droop(groups):
     negative = {name: share(name, lambda value: value < 0) for name in groups}
     drooping = [name for name in groups if negative[name] >= 0.25]
     return sorted(drooping, key=lambda name: (depth(name), -negative[name]))[:1]
+
+
+def check_credits(card, rows, groups):
+    hairs = sum(map(len, groups.values()))
+    due = [f"The End {counted(len(rows), 'row')} auditioned.",
+           f"Starring {counted(hairs, 'hair')} on {counted(len(groups), 'head')}.",
+           f"Left on the cutting-room floor, {counted(len(rows) - hairs, 'unreadable row')}:"
+           if hairs < len(rows) else "No row was unreadable."]
+    for flaw, cells in FLAWS.items():
+        if lines := [str(line) for line, (_, cell) in enumerate(rows, 2) if cell in cells]:
+            first_few = ", ".join(lines if len(lines) <= 3 else lines[:3] + ["…"])
+            due.append(f"{len(lines):,} {flaw} ({'line' if len(lines) == 1 else 'lines'} {first_few})")
+    assert read_card(card) == " ".join(due), (read_card(card), due)

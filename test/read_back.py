@@ -12,11 +12,11 @@ import re
 import subprocess
 from fractions import Fraction
 
-from cards import SENTENCES, check_card, count, deepest_droop, heard, read_card
-from scenes import check_hairs, check_ink, check_outlier, check_seat, outliers_seen, read_ruler
+from cards import FLAWS, SENTENCES, check_card, check_credits, deepest_droop, heard
+from scenes import check_hairs, check_ink, check_outlier, check_placard, check_seat, outliers_seen, read_ruler
 from viewer import frames, part
 
-UNREADABLE = ["", "n/a", "NaN", "inf", "1,5", "12 volts"]
+UNREADABLE = [cell for cells in FLAWS.values() for cell in cells]
 
 
 def shoot(rows):
@@ -28,10 +28,11 @@ def shoot(rows):
 
 
 def check(rows):
-    groups = {}
-    for name, cell in rows:
+    readable = {}
+    for line, (name, cell) in enumerate(rows, 2):
         if cell not in UNREADABLE:
-            groups.setdefault(name, []).append(Fraction(cell))
+            readable.setdefault(name, []).append((line, cell))
+    groups = {name: [Fraction(cell) for _, cell in own] for name, own in readable.items()}
 
     names, cards, droops, scales = [], [], [], []
     _opening, _legend, *story, credits = shoot(rows)
@@ -44,7 +45,8 @@ def check(rows):
         ruler = read_ruler(frame)
         scales.append({value: round(y - frame[0].clip.top, 2) for value, y in ruler.items()})
         check_seat(frame, ruler[0])
-        check_hairs(frame, groups[names[-1]], ruler)
+        check_placard(frame, names[-1], len(groups[names[-1]]))
+        check_hairs(frame, readable[names[-1]], ruler)
         check_ink(frame)
         check_outlier(frame, ruler[0])
         while cards:
@@ -53,11 +55,7 @@ def check(rows):
     assert names == list(groups) and not cards
     assert all(scale == scales[0] for scale in scales), "the heads don't share a scale"
     assert droops == deepest_droop(groups), (droops, groups)
-
-    said = read_card(credits)
-    unreadable = re.search(r"(\S+) unreadable row", said)
-    assert count(unreadable[1] if unreadable else "0") == sum(cell in UNREADABLE for _, cell in rows)
-    assert count(re.search(r"Starring (\S+)", said)[1]) == sum(map(len, groups.values()))
+    check_credits(credits, rows, groups)
 
 
 def made_up_values(rng):
@@ -100,6 +98,7 @@ def lone_readings(rng):
 
 
 check([])
+check([("a", cell) for cell in UNREADABLE * 3])
 for seed in range(400):
     check(made_up_table(random.Random(seed)))
 for seed in range(150):

@@ -2,6 +2,7 @@
 import math
 from fractions import Fraction
 
+from cards import counted
 from viewer import painted_over, part, read, stands_out
 
 SCALE_HEIGHT = 530  # From the bunting to the floor, in pixels.
@@ -125,16 +126,20 @@ def check_outlier(scene, crown):
     outliers_seen.add(((value > 0) - (value < 0), value > other))
 
 
-def check_hairs(scene, values, ruler):
-    drawn = []
+def check_placard(scene, name, size):
+    ribbon, *lines = part(scene, "placard")
+    assert read(lines, ribbon.fill) == [name, counted(size, "hair")], "a placard is wrong"
+
+
+def check_hairs(scene, rows, ruler):
+    """Each of the group's rows, as a line and a cell, is one hair with its tip at the true height."""
+    assert hairs_of(scene).keys() == {f"line {line}: {cell}" for line, cell in rows}
     for tooltip, (*edges, hair) in hairs_of(scene).items():
         value, points = value_of(tooltip), hair.points()
         assert len(edges) <= ("strand" in hair.part_of), "a row has two hairs"
         assert all(edge.points() == points for edge in edges)
         assert abs(points[-1][1] - true_y(ruler, value)) < ROUNDING, ("a tip is off", value, points, ruler)
         assert all(hair.clip.holds(point) for point in points), "a hair leaves its frame"
-        drawn.append(value)
-    assert sorted(drawn) == sorted(values)
 
 
 def check_ink(scene):
