@@ -48,3 +48,47 @@ test "drooping hair hangs clear of the face, on both sides" {
   expect hairdo.all(tip => tip.x.abs() >= parting * pixel)
   expect hairdo.any(tip => tip.x < 0) and hairdo.any(tip => tip.x > 0)
 }
+
+// How far apart the tips on one side of the head are. `side` is -1 for the left, and 1 for the
+// right.
+fn thickness(part: [Tip], side: Int) -> Int { width(part.filter(tip => tip.x * side > 0)) }
+
+test "drooping hair bulges in two thick bunches where its values crowd" {
+  hairdo = hairdos(["-90 -89 -88 -87 {"-50 ".repeat(40)} -13 -12 -11 -10"])[0]
+  side = each(-1, 1)
+  expect thickness(hairdo[4..44], side) > 80
+  expect thickness(hairdo[..4], side) < 25 and thickness(hairdo[44..], side) < 25
+}
+
+type Height = Int where 1 <= it <= 9
+type Few = Int where 4 <= it <= 20
+type Times = Int where 6 <= it <= 20
+
+test "a hairdo is thickest at its larger crowd" (
+  crowded: Height,
+  sparse: Height,
+  few: Few,
+  times: Times,
+  is_drooping: Bool,
+  neighbors: u8,
+) {
+  if crowded == sparse { return }
+  sign = if is_drooping { -1 } else { 1 }
+  values = "{sign * crowded} ".repeat(few * times) + "{sign * sparse} ".repeat(few)
+  hairdo = hairdos([values, "9 ".repeat(neighbors)])[0]
+  (crowd, rest) = if sign * crowded < sign * sparse {
+    (hairdo[..few * times], hairdo[few * times..])
+  } else {
+    (hairdo[few..], hairdo[..few])
+  }
+
+  for side in [-1, 1] { expect thickness(crowd, side) > 2 * thickness(rest, side) }
+}
+
+test "a crowd fills its bulge, and doesn't pile up at the edge" {
+  sign = each("", "-")
+  xs = hairdos(["{sign}5 ".repeat(each(40, 400, 4000))])[0].map(tip => tip.x.abs() / pixel)
+  inner = if sign == "" { 0 } else { parting }
+  quarter = each(0..4)
+  expect xs.count(x => min((x - inner) * 4 / (reach - inner), 3) == quarter) * 6 > xs.size
+}

@@ -13,7 +13,8 @@ import subprocess
 from fractions import Fraction
 
 from cards import FLAWS, SENTENCES, check_card, check_credits, deepest_droop, heard
-from scenes import check_hairs, check_ink, check_outlier, check_placard, check_seat, outliers_seen, read_ruler
+from scenes import (check_hairs, check_ink, check_outlier, check_placard, check_seat, outliers_seen,
+                    read_ruler, thickness)
 from viewer import frames, part
 
 UNREADABLE = [cell for cells in FLAWS.values() for cell in cells]
@@ -56,6 +57,16 @@ def check(rows):
     assert all(scale == scales[0] for scale in scales), "the heads don't share a scale"
     assert droops == deepest_droop(groups), (droops, groups)
     check_credits(credits, rows, groups)
+
+
+def check_bulge(sign, mode):
+    """Of values from 10 to 100 that pile up around `mode`, the hair is thickest there."""
+    rows = [("a", sign * value) for value in range(10, 101) for _ in range(max(12 - abs(value - mode), 1))]
+    [scene] = [frame for frame in shoot(rows) if part(frame, "child")]
+    for side in -1, 1:
+        bands = {middle: thickness(scene, range(sign * middle - 5, sign * middle + 6), side)
+                 for middle in (25, 55, 85)}
+        assert bands.pop(mode) > 2 * max(bands.values()), "the hair doesn't bulge where values crowd"
 
 
 def made_up_values(rng):
@@ -107,6 +118,10 @@ for seed in range(150):
 check([("A", "30")] + [("A", str(70 + at % 21)) for at in range(1050)])
 assert len(outliers_seen) == 6, f"tried only these outliers: {outliers_seen}"
 assert set(heard) == set(SENTENCES), f"never tried: {set(SENTENCES) - set(heard)}"
+
+for sign in -1, 1:
+    for mode in 25, 55, 85:
+        check_bulge(sign, mode)
 
 for hostile in ["</title><script>alert(1)</script>", '"&]]><!--', "\x00\x1b\uffff", "a\nb", "長" * 999]:
     assert sum(bool(part(frame, "child")) for frame in shoot([(hostile, "-1"), ("other", "-2")])) == 2

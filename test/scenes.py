@@ -154,3 +154,10 @@ def check_ink(scene):
         assert radius > 1.5 * hair.stroke_width and math.dist(dot.anchor(), hair.points()[-1]) < 0.001
         assert dot.clip.holds(dot.anchor(), margin=max(radius, HALO_RADIUS))
     assert all("hairdo" in mark.part_of for mark in painted_over(scene, part(scene, "hairdo")[0]))
+
+
+def thickness(scene, values, side):
+    """Returns how far apart those values' tips are, on the head's left (-1) or its right (1)."""
+    [head] = part(scene, "head", "circle")
+    xs = [dot.anchor()[0] - head.anchor()[0] for dot in part(scene, "tip") if value_of(dot.tooltip) in values]
+    return max(x for x in xs if x * side > 0) - min(x for x in xs if x * side > 0)
