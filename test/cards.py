@@ -100,6 +100,54 @@ def deepest_droop(groups):
     return sorted(drooping, key=lambda name: (depth(name), -negative[name]))[:1]
 
 
+def interquartile(values):
+    return values[-1 - len(values) // 4] - values[len(values) // 4]
+
+
+def steps(values):
+    return [high - low for low, high in zip(values, values[1:])]
+
+
+def cards_due(groups, scale):
+    """Returns how each finding's card should begin, by NOTES.md. `scale` is the height of the scale.
+
+    It's for groups of under twenty, which have no strays between tiers, and for short numbers.
+    """
+    groups = {name: sorted(values) for name, values in groups.items()}
+
+    # Each of these lists a group's score for a kind of finding, if it has one.
+    def towering(own, others):
+        leads = [own[(len(own) - 1) // 2] - other[len(other) // 2] for other in others]
+        return [0] if leads and min(leads) > interquartile(own) / 4 else []
+
+    def record(own, others):
+        return [0] if others and max(own) > max(map(max, others)) else []
+
+    def outlier(own, _):
+        gap = max(steps(own)[0], steps(own)[-1]) if len(own) >= 5 else 0
+        return [gap] if gap > 2 * interquartile(own) and gap >= scale / 12 else []
+
+    def tiers(own, _):
+        return [gap for at, gap in enumerate(steps(own), 1) if gap >= scale / 12 and all(
+            len(tier) >= max(3, len(own) // 5) and gap >= max(1.5 * interquartile(tier), 2 * max(steps(tier)))
+            for tier in (own[:at], own[at:]))]
+
+    def flat_top(own, _):
+        spread = own[-1] - own[0]
+        is_close = not any(own) or spread < min(map(abs, own)) / 4
+        return [-spread] if len(own) >= 5 and spread <= scale / 16 and is_close else []
+
+    def award(lead_in, judge):
+        scores = {name: score for name, own in groups.items()
+                  for score in judge(own, [groups[other] for other in groups if other != name])}
+        return [f"{lead_in} {max(scores, key=scores.get)}"] if scores else []
+
+    due = (award("And then came", towering) + award("Good heavens,", outlier)
+           + award("In two minds, are we,", tiers) + award("Not a hair out of place,", flat_top)
+           + [f"Oh, what a droop, {name}" for name in deepest_droop(groups)])
+    return due or award("Hats off to", record)
+
+
 def check_credits(card, rows, groups):
     hairs = sum(map(len, groups.values()))
     due = [f"The End {counted(len(rows), 'row')} auditioned.",

@@ -12,7 +12,7 @@ import re
 import subprocess
 from fractions import Fraction
 
-from cards import FLAWS, SENTENCES, check_card, check_credits, deepest_droop, heard
+from cards import FLAWS, SENTENCES, cards_due, check_card, check_credits, deepest_droop, heard
 from scenes import (check_hairs, check_ink, check_outlier, check_placard, check_seat, outliers_seen,
                     read_ruler, thickness)
 from viewer import frames, part
@@ -29,13 +29,14 @@ def shoot(rows):
 
 
 def check(rows):
+    """Checks the film of those rows, and returns its groups and how each finding's card begins."""
     readable = {}
     for line, (name, cell) in enumerate(rows, 2):
         if cell not in UNREADABLE:
             readable.setdefault(name, []).append((line, cell))
     groups = {name: [Fraction(cell) for _, cell in own] for name, own in readable.items()}
 
-    names, cards, droops, scales = [], [], [], []
+    names, cards, headings, scales = [], [], [], []
     _opening, _legend, *story, credits = shoot(rows)
     for frame in story:
         if part(frame, "card"):
@@ -51,12 +52,25 @@ def check(rows):
         check_ink(frame)
         check_outlier(frame, ruler[0])
         while cards:
-            if check_card(cards.pop(), names[-1], groups).startswith("Oh, what a droop"):
-                droops.append(names[-1])
+            headings.append(re.split("[!?]", check_card(cards.pop(), names[-1], groups))[0])
     assert names == list(groups) and not cards
     assert all(scale == scales[0] for scale in scales), "the heads don't share a scale"
+    droops = [heading.split()[-1] for heading in headings if heading.startswith("Oh, what a droop")]
     assert droops == deepest_droop(groups), (droops, groups)
     check_credits(credits, rows, groups)
+    return groups, headings
+
+
+def check_choice_of_cards(rng):
+    """Makes a table that often lands just on a threshold, or beside it. It gets the cards it's due."""
+    rows = [("z", "-24"), ("z", "0"), ("z", "1"), ("z", "6"), ("z", "24")]  # The scale is 48 tall.
+    for name in "abc"[:rng.randint(1, 3)]:
+        low, spread, gap = rng.choice([-16, 0, 0, 8, 12]), rng.randrange(5), rng.choice([0, 3, 4, 6, 8])
+        starts = [low] * rng.choice([1, 2, 3, 4, 9]) + [low + gap] * rng.choice([1, 2, 3, 4, 9])
+        rows += [(name, str(start + rng.randint(0, spread))) for start in starts]
+    rng.shuffle(rows)
+    groups, headings = check(rows)
+    assert sorted(headings) == sorted(cards_due(groups, 48)), (headings, groups)
 
 
 def check_bulge(sign, mode):
@@ -115,6 +129,8 @@ for seed in range(400):
 for seed in range(150):
     check(close_droops(random.Random(seed)))
     check(lone_readings(random.Random(seed)))
+for seed in range(200):
+    check_choice_of_cards(random.Random(seed))
 check([("A", "30")] + [("A", str(70 + at % 21)) for at in range(1050)])
 assert len(outliers_seen) == 6, f"tried only these outliers: {outliers_seen}"
 assert set(heard) == set(SENTENCES), f"never tried: {set(SENTENCES) - set(heard)}"
