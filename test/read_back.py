@@ -4,28 +4,22 @@
 It shares nothing with the program: viewer.py works out what's painted where, scenes.py measures each
 tip against the ruler behind it, and cards.py checks each sentence on the cards in exact fractions.
 """
-import csv
-import io
-import os
 import random
 import re
-import subprocess
 from fractions import Fraction
 
 from cards import FLAWS, SENTENCES, cards_due, check_card, check_credits, deepest_droop, heard
 from scenes import (check_hairs, check_ink, check_outlier, check_placard, check_seat, outliers_seen,
                     read_ruler, thickness)
-from viewer import frames, part
+from viewer import film_of, frames, part
 
 UNREADABLE = [cell for cells in FLAWS.values() for cell in cells]
+HOSTILE_NAMES = ["</title><script>alert(1)</script>", '"&]]><!--', "\x00\x1b\uffff", "a\nb", "長" * 999,
+                 '" onload="alert(1)', '</text><use href="#halo"/><text>', "&lt;b&gt;&#0;", "<?xml?>"]
 
 
-def shoot(rows):
-    table = io.StringIO()
-    csv.writer(table).writerows([("g", "v")] + rows)
-    command = [os.environ["PROGRAM"], "-", "--value", "v", "--group", "g"]
-    done = subprocess.run(command, input=table.getvalue().encode(), capture_output=True, check=True)
-    return frames(done.stdout)
+def shoot(*table):
+    return frames(film_of(*table))
 
 
 def check(rows):
@@ -81,6 +75,17 @@ def check_bulge(sign, mode):
         bands = {middle: thickness(scene, range(sign * middle - 5, sign * middle + 6), side)
                  for middle in (25, 55, 85)}
         assert bands.pop(mode) > 2 * max(bands.values()), "the hair doesn't bulge where values crowd"
+
+
+def check_hostile(name):
+    """A group's or a column's name is only ever words. The viewer refuses any markup that could run."""
+    column = name.replace("\x00", "")  # No argument can hold that.
+    film = shoot([(name, "-2"), ("other", "-1"), ("other", name)], "g" + column, "v" + column)
+    opening, legend, droop, scene, _towering, other, _credits = film
+    assert part(scene, "child") and part(other, "child") and not any(part(frame, "halo") for frame in film)
+    if name.isprintable():
+        assert part(scene, "placard")[0].tooltip == name
+        assert all(name[:20] in part(card, "card")[0].tooltip for card in (opening, legend, droop))
 
 
 def made_up_values(rng):
@@ -139,5 +144,5 @@ for sign in -1, 1:
     for mode in 25, 55, 85:
         check_bulge(sign, mode)
 
-for hostile in ["</title><script>alert(1)</script>", '"&]]><!--', "\x00\x1b\uffff", "a\nb", "長" * 999]:
-    assert sum(bool(part(frame, "child")) for frame in shoot([(hostile, "-1"), ("other", "-2")])) == 2
+for hostile in HOSTILE_NAMES:
+    check_hostile(hostile)

@@ -3,9 +3,13 @@
 It follows references, transforms, inherited styles, markers and clips. It refuses any tag or
 attribute that it doesn't know, so that nothing can move or hide a shape behind its back.
 """
+import csv
 import functools
+import io
 import math
+import os
 import re
+import subprocess
 import xml.etree.ElementTree as ET
 from typing import NamedTuple
 
@@ -179,6 +183,14 @@ def paint(element, outer, ids):
         end = Mark(None, matrix, INITIAL_STYLE, mark.opacity, mark.part_of + (marker.get("id"),), tooltip, clip)
         for inner in marker:
             yield from paint(inner, end, ids)
+
+
+def film_of(rows, group="g", value="v"):
+    """Returns the SVG that the built program makes of those names and cells."""
+    table = io.StringIO()
+    csv.writer(table).writerows([(group, value)] + rows)
+    command = [os.environ["PROGRAM"], "-", "--value", value, "--group", group]
+    return subprocess.run(command, input=table.getvalue().encode(), capture_output=True, check=True).stdout
 
 
 def frames(svg):
