@@ -80,6 +80,11 @@ def check_strand(paths, other_tips, crown):
     line = trace(strand)
     assert max(math.dist(each, line[-1]) for each in line) > 1.5 * HALO_RADIUS, "a strand is all halo"
 
+    knots = strand.points()
+    swings = [((bx - ax) * (cy - ay) - (by - ay) * (cx - ax)) / math.hypot(cx - ax, cy - ay)
+              for (ax, ay), (bx, by), (cx, cy) in zip(knots[0::2], knots[1::2], knots[2::2])]
+    assert len(swings) < 4 or min(swings) < -5 < 5 < max(swings), "a strand has no waves"
+
     height = line[-1][1] - crown
     if any(abs(y - crown) > abs(height) and (y - crown) * height >= 0 for _, y in other_tips):
         assert [edge.style["stroke"] for edge in edges] == ["#f6ecd2"], "a strand is dark on dark"
@@ -140,6 +145,11 @@ def check_hairs(scene, rows, ruler):
         assert all(edge.points() == points for edge in edges)
         assert abs(points[-1][1] - true_y(ruler, value)) < ROUNDING, ("a tip is off", value, points, ruler)
         assert all(hair.clip.holds(point) for point in points), "a hair leaves its frame"
+
+        # A hair that arched past its tip would seem to reach further than its value does.
+        if "strand" not in hair.part_of:
+            root, *bends, tip = (y if value < 0 else -y for _, y in points)
+            assert max(bends) < max(root, tip) + 0.1, "a hair overshoots its tip"
 
 
 def check_ink(scene):
