@@ -12,6 +12,14 @@ test "frames are cut into even lengths, or left in one" {
   expect film_of(input, Int.max_value()).contains("viewBox=\"0 0 3040 824\"")
 }
 
+test "each child has a collar, sparks and a face for its shape, with or without a card" {
+  film = film_of(table_of(["1 1 1 60 60 60", "1 2 3 4 99", "1 1 1 50 50 50"]))
+  scenes = film.split_text("class=\"child\"").list()
+  for at, face in ["torn", "awed", "torn"] {
+    for drawing in ["#face-{face}", "#collar-", "#bolt"] { expect scenes[at + 1].contains(drawing) }
+  }
+}
+
 test "any numbers give one hair for each row" (cells: List<(Bool, Int, i8)>) {
   rows = cells.map(((group, digits, exponent)) => "{group},{digits}e{exponent}\n")
   expect film_of("g,v\n{rows.join("")}").count("<title>line ") == cells.size

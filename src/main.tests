@@ -21,6 +21,13 @@ test "the same film is printed or saved, from a file or from standard input" wit
   })
 }
 
+test "a large --across gives one strip" with scenarios {
+  with_tool(() => {
+    expect run_command("in.csv -v volts -g day --across 99").stdout
+      .contains("viewBox=\"0 0 3540 824\"")
+  })
+}
+
 test "unreadable rows are mentioned, and the film is still made" with scenarios {
   with_tool(() => {
     write_file("bad.csv", "day,volts\nMon,1\nMon,lots\n")

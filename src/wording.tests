@@ -68,6 +68,17 @@ expect cards(["9007199254740993 {"9007199254740992 ".repeat(4)}"]) == [
   "Not a hair out of place, a! All 5 of its readings lie from 9007199254740992 to 9007199254740993.",
 ]
 
+test "the opening cards say which column is which, and how to read a hair" {
+  columns = Columns { value: "volts", group: "day" }
+  expect card.transcript(opening(columns)).ends_with("Being a true account of volts, by day")
+  expect card.transcript(legend(columns))
+    == [
+      "Down the slide they go! One child for each “day”, and one hair for each row.",
+      "The height of its tip is its “volts”. The crown is zero.",
+      "Where values crowd, the hair bulges.",
+    ].join(" ")
+}
+
 fn credits_for(rows: Str) -> Text {
   card.transcript(credits(Sheet.read("g,v\n{rows}", Columns { value: "v", group: "g" })))
 }
