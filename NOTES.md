@@ -4,6 +4,9 @@
 - Should a head with a lone reading at each end have two outliers? As built, only the end with the wider
   gap counts, or the upper on a tie, and the ticket says that what counts stays the same. So among marks
   from 70 to 90, a 30 is an ordinary hair, lost in the trunk, if there's also a 140.
+- Should `--out` replace nothing but an earlier film? As built, it replaces any file but the table, and
+  knows a piped table by its header. So a pipe that changes the header can still cost you the file, as in
+  `cut -d, -f1,2 in.csv | stand-on-end - … --out in.csv`.
 
 ## Rules that must always hold
 1. Every row of my table is either one hair on its own group's head, or is counted in the credits.
@@ -24,7 +27,8 @@
 - A value is a plain decimal, such as `12`, `-.5` or `1.2e-7`. `1,200`, `1,5`, `$5` and `NaN` are
   unreadable, and aren't guessed at. So is an exponent of 2^56 or more.
 - A row is also unreadable if it has more or fewer cells than the header, has a stray quote, or isn't
-  UTF-8. An unclosed quote costs only its own line. An empty line isn't a row.
+  UTF-8. An unclosed quote costs only its own line. So if a row of several lines has a stray quote, its
+  later lines count as rows too. An empty line isn't a row.
 - A row with a number but no group is readable, and is a hair on an unnamed child.
 - Unreadable rows also get one line on standard error. A table with no readable row still gets its
   titles and credits.

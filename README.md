@@ -27,34 +27,55 @@ option or a file that can't be read, and 3 if the film couldn't be written. A mi
 3 seconds and 550 MB, and make a file of some 140 MB.
 
 ## What's proved
-The proofs are about *levels*: the table's numbers, rounded to the twelfth digit of the largest one.
+The proofs begin with a row's cells, and end with tips and findings, before those become SVG or words.
+They're about *levels*: the table's numbers, rounded to the twelfth digit of the largest one.
 
-- The children's readings and the unreadable rows add up to the count of rows that were read, and each
-  reading gets one tip.
-- A tip's height above the crown is in proportion to its level, to a hundredth of a pixel, however it
-  was shoved. A greater level is never lower, a negative one is never above the crown, and the scale
-  has room for every reading of every child between the bunting and the floor.
-- Whatever finding is made is true of the levels. Most of the towering child's readings reach its
-  median, and that's so of no other child. A record beats every other child's readings. An outlier is
-  beyond all the rest of its group. The tiers hold just the readings that they count, which are at
-  least 95% of the group. A flat top fits in a sixteenth of the scale. A droop's count is exact.
-- No child droops deeper than the one who gets the droop card: however far down a quarter of any
-  child's readings go, so do a quarter of that one's. Who gets it when depths share a level is only
-  tested.
+- **Rows.** A row whose number can be read joins its own group, and any other row is set aside. Each
+  group becomes one child, with its name and exactly its rows. The readings and the unreadable rows add up
+  to the count of rows that were read, and each reading gets one tip. Splitting the file into rows and
+  cells, handing each row on, reading a number and rounding it to a level are only tested.
+- **Heights.** A tip's height above the crown is in proportion to its level, to a hundredth of a pixel,
+  however it was shoved. A greater level is never lower, and a negative one is never above the crown. All
+  of a film's hair is drawn from such tips, on one scale, and every tip is between the bunting, the floor
+  and the sides of its frame. That the hair, the head and the ruler are painted there is only tested.
+- **True cards.** Each finding that's put into words is true of the levels of the child that it's about.
+  Most of the towering child's readings reach its median, and that's so of no other child. A record beats
+  every other child's readings. An outlier is beyond all the rest of its group. The tiers hold just the
+  readings that they count, which are at least 95% of the group. A flat top fits in a sixteenth of the
+  scale. A droop's count is exact. The words themselves, and where a card goes, are only tested.
+- **Which findings.** A clear lead, an outlier, a flat top and a droop are each chosen once if some child
+  meets their thresholds in NOTES.md, and otherwise not at all. A record is chosen if there is one and
+  there's nothing else. Tiers are chosen only if they meet their thresholds, and are never missed if their
+  gap is empty. With strays in the gap, that's proved only if there are as many as are allowed, none ties
+  with a tier's edge, and no other gap with that many is as wide.
+- **Who gets them.** The widest gap gets the card for an outlier, and for tiers, of those that were found.
+  The smallest range gets it for a flat top. On a tie it's the earlier child. No child droops deeper than
+  the one who gets the droop card: however far down a quarter of any child's readings go, so do a quarter
+  of that one's. Who gets it when depths share a level is only tested.
+- **Your table.** Files are written in only one way, and only to a path that was just checked not to hold
+  the table. That this check knows the table is only tested, and it doesn't cover the shell's own `>`.
+  Making the film uses no clock, file or outside source of chance.
 
 ## What's only tested
-Splitting the file into rows and groups, reading numbers and rounding them to levels, which findings
-are noticed and who gets the other cards, the bulges, giving every scene the same scale, and
-everything that turns tips and findings into SVG and words.
+Besides the steps named above: the bulges, the strand and its halo, the placards, the credits, and that a
+film opens and no cell can run as markup.
 
-test/read_back.py tries the whole program on 700 made-up tables. It parses each film, measures
-every tip against the drawn ruler, checks the credits, and checks each sentence on the findings' cards
-in exact fractions, as well as who gets the droop card. It checks that each outlier has its halo and
-its tooltip, that nothing is painted over them, and that its strand stands out from longer hair without
-hiding a tip. It also tries names that look like markup.
+test/read_back.py tries the whole program on 900 made-up tables. It works out what a viewer would paint,
+through every reference, transform and inherited style, and refuses any attribute that it doesn't know.
+- In each scene, every row has one visible hair with its own tooltip and a dot on its tip. The tip is
+  measured against that scene's ruler, whose zero has to be the top of the head. The placard is read.
+- Each outlier has a visible halo, with nothing but its own strand painted over it, and that strand stands
+  out from longer hair without hiding a tip.
+- Each sentence on the findings' cards is checked in exact fractions, as are the credits and who gets the
+  droop card. On 200 of the tables, a plain model of NOTES.md says just which cards there should be.
+- On a few more, it measures the bulges, rising and drooping, and tries names that look like markup.
 
-The other tests cover the hairdos' shapes, damaged and huge tables, and that `--out` never overwrites
-the table. Overflow and indexes are checked at run time wherever they aren't proved.
+test/browser.py opens two films in Chromium, reads the pixels at their tips and halos, and points at the
+halos. It's skipped if there's no Chromium, and no other browser is tried.
+
+The other tests cover the hairdos' shapes, both sides of the thresholds, damaged and huge tables, and that
+`--out` doesn't overwrite the table, whether it's named, linked, redirected or piped. Overflow and indexes
+are checked at run time wherever they aren't proved.
 
 ## The code
 In src/, a table passes through `sheet` (rows), `cast` (levels), `scale` (heights) and `hairdo` (tips).
