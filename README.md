@@ -47,7 +47,8 @@ They're about *levels*: the table's numbers, rounded to the twelfth digit of the
   meets their thresholds in NOTES.md, and otherwise not at all. A record is chosen if there is one and
   there's nothing else. Tiers are chosen only if they meet their thresholds, and are never missed if their
   gap is empty. With strays in the gap, that's proved only if there are as many as are allowed, none ties
-  with a tier's edge, and no other gap with that many is as wide.
+  with a tier's edge, and no other gap with that many is as wide. That the thresholds are given the film's
+  own scale, and that each chosen finding's card is in the film, are only tested.
 - **Who gets them.** The widest gap gets the card for an outlier, and for tiers, of those that were found.
   The smallest range gets it for a flat top. On a tie it's the earlier child. No child droops deeper than
   the one who gets the droop card: however far down a quarter of any child's readings go, so do a quarter
