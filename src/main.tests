@@ -69,6 +69,15 @@ test "nor is a table that was piped in, whole or in part" with scenarios {
   })
 }
 
+test "nor is one whose header was changed on its way through the pipe" with scenarios {
+  with_tool(() => {
+    saved = "day,volts,notes\nMon,1,damp\n"
+    write_file("in.csv", saved)
+    expect run_command("- -v volts -g day -o in.csv", input: "day,volts\nMon,1\n").exit_code == 2
+    expect read_file("in.csv") == saved
+  })
+}
+
 test "any other file is replaced" with scenarios {
   with_tool(() => {
     film = run_command("in.csv -v volts -g day").stdout

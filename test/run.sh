@@ -36,6 +36,11 @@ cat in.csv | expect_exit 2 "$PROGRAM" - --value volts --group day --out in.csv
 cat in.csv | expect_exit 2 "$PROGRAM" /dev/stdin --value volts --group day --out in.csv
 expect_text err 'would overwrite the table'
 expect_exit 2 "$PROGRAM" - --value volts --group day --out in.csv <> in.csv
+tr , ';' < in.csv | expect_exit 2 "$PROGRAM" - --value volts --group day --out in.csv
+
+# A shell may keep a long here-document in a file, which is then only a copy of the table.
+cp in.csv here-document
+expect_exit 2 "$PROGRAM" - --value volts --group day --out in.csv < here-document
 expect_text in.csv 'Tue,2'
 
 { echo 'Week 1'; cat in.csv; } > titled.csv
