@@ -78,6 +78,16 @@ test "nor is one whose header was changed on its way through the pipe" with scen
   })
 }
 
+// A pipe can make a table out of any file, so nothing in its rows can show that a file is safe.
+test "a piped table's film replaces nothing but a film" (saved: Text) with scenarios {
+  if saved.is_empty() or saved.starts_with("<svg xmlns=") { return }
+  with_tool(() => {
+    write_file("source", saved)
+    expect run_command("- -v volts -g day -o source", input: small_table).exit_code == 2
+    expect read_file("source") == saved
+  })
+}
+
 test "any other file is replaced" with scenarios {
   with_tool(() => {
     film = run_command("in.csv -v volts -g day").stdout
