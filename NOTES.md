@@ -4,9 +4,6 @@
 - Should a head with a lone reading at each end have two outliers? As built, only the end with the wider
   gap counts, or the upper on a tie, and the ticket says that what counts stays the same. So among marks
   from 70 to 90, a 30 is an ordinary hair, lost in the trunk, if there's also a 140.
-- Should `--out` replace nothing but an earlier film? As built, it replaces any file but the table, and
-  knows a piped table by its header. So a pipe that changes the header can still cost you the file, as in
-  `cut -d, -f1,2 in.csv | stand-on-end - … --out in.csv`.
 
 ## Rules that must always hold
 1. Every row of my table is either one hair on its own group's head, or is counted in the credits.
@@ -32,8 +29,8 @@
 - A row with a number but no group is readable, and is a hair on an unnamed child.
 - Unreadable rows also get one line on standard error. A table with no readable row still gets its
   titles and credits.
-- `--out` is refused if it's the table's own file, by any name. A pipe doesn't say which file fed it, so
-  a piped table also rules out any file that has its header as a line.
+- `--out` is refused if it's the table's own file, by any name. Standard input and pipes don't say which
+  file fed them, so then `--out` replaces only an earlier film or an empty file.
 - The film is cut into even lengths that lie one under another. A large `--across` gives one strip.
 - Children appear in the order that their groups first do. A name is cut at 48 columns, and its
   placard's tooltip has all of it.

@@ -23,8 +23,8 @@ up, and four of its rows are unreadable on purpose.
     tmp/main - -v kilovolts -g trousers --across 99 < samples/slide.csv > tmp/trousers.svg
 
 It exits with 0 if it made a film, 1 if the table has no usable header or lacks a column, 2 for a wrong
-option or a file that can't be read, and 3 if the film couldn't be written. A million rows take about
-3 seconds and 550 MB, and make a file of some 140 MB.
+option, a file that can't be read or an `--out` that could be the table, and 3 if the film couldn't be
+written. A million rows take about 3 seconds and 550 MB, and make a file of some 140 MB.
 
 ## What's proved
 The proofs begin with a row's cells, and end with tips and findings, before those become SVG or words.
@@ -54,8 +54,8 @@ They're about *levels*: the table's numbers, rounded to the twelfth digit of the
   the one who gets the droop card: however far down a quarter of any child's readings go, so do a quarter
   of that one's. Who gets it when depths share a level is only tested.
 - **Your table.** Files are written in only one way, and only to a path that was just checked not to hold
-  the table. That this check knows the table is only tested, and it doesn't cover the shell's own `>`.
-  Making the film uses no clock, file or outside source of chance.
+  the table. That this check knows the table is only tested, and it doesn't cover the shell's own `>`
+  or `>>`. Making the film uses no clock, file or outside source of chance.
 
 ## What's only tested
 Besides the steps named above: the bulges, the strand and its halo, the placards, the credits, and that a

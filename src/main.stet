@@ -29,11 +29,17 @@ table Exit    | code: u8 {
 
 data Failure { exit: Exit, message: Text }
 
-// The film is all that's ever written, and never to a file that was found to hold the table.
+// Why --out is refused.
+table Threat | message: Str {
+  same_file  | "--out would overwrite the table"
+  not_a_film | "--out isn't an earlier film, and may be where the table came from"
+}
+
+// The film is all that's ever written, and never to a file that was found to be a threat.
 claim never uses files except [files.read, io.save_or_print]
 
 claim before io.save_or_print(out, _) {
-  if out is some(path) { last holds_the_table(out: path) returned false }
+  if out is some(path) { last threat_to_table(out: path) returned none }
 }
 
 fn run(options: Options) {
@@ -57,45 +63,30 @@ fn run(options: Options) {
   }
 }
 
-// Returns the table, unless --out would overwrite it.
+// Returns the table, unless --out could overwrite it.
 fn read_input(options: Options) -> List<u8> {
-  (input, source) = read_source(options.file)
-  if options.out is some(file) and holds_the_table(file.path(), input, source) {
-    fail Failure { exit: :bad_request, message: "--out would overwrite the table" }
+  source = options.file.path()
+  input = io.reader_or_stdin(source).read_all()
+  if options.out is some(file) and threat_to_table(file.path(), source) is some(threat) {
+    fail Failure { exit: :bad_request, message: threat.message }
   }
 
   input
 }
 
-// Returns the table's bytes, and what they were read from, if that's known.
-fn read_source(file: cli.FileOrDash) -> (List<u8>, io.Stat?) {
-  if file.path() is some(path) { return (io.reader(path).read_all(), io.stat(path)) }
-
-  // After `< file`, standard input is a file that --out could name too.
-  redirected = io.open_stdin() else return (io.read_stdin(), none)
-  (redirected.read_all(), redirected.stat())
-}
-
-fn holds_the_table(out: Path, input: [u8], source: io.Stat?) -> Bool {
-  target = io.stat(out) else return false
-  if source is some(known) and known.is_same_file(target) { return true }
-  if source?.kind == :file or target.kind is not :file { return false }
-
-  // A pipe doesn't say which file fed it, and may carry only some of the rows. The header tells.
-  header = first_line(input) else return false
-  var has_header = false
-  io.reader(out).each_line(line => if line == header { has_header = true })
-  has_header
-}
-
-// Returns the first line that isn't empty, as `each_line` would give it.
-fn first_line(input: [u8]) -> [u8]? {
-  for piece in (input.strip_prefix("\u{feff}") else input).split('\n') {
-    line = piece.strip_suffix("\r") else piece
-    if not line.is_empty() { return line }
+// `source` is the table's path, or none for standard input.
+fn threat_to_table(out: Path, source: Path?) -> Threat? {
+  target = try io.stat(out)
+  if source is some(path) and io.stat(path) is some(named) {
+    if named.is_same_file(target) { return :same_file }
+    if named.kind is :file { return none }
   }
 
-  none
+  // Any file may have fed a pipe or standard input, and been changed on the way. Only a film or an
+  // empty file can't be the table.
+  if target.kind is not :file or target.size == 0 { return none }
+  start = io.open(out).read_exact(0, strip.film_start.size)
+  if start == strip.film_start.bytes { none } else { :not_a_film }
 }
 
 fn explain(problem: Problem) -> Text {

@@ -64,7 +64,7 @@ test "nor is a table that was piped in, whole or in part" with scenarios {
     piped = each(small_table, "day,volts\r\nMon,1", "\u{feff}\n\n{small_table}")
     write_file("in.csv", saved)
     expect run_command("- -v volts -g day -o in.csv", input: piped)
-      == refusal(2, "--out would overwrite the table")
+      == refusal(2, "--out isn't an earlier film, and may be where the table came from")
     expect read_file("in.csv") == saved
   })
 }
@@ -88,12 +88,20 @@ test "a piped table's film replaces nothing but a film" (saved: Text) with scena
   })
 }
 
-test "any other file is replaced" with scenarios {
+test "a film replaces an earlier film or an empty file" with scenarios {
   with_tool(() => {
     film = run_command("in.csv -v volts -g day").stdout
-    write_file("old", each("", "day,amps\nMon,1\n", run_command("in.csv -v volts -g volts").stdout))
+    write_file("old", each("", run_command("in.csv -v volts -g volts").stdout))
     expect run_command("{each("-", "in.csv")} -v volts -g day -o old", input: small_table)
       == CommandResult {}
     expect read_file("old") == film
+  })
+}
+
+test "if the table's file is named, any other file is replaced" with scenarios {
+  with_tool(() => {
+    write_file("old", each("day,amps\nMon,1\n", small_table))
+    expect run_command("in.csv -v volts -g day -o old") == CommandResult {}
+    expect read_file("old") == run_command("in.csv -v volts -g day").stdout
   })
 }

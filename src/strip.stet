@@ -5,6 +5,9 @@ import ./ink { frame_height, frame_width }
 
 pub type Across = Int where it >= 1
 
+// Every film begins with this. No table can, since its header would have a stray quote.
+pub const film_start = "<svg xmlns=\"http://www.w3.org/2000/svg\""
+
 const gap = 20   // between frames, and between lengths of film
 const edge = 52  // above and below a frame, where the sprocket holes are
 const pitch = frame_width + gap

@@ -34,7 +34,7 @@ expect_exit 2 "$PROGRAM" in.csv --value volts --group day --out twin.csv
 # In each of these, the program can't ask which file its input is.
 cat in.csv | expect_exit 2 "$PROGRAM" - --value volts --group day --out in.csv
 cat in.csv | expect_exit 2 "$PROGRAM" /dev/stdin --value volts --group day --out in.csv
-expect_text err 'would overwrite the table'
+expect_text err 'may be where the table came from'
 expect_exit 2 "$PROGRAM" - --value volts --group day --out in.csv <> in.csv
 tr , ';' < in.csv | expect_exit 2 "$PROGRAM" - --value volts --group day --out in.csv
 
@@ -47,8 +47,10 @@ expect_text in.csv 'Tue,2'
 { read -r _; expect_exit 2 "$PROGRAM" - --value volts --group day --out titled.csv; } < titled.csv
 expect_text titled.csv 'Tue,2'
 
-# An output that's a pipe is written to, and never searched for the table.
+# An output that's a pipe is written to, and never read. An earlier film is replaced.
 cat in.csv | "$PROGRAM" - --value volts --group day --out /dev/stdout | cmp - film.svg
+cat in.csv | expect_exit 0 "$PROGRAM" - --value day --group day --out film.svg
+expect_text film.svg '0 hairs'
 
 expect_exit 2 "$PROGRAM" missing --value volts --group day
 expect_text err 'no such file or folder'
