@@ -12,6 +12,12 @@ test "frames are cut into even lengths, or left in one" {
   expect film_of(input, Int.max_value()).contains("viewBox=\"0 0 3040 824\"")
 }
 
+test "the last length isn't a stub" {
+  film = film_of(table_of(List.filled(18, Text("1"))))  // Eighteen scenes and three cards.
+  ys = [72, 876, 1680, 2484, 3288]
+  expect ys.map(y => film.count(" {y})\"><use href=\"#stock\"")) == [5, 4, 4, 4, 4]
+}
+
 test "each child has a collar, sparks and a face for its shape, with or without a card" {
   film = film_of(table_of(["1 1 1 60 60 60", "1 2 3 4 99", "1 1 1 50 50 50"]))
   scenes = film.split_text("class=\"child\"").list()
