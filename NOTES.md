@@ -31,7 +31,8 @@
   titles and credits.
 - `--out` is refused if it's the table's own file, by any name. Standard input and pipes don't say which
   file fed them, so then `--out` replaces only an earlier film or an empty file.
-- The film is cut into even lengths that lie one under another. A large `--across` gives one strip.
+- The film is cut into lengths that lie one under another, and differ by one frame at most. A large
+  `--across` gives one strip.
 - Children appear in the order that their groups first do. A name is cut at 48 columns, and its
   placard's tooltip has all of it.
 - The scale is linear and always includes zero. If negative hair would reach the floor, every child

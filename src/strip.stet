@@ -17,15 +17,18 @@ const stock_height = frame_height + 2 * edge
 pub fn print(title: Str, definitions: Html, frames: [Html], most_across: Across) -> Text {
   require frames.size > 0
 
-  // The lengths are evened out, so that the last one isn't a stub.
+  // Each length takes its share of the frames that are left, so that the last one isn't a stub.
   rows = frames.size.ceil_div(most_across)
-  across = frames.size.ceil_div(rows)
-  var cells: Html = ""
-  for at, frame in frames {
-    worn: Html = "{frame}{grain.wear(at)}"
-    cells.add(cell(worn, gap + at % across * pitch, gap + at / across * (stock_height + gap)))
+  var cells: Html = "", at = 0
+  for row in 0..rows {
+    for column in 0..(frames.size - at).ceil_div(rows - row) {
+      worn: Html = "{frames[at]}{grain.wear(at)}"
+      cells.add(cell(worn, gap + column * pitch, gap + row * (stock_height + gap)))
+      at += 1
+    }
   }
 
+  across = frames.size.ceil_div(rows)
   (width, height) = (across * pitch + 2 * gap, rows * (stock_height + gap) + gap)
   picture: Html = """
     <svg xmlns="http://www.w3.org/2000/svg" width="{width * 3 / 5}" height="{height * 3 / 5}" viewBox="0 0 {width} {height}" font-family="Georgia, 'Liberation Serif', 'Times New Roman', serif" text-anchor="middle">
