@@ -89,3 +89,10 @@ test "one reading in twenty may stray between the tiers" {
   expect shapes(["{"10 ".repeat(19)} 40 60 {"90 ".repeat(19)}"]) == "tiers 19+19"
   expect shapes(["{"10 ".repeat(19)} 40 60 {"90 ".repeat(18)}"]) == ""
 }
+
+// The gap from 36 to 50 is wider than that from 38 to 51, but leaves too loose a lower tier.
+test "tiers are found even if the widest gap with strays in it won't do" {
+  lower = "17 22 24 24 28 28 28 29 32 34 35 35 36 36 36 38"
+  upper = "50 51 52 53 53 54 56 57 57 58 58 60 60 60 61 61 61 61 62 62 62 62 62 62 63 63 63 64"
+  expect shapes(["{lower} 42 {upper} 64 64 66 66 66 68 69 70 71 73 74 75"]) == "tiers 16+39"
+}
