@@ -78,9 +78,15 @@ pub fn tiers(child: Child, span: Int) -> Tiers? {
     }
   }
 
-  // Nor is one with strays in it, unless another with as many is as wide.
-  claim every at in 0..readings.size {
-    if is_sole_divide(readings, at, readings.size / 20, span) { result is not none }
+  // Nor is one with strays in it. If there's no empty gap, it's the widest that will do.
+  claim every lower_end in 0..readings.size {
+    every upper_start in 0..readings.size {
+      if is_divide(readings, lower_end, upper_start, readings.size / 20, span) {
+        result is some(found)
+          and (found.lower + found.upper == readings.size
+            or found.gap >= distance(readings, lower_end - 1, upper_start))
+      }
+    }
   }
 
   tiers_with(child, span, 0) else tiers_with(child, span, child.readings.size / 20)
@@ -121,6 +127,20 @@ spec fn is_tier(readings: [Reading], start: Int, end: Int, gap: Int) -> Bool {
     and end - start >= max(3, readings.size / 5)
     and gap * 2 >= 3 * interquartile_range(readings[start..end])
     and every at in start + 1..end { gap >= 2 * distance(readings, at - 1, at) }
+}
+
+// There are tiers with at most `most_strays` readings between them, none of which ties with a tier.
+spec fn is_divide(
+  readings: [Reading],
+  lower_end: Int,
+  upper_start: Int,
+  most_strays: Int,
+  span: Int,
+) -> Bool {
+  0 <= upper_start - lower_end <= most_strays
+    and are_tiers(readings, lower_end, upper_start, span)
+    and distance(readings, lower_end - 1, lower_end) > 0
+    and distance(readings, upper_start - 1, upper_start) > 0
 }
 
 // There are tiers around the `strays` readings from `at` on, and no other such gap is as wide.
