@@ -52,7 +52,8 @@
   edge too. One that ends at the crown, or just above it, curls in from the temple.
 - Tiers each have a fifth of the group or more, rounded down, and at least three readings. Their gap is
   at least a twelfth of the scale, one and a half times either tier's interquartile range, and twice any
-  gap inside a tier. If no empty gap will do, one reading in twenty may stray into it.
+  gap inside a tier. If no empty gap will do, one reading in twenty may stray into it, and the widest such
+  gap that will do is the one that counts.
 - A flat top has five or more readings, which fit in a sixteenth of the scale, and are all zero or
   differ by under a quarter of the smallest one's size.
 - A group droops if at least a quarter of its readings are negative. Its depth is the lowest value that

@@ -43,16 +43,14 @@ They're about *levels*: the table's numbers, rounded to the twelfth digit of the
   every other child's readings. An outlier is beyond all the rest of its group. The tiers hold just the
   readings that they count, which are at least 95% of the group. A flat top fits in a sixteenth of the
   scale. A droop's count is exact. The words themselves, and where a card goes, are only tested.
-- **Which findings.** A clear lead, an outlier, a flat top and a droop are each chosen once if some child
-  meets their thresholds in NOTES.md, and otherwise not at all. A record is chosen if there is one and
-  there's nothing else. Tiers are chosen only if they meet their thresholds, and are never missed if their
-  gap is empty. With strays in the gap, that's proved only if there are as many as are allowed, none ties
-  with a tier's edge, and no other gap with that many is as wide. That the thresholds are given the film's
-  own scale, and that each chosen finding's card is in the film, are only tested.
-- **Who gets them.** The widest gap gets the card for an outlier, and for tiers, of those that were found.
-  The smallest range gets it for a flat top. On a tie it's the earlier child. No child droops deeper than
-  the one who gets the droop card: however far down a quarter of any child's readings go, so do a quarter
-  of that one's. Who gets it when depths share a level is only tested.
+- **Which findings.** A clear lead, an outlier, tiers, a flat top and a droop are each chosen once if some
+  child meets their thresholds in NOTES.md, and otherwise not at all. A record is chosen if there is one
+  and there's nothing else. That the thresholds are given the film's own scale, and that each chosen
+  finding's card is in the film, are only tested.
+- **Who gets them.** The widest gap gets the card for an outlier, and for tiers. The smallest range gets
+  it for a flat top. On a tie it's the earlier child. No child droops deeper than the one who gets the
+  droop card: however far down a quarter of any child's readings go, so do a quarter of that one's. Who
+  gets it when depths share a level is only tested.
 - **Your table.** Files are written in only one way, and only to a path that was just checked not to hold
   the table. That this check knows the table is only tested, and it doesn't cover the shell's own `>`
   or `>>`. Making the film uses no clock, file or outside source of chance.

@@ -143,52 +143,127 @@ spec fn is_divide(
     and distance(readings, upper_start - 1, upper_start) > 0
 }
 
-// There are tiers around the `strays` readings from `at` on, and no other such gap is as wide.
-spec fn is_sole_divide(readings: [Reading], at: Int, strays: Int, span: Int) -> Bool {
-  are_tiers(readings, at, at + strays, span)
-    and distance(readings, at - 1, at) > 0
-    and distance(readings, at + strays - 1, at + strays) > 0
-    and every other in 1..readings.size - strays {
-      other == at
-        or distance(readings, other - 1, other + strays) < distance(readings, at - 1, at + strays)
-    }
-}
+// Returns the tiers with the widest gap that has at most `most_strays` readings in it. Of equal
+// gaps, it's the lowest.
+fn tiers_with(child: Child, span: Int, most_strays: Size) -> Tiers? {
+  require most_strays * 20 <= child.readings.size
+  spec size = child.readings.size
+  claim if result is some(found) {
+    is_divide(child.readings, found.lower, size - found.upper, most_strays, span)
+      and found.gap == distance(child.readings, found.lower - 1, size - found.upper)
+  }
 
-fn tiers_with(child: Child, span: Int, strays: Size) -> Tiers? {
-  require strays * 20 <= child.readings.size
-  claim if result is some(found) { is_divided(child.readings, found) }
-  claim if result is some(found) { is_striking(child.readings, found, span) }
-  claim every at in 0..child.readings.size {
-    if is_sole_divide(child.readings, at, strays, span) {
-      result is some(found)
-        and found.lower == at
-        and found.upper == child.readings.size - at - strays
+  claim every lower_end in 0..size {
+    every upper_start in 0..size {
+      if is_divide(child.readings, lower_end, upper_start, most_strays, span) {
+        result is some(found) and found.gap >= distance(child.readings, lower_end - 1, upper_start)
+      }
     }
   }
 
   readings = child.readings
-  smallest_tier = max(3, readings.size / 5)
-  var start = 0, gap = 0
-  for at in smallest_tier..readings.size - smallest_tier - strays + 1 {
-    invariant gap == 0
-      or (smallest_tier <= start <= readings.size - smallest_tier - strays
-        and gap == readings[start + strays].level - readings[start - 1].level)
-    invariant every each in smallest_tier..at { distance(readings, each - 1, each + strays) <= gap }
+  upper_starts = furthest_upper_tiers(child, most_strays)
+  var best: Tiers? = none, widest_below = 0
+  for end in 1..readings.size {
+    invariant is_widest_gap(readings, 0, end, widest_below)
+    invariant if best is some(found) {
+      is_divide(readings, found.lower, size - found.upper, most_strays, span)
+        and found.gap == distance(readings, found.lower - 1, size - found.upper)
+    }
 
-    width = readings[at + strays].level - readings[at - 1].level
-    if width > gap { (start, gap) = (at, width) }
+    invariant every lower_end in 0..end {
+      every upper_start in 0..size {
+        if is_divide(readings, lower_end, upper_start, most_strays, span) {
+          best is some(found) and found.gap >= distance(readings, lower_end - 1, upper_start)
+        }
+      }
+    }
+
+    // A wider gap never spoils the lower tier, so only the furthest upper one needs to be tried.
+    if gap_before(readings, end) > 0 and upper_starts[end] is some(start) {
+      gap = readings[start].level - readings[end - 1].level
+      is_wider = gap > (best?.gap else 0) and gap * 12 >= span
+      if is_wider and makes_a_tier(readings, 0, end, widest_below, gap) {
+        best = Tiers { lower: end, upper: readings.size - start, gap }
+      }
+    }
+
+    widest_below = max(widest_below, gap_before(readings, end))
   }
 
-  if gap <= 0 or gap * 12 < span { return none }
+  best
+}
 
-  // A tier takes in every reading that ties with its edge.
-  lower = count_below(child, readings[start - 1].level + 1)
-  upper_start = count_below(child, readings[start + strays].level)
-  for tier in [readings[..lower], readings[upper_start..]] {
-    if gap * 2 < middle_half(tier) * 3 or gap < widest_gap(tier) * 2 { return none }
+// For each place where a lower tier might end, returns the last where an upper one could start.
+// The first `most_strays` places aren't tried, since no lower tier is that small.
+fn furthest_upper_tiers(child: Child, most_strays: Size) -> List<Size?> {
+  require most_strays * 20 <= child.readings.size
+  claim result.size == child.readings.size
+    and every end in 1..result.size { is_furthest(child.readings, end, most_strays, result[end]) }
+
+  readings = child.readings
+  widest_above = widest_gaps_from(readings)
+  var furthest: List<Size?> = [none], starts = List<Size>()
+  for end in 1..readings.size {
+    invariant furthest.size == end
+      and every each in 1..end { is_furthest(readings, each, most_strays, furthest[each]) }
+
+    invariant are_open(readings, starts, end, most_strays + 1, most_strays + end)
+
+    newest = end + most_strays
+    if newest < readings.size and gap_before(readings, newest) > 0 { starts.push(newest) }
+
+    // The lower tier's edge only rises, so a start that's too close to it never will do.
+    while starts.last() is some(start) {
+      invariant are_open(readings, starts, end, most_strays + 1, newest + 1)
+
+      gap = readings[start].level - readings[end - 1].level
+      if gap > 0 and makes_a_tier(readings, start, readings.size, widest_above[start], gap) {
+        break
+      }
+
+      _ = starts.pop()
+    }
+
+    furthest.push(starts.last())
   }
 
-  Tiers { lower, upper: readings.size - upper_start, gap }
+  furthest
+}
+
+// An upper tier could begin at `start`, if the lower one stopped before `end`.
+spec fn could_start(readings: [Reading], end: Int, start: Int) -> Bool {
+  distance(readings, start - 1, start) > 0
+    and 1 <= end <= start
+    and is_tier(readings, start, readings.size, distance(readings, end - 1, start))
+}
+
+spec fn is_furthest(readings: [Reading], end: Int, most_strays: Int, found: Size?) -> Bool {
+  last = end + most_strays
+  is_sound = if found is some(start) { start <= last and could_start(readings, end, start) }
+  is_sound and every other in most_strays + 1..last + 1 {
+    if could_start(readings, end, other) { found is some(start) and other <= start }
+  }
+}
+
+// `starts` is in order, and has each place in `first..limit` where an upper tier could still start.
+spec fn are_open(readings: [Reading], starts: [Size], end: Int, first: Int, limit: Int) -> Bool {
+  are_gaps = every start in starts { start < limit and distance(readings, start - 1, start) > 0 }
+  are_gaps and starts.is_sorted() and every start in first..limit {
+    if could_start(readings, end, start) { starts.has(start) }
+  }
+}
+
+// Whether the readings in `start..end`, whose own widest gap is `widest`, are a tier beside `gap`.
+fn makes_a_tier(readings: [Reading], start: Size, end: Size, widest: Int, gap: Int) -> Bool {
+  require start < end <= readings.size
+  claim if gap > 0 and is_widest_gap(readings, start, end, widest) {
+    result == is_tier(readings, start, end, gap)
+  }
+
+  end - start >= max(3, readings.size / 5)
+    and gap * 2 >= middle_half(readings[start..end]) * 3
+    and gap >= widest * 2
 }
 
 // Returns how far apart the readings are, if that's little both in the picture and for their size.
@@ -250,13 +325,26 @@ pub fn middle_half(readings: [Reading]) -> Int {
   readings[readings.size - 1 - quarter].level - readings[quarter].level
 }
 
-fn widest_gap(readings: [Reading]) -> Int {
-  claim every at in 1..readings.size { distance(readings, at - 1, at) <= result }
-  claim result == 0 or any at in 1..readings.size { distance(readings, at - 1, at) == result }
+// For each position, returns the widest gap among the readings from there on.
+fn widest_gaps_from(readings: [Reading]) -> List<Int> {
+  claim result.size == readings.size
+    and every at, widest in result { is_widest_gap(readings, at, readings.size, widest) }
 
-  var widest = 0
-  for at in 1..readings.size { widest = max(widest, gap_before(readings, at)) }
+  var widest = List.filled(readings.size, 0)
+  for at in reverse 1..readings.size {
+    invariant widest.size == readings.size and every each in at - 1..readings.size {
+      each < 0 or is_widest_gap(readings, each, readings.size, widest[each])
+    }
+
+    widest[at - 1] = max(widest[at], gap_before(readings, at))
+  }
+
   widest
+}
+
+spec fn is_widest_gap(readings: [Reading], start: Int, end: Int, widest: Int) -> Bool {
+  is_met = widest == 0 or any at in start + 1..end { distance(readings, at - 1, at) == widest }
+  is_met and every at in start + 1..end { distance(readings, at - 1, at) <= widest }
 }
 
 fn gap_before(readings: [Reading], at: Size) -> Int { readings[at].level - readings[at - 1].level }

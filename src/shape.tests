@@ -96,3 +96,7 @@ test "tiers are found even if the widest gap with strays in it won't do" {
   upper = "50 51 52 53 53 54 56 57 57 58 58 60 60 60 61 61 61 61 62 62 62 62 62 62 63 63 63 64"
   expect shapes(["{lower} 42 {upper} 64 64 66 66 66 68 69 70 71 73 74 75"]) == "tiers 16+39"
 }
+
+test "of equally wide gaps with strays in them, the lowest divides the tiers" {
+  expect shapes(["{"10 ".repeat(8)} 20 50 80 {"90 ".repeat(29)}"]) == "tiers 8+30"
+}
