@@ -166,10 +166,6 @@ fn tiers_with(child: Child, span: Int, most_strays: Size) -> Tiers? {
   var best: Tiers? = none, widest_below = 0
   for end in 1..readings.size {
     invariant is_widest_gap(readings, 0, end, widest_below)
-    invariant if best is some(found) {
-      is_divide(readings, found.lower, size - found.upper, most_strays, span)
-        and found.gap == distance(readings, found.lower - 1, size - found.upper)
-    }
 
     invariant every lower_end in 0..end {
       every upper_start in 0..size {
@@ -331,13 +327,7 @@ fn widest_gaps_from(readings: [Reading]) -> List<Int> {
     and every at, widest in result { is_widest_gap(readings, at, readings.size, widest) }
 
   var widest = List.filled(readings.size, 0)
-  for at in reverse 1..readings.size {
-    invariant widest.size == readings.size and every each in at - 1..readings.size {
-      each < 0 or is_widest_gap(readings, each, readings.size, widest[each])
-    }
-
-    widest[at - 1] = max(widest[at], gap_before(readings, at))
-  }
+  for at in reverse 1..readings.size { widest[at - 1] = max(widest[at], gap_before(readings, at)) }
 
   widest
 }
