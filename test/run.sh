@@ -38,9 +38,10 @@ expect_text err 'may be where the table came from'
 expect_exit 2 "$PROGRAM" - --value volts --group day --out in.csv <> in.csv
 tr , ';' < in.csv | expect_exit 2 "$PROGRAM" - --value volts --group day --out in.csv
 
-# A shell may keep a long here-document in a file, which is then only a copy of the table.
+# A shell may keep a long here-document in a file that it has removed, and that's only a copy.
 cp in.csv here-document
 expect_exit 2 "$PROGRAM" - --value volts --group day --out in.csv < here-document
+{ rm here-document; expect_exit 2 "$PROGRAM" /dev/stdin -v volts -g day -o in.csv; } < here-document
 expect_text in.csv 'Tue,2'
 
 { echo 'Week 1'; cat in.csv; } > titled.csv
