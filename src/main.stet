@@ -1,5 +1,6 @@
 // stand-on-end FILE --value COLUMN --group COLUMN [--out FILE] [--across N]
 import cli
+import file_details
 import io
 import system
 import ./film
@@ -79,7 +80,10 @@ fn threat_to_table(out: Path, source: Path?) -> Threat? {
   target = try io.stat(out)
   if source is some(path) and io.stat(path) is some(named) {
     if named.is_same_file(target) { return :same_file }
-    if named.kind is :file { return none }
+
+    // A file that's in no folder is only a copy, as a shell makes for a here-document.
+    links = file_details.metadata(path, follow: true)?.links else 0
+    if named.kind is :file and links > 0 { return none }
   }
 
   // Any file may have fed a pipe or standard input, and been changed on the way. Only a film or an
