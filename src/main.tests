@@ -36,6 +36,23 @@ test "unreadable rows are mentioned, and the film is still made" with scenarios 
   })
 }
 
+// stet damages what a test gives to the tool, so this one has every part of the format.
+test "a table as a spreadsheet saves it is charted, with its findings" with scenarios {
+  with_tool(() => {
+    rows =
+      ["1", "2.5", " 3 ", "-.5", "+4E0", "1.2e2"].map(cell => "\"Mon; \"\"wet\"\"\";{cell};\r\n")
+    steady = "Mär;-50;\"two\r\nlines\"\r\n".repeat(5)
+    write_file("week.csv", "\u{feff}Day;Volts;Notes\r\n{rows.join("")}\r\n{steady};n/a;")
+    made = run_command("week.csv -v volts -g day")
+    expect made.stderr == "stand-on-end: 1 of 12 rows couldn't be read, starting at line 19\n"
+    expect made.stdout.contains("Starring 11 hairs on 2 heads.")
+    expect made.stdout.contains(
+      "One lone reading soars to 1.2e2. None of its other 5 is above +4E0."
+    )
+    expect made.stdout.contains("Mär! All 5 of its readings are exactly -50.")
+  })
+}
+
 test "each refusal says why" with scenarios {
   with_tool(() => {
     expect run_command("in.csv -v amps -g day")
