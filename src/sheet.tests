@@ -29,6 +29,11 @@ test "the header decides the separator, however late it ends" {
   expect summary("{"\n".repeat(70_000)}g;v\na;1\n") == "a=1"
 }
 
+test "an unclosed quote costs only its own line, however much of the table follows it" {
+  sheet = read("g,v\n\"a,1\n{"{"b".repeat(1000)},2\n".repeat(2000)}")
+  expect sheet.row_count == 2001 and sheet.unreadable == [Unreadable { flaw: :bad_csv, line: 2 }]
+}
+
 // Both a semicolon and a bar give this header its columns.
 expect summary("g;v;|g|v\na;1;|b|2\n") == "a=1"
 expect summary("g|v\na|1\n") == "a=1"

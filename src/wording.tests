@@ -29,6 +29,13 @@ expect cards(["1 2 3 50 51 52 53"]) == [
   "In two minds, are we, a? 3 of its readings are 3 or less, and 4 are 50 or more. Not one lies between.",
 ]
 
+test "the tiers card owns up to its strays" {
+  (strays, sentence) = each(("50", "Only 1 lies between."), ("40 60", "Only 2 lie between."))
+  expect cards(["{"10 ".repeat(20)} {strays} {"90 ".repeat(20)}"]) == [
+    "In two minds, are we, a? 20 of its readings are 10 or less, and 20 are 90 or more. {sentence}",
+  ]
+}
+
 expect cards(["5 5 5.0 5 5"])
   == ["Not a hair out of place, a! All 5 of its readings are exactly 5."]
 
