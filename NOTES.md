@@ -4,6 +4,17 @@
 - Should a head with a lone reading at each end have two outliers? As built, only the end with the wider
   gap counts, or the upper on a tie, and the ticket says that what counts stays the same. So among marks
   from 70 to 90, a 30 is an ordinary hair, lost in the trunk, if there's also a 140.
+- May a cell span lines? As built it may, as in any CSV, and damage then bends rule 1 both ways. Two stray
+  quotes can pair up: from `"a,1` down to `TV 55",4` is one row, and the rows between are neither hairs nor
+  counted. And if a row of several lines has a stray quote, its later lines count as rows, and can become
+  hairs. If every line were a row, none would be lost, but a note of several lines would cost its row.
+- How large a film has to open (rule 5)? As built, every row is drawn. Chromium took some 14 seconds for
+  200,000 rows, and hadn't shown a million rows, or 100,000 groups, after two minutes. The program could
+  warn of that, or refuse.
+- Should rule 3 hold across the crown? As built, drooping hair is parted to clear the face, so four
+  scattered negative readings stand wider than a crowd of nine above them. Otherwise they'd hang over it.
+- Should long names be cut in the middle? As built, two that share their first 47 columns look the same on
+  placards and cards, and only a placard's tooltip tells them apart.
 
 ## Rules that must always hold
 1. Every row of my table is either one hair on its own group's head, or is counted in the credits.
@@ -23,9 +34,9 @@
   A group's case matters.
 - A value is a plain decimal, such as `12`, `-.5` or `1.2e-7`. `1,200`, `1,5`, `$5` and `NaN` are
   unreadable, and aren't guessed at. So is an exponent of 2^56 or more.
-- A row is also unreadable if it has more or fewer cells than the header, has a stray quote, or isn't
-  UTF-8. An unclosed quote costs only its own line. So if a row of several lines has a stray quote, its
-  later lines count as rows too. An empty line isn't a row.
+- A row is also unreadable if it has more or fewer cells than the header, has a stray quote or a lone CR,
+  or isn't UTF-8. A space outside a cell's quotes makes them stray. An unclosed quote costs only its own
+  line, unless a later stray one closes it. An empty line isn't a row.
 - A row with a number but no group is readable, and is a hair on an unnamed child.
 - Unreadable rows also get one line on standard error. A table with no readable row still gets its
   titles and credits.
@@ -42,6 +53,8 @@
 - Each kind of finding gets at most one card, just before the child who shows it best. That's the
   widest gap for an outlier or tiers, the smallest range for a flat top, and the earlier child on a tie.
   A table with nothing remarkable gets none. A child's face reacts to its shape, with or without a card.
+- Findings are judged to the twelfth digit of the table's largest number. So beside a filler such as
+  `9.97e36`, ordinary readings of one sign all tie, and a lead among them gets no card.
 - "And then came…" needs a median that leads all the others by over a quarter of its own group's
   interquartile range. Of two middle readings, the one that makes the lead smaller counts. If there's no
   other card, the single highest reading gets one, unless another group ties with it.

@@ -24,7 +24,8 @@ up, and four of its rows are unreadable on purpose.
 
 It exits with 0 if it made a film, 1 if the table has no usable header or lacks a column, 2 for a wrong
 option, a file that can't be read or an `--out` that could be the table, and 3 if the film couldn't be
-written. A million rows take about 3 seconds and 550 MB, and make a file of some 140 MB.
+written. A million rows take about 3 seconds and 550 MB, and make a file of some 140 MB, which may be
+more than a browser can open.
 
 ## What's proved
 The proofs begin with a row's cells, and end with tips and findings, before those become SVG or words.
@@ -72,9 +73,9 @@ through every reference, transform and inherited style, and refuses any attribut
 test/browser.py opens two films in Chromium, reads the pixels at their tips and halos, and points at the
 halos. It's skipped if there's no Chromium, and no other browser is tried.
 
-The other tests cover the hairdos' shapes, both sides of the thresholds, damaged and huge tables, and that
-`--out` doesn't overwrite the table, whether it's named, linked, redirected or piped. Overflow and indexes
-are checked at run time wherever they aren't proved.
+The other tests cover the hairdos' shapes, both sides of the thresholds, the lengths of film, damaged and
+huge tables, and that `--out` doesn't overwrite the table, whether it's named, linked, redirected, piped or
+filtered. Overflow and indexes are checked at run time wherever they aren't proved.
 
 ## The code
 In src/, a table passes through `sheet` (rows), `cast` (levels), `scale` (heights) and `hairdo` (tips).
