@@ -36,6 +36,20 @@ test "unreadable rows are mentioned, and the film is still made" with scenarios 
   })
 }
 
+test "rows that vanish between two ditto marks are mentioned" with scenarios {
+  with_tool(() => {
+    write_file(
+      "ditto.csv",
+      "day,kv,note\nMon,1,dry\nMon,2,\"\nTue,3,wet\nTue,9,wet\nWed,4,\"\nWed,5,dry\n",
+    )
+    expect run_command("ditto.csv --value kv --group day --out ditto.svg")
+      == refusal(0, "1 row runs over several lines, starting at line 3")
+    film = read_file("ditto.svg") else panic("there's no film")
+    expect film.contains("Starring 3 hairs on 2 heads. No row was unreadable.")
+    expect film.contains("1 row runs over several lines, from line 3 to line 6.")
+  })
+}
+
 // stet damages what a test gives to the tool, so this one has every part of the format.
 test "a table as a spreadsheet saves it is charted, with its findings" with scenarios {
   with_tool(() => {
