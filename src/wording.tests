@@ -105,3 +105,50 @@ test "the credits count the unreadable rows, and say where they are" {
       "1,200 with no number to be read (lines 5, 6, 7, …)",
     ].join(" ")
 }
+
+table Line     | text: Str {
+  empty        | ""
+  plain        | "a,1,dry"
+  no_number    | "a,x,dry"
+  ditto        | "a,1,\""
+  opens_name   | "\"a,1,dry"
+  closes_name  | "b\",2,wet"
+  closes_short | "b\""
+  closes_badly | "b\"x,2,wet"
+  reopens      | "b\",2,\""
+  lone_cr      | "a\r,1,\""
+  not_utf8     | "?,1,\""
+}
+
+// Where each row starts is known from its hair or its flaw. Any other line that isn't empty has
+// vanished into the row before it.
+test "the credits own up to every line that vanishes into a row" (
+  has_long_header: Bool,
+  body: List<(Line, Bool)>,
+) {
+  var text = "g,v,{if has_long_header { "\"my\nnote\"" } else { "note" }}"
+  for (line, is_crlf) in body { text.add("{if is_crlf { "\r\n" } else { "\n" }}{line.text}") }
+  sheet = Sheet.read(text.bytes.replace("?", [0xff]), Columns { value: "v", group: "g" })
+  hairs = sheet.groups.values().flat_map(rows => rows.map(row => row.line))
+  starts = Set.of(hairs + sheet.unreadable.map(row => row.line) + [1])
+
+  var last_lines = Map<Int, Int>(), start = 1
+  for at, line in text.lines() {
+    if starts.has(at + 1) {
+      start = at + 1
+    } else if not line.is_empty() {
+      last_lines[start] = at + 1
+    }
+  }
+
+  said = card.transcript(credits(sheet))
+  match last_lines.entry_list() {
+    [] => expect not said.contains("several")
+    [only] => expect said.ends_with(
+      " 1 row runs over several lines, from line {only.key} to line {only.value}."
+    )
+    [first, ..] => expect said.ends_with(
+      " {last_lines.size} rows run over several lines, the first from line {first.key} to line {first.value}."
+    )
+  }
+}
