@@ -4,10 +4,6 @@
 - Should a head with a lone reading at each end have two outliers? As built, only the end with the wider
   gap counts, or the upper on a tie, and the ticket says that what counts stays the same. So among marks
   from 70 to 90, a 30 is an ordinary hair, lost in the trunk, if there's also a 140.
-- May a cell span lines? As built it may, as in any CSV, and damage then bends rule 1 both ways. Two stray
-  quotes can pair up: from `"a,1` down to `TV 55",4` is one row, and the rows between are neither hairs nor
-  counted. And if a row of several lines has a stray quote, its later lines count as rows, and can become
-  hairs. If every line were a row, none would be lost, but a note of several lines would cost its row.
 - How large a film has to open (rule 5)? As built, every row is drawn. Chromium took some 14 seconds for
   200,000 rows, and hadn't shown a million rows, or 100,000 groups, after two minutes. The program could
   warn of that, or refuse.
@@ -27,6 +23,8 @@
 6. My table is never overwritten, and the same table always gives the same film.
 7. No child droops deeper than the one who gets the droop card.
 8. An outlier's tip and halo are never hidden by other hair, and pointing at them shows its own row.
+9. No line of my table vanishes into another row without the credits saying that rows ran over several
+   lines.
 
 ## Other rules that a user would notice
 - Cells are split at commas, semicolons, tabs or bars: the first that gives the header both columns.
@@ -37,9 +35,11 @@
 - A row is also unreadable if it has more or fewer cells than the header, has a stray quote or a lone CR,
   or isn't UTF-8. A space outside a cell's quotes makes them stray. An unclosed quote costs only its own
   line, unless a later stray one closes it. An empty line isn't a row.
+- A quoted cell may span lines. Each row that's read as one though it takes several lines is counted,
+  readable or not, and so is such a header. A line ends at an LF, so a lone CR doesn't start one.
 - A row with a number but no group is readable, and is a hair on an unnamed child.
-- Unreadable rows also get one line on standard error. A table with no readable row still gets its
-  titles and credits.
+- Unreadable rows also get one line on standard error, and then rows of several lines get one. A table
+  with no readable row still gets its titles and credits.
 - `--out` is refused if it's the table's own file, by any name. Standard input and pipes don't say which
   file fed them, so then `--out` replaces only an earlier film or an empty file.
 - The film is cut into lengths that lie one under another, and differ by one frame at most. A large

@@ -27,6 +27,13 @@ option, a file that can't be read or an `--out` that could be the table, and 3 i
 written. A million rows take about 3 seconds and 550 MB, and make a file of some 140 MB, which may be
 more than a browser can open.
 
+## Limits
+- **Stray quotes can pair up.** A quoted cell may span lines, so two stray quotes, such as ditto marks, make
+  one row of all the lines from the first to the second. The credits count the rows that run over several
+  lines, and give the first one's first and last lines. Standard error mentions them too.
+- **A damaged row's later lines are read as rows.** If a row of several lines has a stray quote, its first
+  line is unreadable, and the others count as rows and can become hairs.
+
 ## What's proved
 The proofs begin with a row's cells, and end with tips and findings, before those become SVG or words.
 They're about *levels*: the table's numbers, rounded to the twelfth digit of the largest one.
@@ -75,7 +82,8 @@ halos. It's skipped if there's no Chromium, and no other browser is tried.
 
 The other tests cover the hairdos' shapes, both sides of the thresholds, the lengths of film, damaged and
 huge tables, and that `--out` doesn't overwrite the table, whether it's named, linked, redirected, piped or
-filtered. Overflow and indexes are checked at run time wherever they aren't proved.
+filtered. On drawn tables, the credits have to own up to every line that vanishes into a row.
+Overflow and indexes are checked at run time wherever they aren't proved.
 
 ## The code
 In src/, a table passes through `sheet` (rows), `cast` (levels), `scale` (heights) and `hairdo` (tips).

@@ -7,6 +7,7 @@ import ./film
 import ./ink
 import ./sheet { Columns, Problem, Sheet }
 import ./strip { Across }
+import ./wording
 
 // Charts a CSV table as a strip of silent film, in SVG. Each group is a child fresh off a slide,
 // and each row is a hair whose tip stands at its value.
@@ -58,10 +59,21 @@ fn run(options: Options) {
     fail Failure { exit: :lost_output, message: "the film wasn't written: {e}" }
   }
 
+  for warning in warnings(sheet) { io.print_error("stand-on-end: {warning}") }
+}
+
+fn warnings(sheet: Sheet) -> List<Text> {
+  var found = List<Text>()
   if sheet.unreadable.first() is some(first) {
     count = "{sheet.unreadable.size.with_commas()} of {sheet.row_count.with_noun("row", "rows")}"
-    io.print_error("stand-on-end: {count} couldn't be read, starting at line {first.line}")
+    found.push("{count} couldn't be read, starting at line {first.line}")
   }
+
+  if sheet.multiline_rows.first() is some(lines) {
+    found.push("{wording.multiline_rows(sheet)}, starting at line {lines.first}")
+  }
+
+  found
 }
 
 // Returns the table, unless --out could overwrite it.

@@ -58,7 +58,10 @@ test "a table as a spreadsheet saves it is charted, with its findings" with scen
     steady = "Mär;-50;\"two\r\nlines\"\r\n".repeat(5)
     write_file("week.csv", "\u{feff}Day;Volts;Notes\r\n{rows.join("")}\r\n{steady};n/a;")
     made = run_command("week.csv -v volts -g day")
-    expect made.stderr == "stand-on-end: 1 of 12 rows couldn't be read, starting at line 19\n"
+    expect made.stderr.lines() == [
+      "stand-on-end: 1 of 12 rows couldn't be read, starting at line 19",
+      "stand-on-end: 5 rows run over several lines, starting at line 9",
+    ]
     expect made.stdout.contains("Starring 11 hairs on 2 heads.")
     expect made.stdout.contains(
       "One lone reading soars to 1.2e2. None of its other 5 is above +4E0."

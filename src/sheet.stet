@@ -19,6 +19,9 @@ pub table Flaw | credit: Str {
 
 pub data Unreadable { flaw: Flaw, line: Int }
 
+// The first and the last line that a row takes up.
+pub data Lines { first: Int, last: Int }
+
 // Why a whole table can't be charted.
 pub type Problem =
   | empty
@@ -30,6 +33,7 @@ pub type Sheet {
   pub readonly row_count: Int = 0,
   pub readonly groups: Map<Text, List<Row>> = Map(),  // in the order that they first appear
   pub readonly unreadable: List<Unreadable> = [],
+  pub readonly multiline_rows: List<Lines> = [],  // readable or not, and the header too
 }
   // Each row that was read is in one group, or is counted as unreadable.
   claim @row_count == @groups.values().sum(rows => rows.size) + @unreadable.size
@@ -44,14 +48,15 @@ const separator_sample_bytes = 1 << 16
 
 pub fn Sheet.read(input: [u8], columns: Columns) -> Sheet uses nothing {
   var sheet = Sheet {}, layout: Layout? = none
-  each_record(input, find_separator(input, columns), (line, cells, error) => {
+  each_record(input, find_separator(input, columns), (lines, cells, error) => {
+    if lines.last > lines.first { sheet.multiline_rows.push(lines) }
     if layout is not some(known) {
       if error is some(kind) { fail Problem.bad_header(kind) }
       layout = find_layout(cells, columns)
     } else if error is some(kind) {
-      sheet.set_aside(if kind is :invalid_utf8 { :not_utf8 } else { :bad_csv }, line)
+      sheet.set_aside(if kind is :invalid_utf8 { :not_utf8 } else { :bad_csv }, lines.first)
     } else {
-      sheet.add(cells, known, line)
+      sheet.add(cells, known, lines.first)
     }
   })
 
@@ -74,11 +79,11 @@ fn find_separator(input: [u8], columns: Columns) -> csv.Separator {
   csv.guess_separator(text.first_bytes(separator_sample_bytes))
 }
 
-// Passes on each record's first line number, its cells, and what's wrong with it, if anything.
+// Passes on each record's lines, its cells, and what's wrong with it, if anything.
 fn each_record<E>(
   input: [u8],
   separator: csv.Separator,
-  handle: fn(Int, [Text], csv.ErrorKind?) fails E,
+  handle: fn(Lines, [Text], csv.ErrorKind?) fails E,
 ) {
   var reader = csv.line_reader(separator), rest = input
 
@@ -99,11 +104,18 @@ fn each_record<E>(
     }
 
     match step {
-      :row => handle(reader.line, reader.row, none)
-      :invalid(kind) => handle(reader.line, [], kind)
+      :row => handle(lines_of_row(reader), reader.row, none)
+      :invalid(kind) => handle(lines_of_row(reader), [], kind)
       :need_input => {}
     }
   }
+}
+
+// An unreadable row has no cells, so the lines are counted in what the row was read from.
+fn lines_of_row(reader: csv.LineReader) -> Lines {
+  raw = reader.raw_lines()
+  breaks = (raw.strip_suffix("\n") else raw).count(byte => byte == '\n')
+  Lines { first: reader.line, last: reader.line + breaks }
 }
 
 fn find_layout(header: [Text], columns: Columns) -> Layout {

@@ -34,6 +34,17 @@ test "an unclosed quote costs only its own line, however much of the table follo
   expect sheet.row_count == 2001 and sheet.unreadable == [Unreadable { flaw: :bad_csv, line: 2 }]
 }
 
+fn multiline_rows(input: [u8]) -> List<(Int, Int)> {
+  read(input).multiline_rows.map(lines => (lines.first, lines.last))
+}
+
+expect multiline_rows("\u{feff}\n\ng,v,\"my\r\nnote\"\r\n\r\na,1,\"\n\n\"") == [(3, 4), (6, 8)]
+expect multiline_rows("g,v\n\"a\nb\",1,2\n\"a\nb\",\r1\n") == [(2, 3), (4, 5)]
+
+// Each line of these is a row of its own.
+expect multiline_rows("g,v\n\n\"a,1\nb,2\n\n") == []
+expect multiline_rows("g,v\n\"a\nb,2\nc\"x,1\n") == []
+
 // Both a semicolon and a bar give this header its columns.
 expect summary("g;v;|g|v\na;1;|b|2\n") == "a=1"
 expect summary("g|v\na|1\n") == "a=1"

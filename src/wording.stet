@@ -38,10 +38,26 @@ pub fn credits(sheet: Sheet) -> List<Passage> {
     :say(:plain, "{sheet.row_count.with_noun("row", "rows")} auditioned."),
     :say(:plain, "Starring {hairs.with_noun("hair", "hairs")} on {heads}."),
   ]
-  if sheet.unreadable.is_empty() { return passages + [:say(:plain, "No row was unreadable.")] }
+  passages.append(unreadable_rows(sheet))
+  if sheet.multiline_rows.first() is some(lines) {
+    which = if sheet.multiline_rows.size == 1 { "from" } else { "the first from" }
+    passages.push(
+      :say(:plain, "{multiline_rows(sheet)}, {which} line {lines.first} to line {lines.last}.")
+    )
+  }
+
+  passages
+}
+
+pub fn multiline_rows(sheet: Sheet) -> Text {
+  "{sheet.multiline_rows.size.with_noun("row runs", "rows run")} over several lines"
+}
+
+fn unreadable_rows(sheet: Sheet) -> List<Passage> {
+  if sheet.unreadable.is_empty() { return [:say(:plain, "No row was unreadable.")] }
 
   unreadable = sheet.unreadable.size.with_noun("unreadable row", "unreadable rows")
-  passages.push(:say(:plain, "Left on the cutting-room floor, {unreadable}:"))
+  var passages: List<Passage> = [:say(:plain, "Left on the cutting-room floor, {unreadable}:")]
   for flaw in Flaw.all {
     lines = sheet.unreadable.filter_map(row => if row.flaw == flaw { row.line } else { none })
     if lines.is_empty() { continue }
