@@ -49,6 +49,13 @@ pub fn Stage.scene(self, child: Child, place: Size) -> Html {
     }
   }
 
+  // Every outlier is drawn as a strand, and no other hair is.
+  claim before hair.draw(_, _, strands, _) {
+    every at in 0..child.readings.size {
+      (strands == at) == shape.is_outlier(child.readings, at, @scale.span)
+    }
+  }
+
   face = portrait.face(child, @scale.span, place)
   outlier = shape.strand(child, @scale.span)?.lone
   tips = hairdo.tips(child, @scale, @peak_charge)

@@ -51,6 +51,16 @@ pub spec fn has_outlier(readings: [Reading], span: Int) -> Bool {
     and end_gap(readings) * 12 >= span
 }
 
+// Each end is judged by itself, whatever is at the other.
+pub spec fn is_outlier(readings: [Reading], at: Int, span: Int) -> Bool {
+  last = readings.size - 1
+  gap = if at == 0 { distance(readings, 0, 1) } else { distance(readings, last - 1, last) }
+  readings.size >= 5
+    and (at == 0 or at == last)
+    and gap > 2 * interquartile_range(readings)
+    and gap * 12 >= span
+}
+
 // The wider of the gaps beside the lowest and the highest reading.
 pub spec fn end_gap(readings: [Reading]) -> Int {
   max(distance(readings, 0, 1), distance(readings, readings.size - 2, readings.size - 1))

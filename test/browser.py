@@ -48,8 +48,8 @@ def look(svg, points):
     return dict(zip(points, json.loads(html.unescape(answer[1]))))
 
 
-def check(groups):
-    """The first of each group's values is an outlier."""
+def check(groups, outliers=1):
+    """Each group's values begin with that many outliers."""
     rows = [(name, value) for name, values in enumerate(groups) for value in values]
     svg = film_of(rows)
     scenes = [frame for frame in frames(svg) if part(frame, "child")]
@@ -58,7 +58,7 @@ def check(groups):
     assert len(bold_tips) > 20
 
     halos = {}  # Each outlier's tip, and then a ring of points around it, by its tooltip.
-    for name, (lone, *_) in enumerate(groups):
+    for name, lone in ((name, lone) for name, values in enumerate(groups) for lone in values[:outliers]):
         tooltip = f"line {rows.index((name, lone)) + 2}: {lone}"
         [(x, y)] = [dot.anchor() for dot in dots if dot.tooltip == tooltip]
         halos[tooltip] = [(x, y)] + [(x + 9 * math.cos(at * math.tau / 8), y + 9 * math.sin(at * math.tau / 8))
@@ -81,3 +81,5 @@ if not CHROMIUM:
 crowd, drooping_crowd = list(range(70, 91)), list(range(-90, -69))
 check([[30] + crowd * 50, [0] + crowd * 10, [140] + crowd])
 check([[-30] + drooping_crowd * 50, [0] + drooping_crowd, [-140] + crowd, [140] + drooping_crowd * 10])
+check([[30, 140] + crowd * 10, [10, 130] + crowd * 3, [0, 140] + crowd], outliers=2)
+check([[-30, -140] + drooping_crowd * 10, [0, -140] + drooping_crowd, [-1, 140] + crowd], outliers=2)

@@ -9,8 +9,8 @@ import re
 from fractions import Fraction
 
 from cards import FLAWS, SENTENCES, cards_due, check_card, check_credits, deepest_droop, heard
-from scenes import (check_hairs, check_ink, check_outlier, check_placard, check_seat, outliers_seen,
-                    read_ruler, thickness)
+from scenes import (check_hairs, check_ink, check_outliers, check_placard, check_seat, outliers_seen,
+                    pairs_seen, read_ruler, thickness)
 from viewer import film_of, frames, part
 
 UNREADABLE = [cell for cells in FLAWS.values() for cell in cells]
@@ -44,7 +44,7 @@ def check(rows):
         check_placard(frame, names[-1], len(groups[names[-1]]))
         check_hairs(frame, readable[names[-1]], ruler)
         check_ink(frame)
-        check_outlier(frame, ruler[0])
+        check_outliers(frame, ruler[0])
         while cards:
             headings.append(re.split("[!?]", check_card(cards.pop(), names[-1], groups))[0])
     assert names == list(groups) and not cards
@@ -127,6 +127,20 @@ def lone_readings(rng):
     return rows
 
 
+def lone_at_both_ends(rng):
+    """Makes crowds with a reading some way beyond each end, which is often at the crown or near it."""
+    rows = []
+    for name in "ab":
+        middle, size = rng.choice([-80, -25, -12, 0, 12, 25, 80]), rng.choice([3, 4, 30, 61])
+        rows += [(name, str(middle + rng.randint(-1, 1))) for _ in range(size)]
+        for side in -1, 1:
+            far = [middle + side * gap for gap in (5, 12, 20, 60)]
+            near_crown = [value for value in (-5, -0.01, 0, 0.01, 5) if (value - middle) * side > 1]
+            rows.append((name, str(rng.choice(far + near_crown))))
+    rng.shuffle(rows)
+    return rows
+
+
 check([])
 check([("a", cell) for cell in UNREADABLE * 3])
 for seed in range(400):
@@ -134,10 +148,12 @@ for seed in range(400):
 for seed in range(150):
     check(close_droops(random.Random(seed)))
     check(lone_readings(random.Random(seed)))
+    check(lone_at_both_ends(random.Random(seed)))
 for seed in range(200):
     check_choice_of_cards(random.Random(seed))
 check([("A", "30")] + [("A", str(70 + at % 21)) for at in range(1050)])
 assert len(outliers_seen) == 6, f"tried only these outliers: {outliers_seen}"
+assert len(pairs_seen) == 5, f"tried only these pairs of outliers: {pairs_seen}"
 assert set(heard) == set(SENTENCES), f"never tried: {set(SENTENCES) - set(heard)}"
 
 for sign in -1, 1:

@@ -10,6 +10,7 @@ CHILD_HEIGHT = 182
 HALO_RADIUS = 24
 ROUNDING = 0.03  # A tip and the ruler's marks are each drawn to a hundredth of a pixel.
 outliers_seen = set()  # Each one's sign, and whether it's above the rest.
+pairs_seen = set()  # The signs of two outliers on one head.
 
 
 def wall_of(scene):
@@ -95,40 +96,64 @@ def check_strand(paths, other_tips, crown):
     assert all(math.dist(line[-1], tip) > HALO_RADIUS for tip in other_tips)
 
 
-def check_outlier(scene, crown):
-    """Whoever has an outlier has one halo, on its tip, and nothing else is painted over that."""
+def check_outliers(scene, crown):
+    """Each end of a head has one halo if it's an outlier, whatever is at the other end."""
     hairs, halos = hairs_of(scene), part(scene, "halo")
     tips = {tooltip: paths[-1].points()[-1] for tooltip, paths in hairs.items()}
     if len(tips) < 5:
         assert not halos
         return
 
+    lone = [halo.tooltip for halo in halos]
+    assert set(lone) <= tips.keys(), "pointing at a halo doesn't show its reading"
+    assert len(set(lone)) == len(lone), "an outlier has two halos"
+
     # The rule is measured on the picture, where a gap within rounding of the bar may go either way.
     ys, quarter, rounding = sorted(y for _, y in tips.values()), len(tips) // 4, 0.1
     gaps = {ys[0]: ys[1] - ys[0], ys[-1]: ys[-1] - ys[-2]}
-    widest, bar = max(gaps.values()), max(2 * (ys[-1 - quarter] - ys[quarter]), SCALE_HEIGHT / 12)
-    if not halos:
-        assert widest < bar + rounding, "an outlier has no halo"
-        return
+    bar = max(2 * (ys[-1 - quarter] - ys[quarter]), SCALE_HEIGHT / 12)
+    for each in lone:
+        assert gaps.pop(tips[each][1]) > bar - rounding
+    assert all(gap < bar + rounding for gap in gaps.values()), "an outlier has no halo"
 
-    [halo] = halos
-    lone = halo.tooltip
-    covering = {mark.tooltip for mark in painted_over(scene, halo)} - {lone}
-    assert not covering, f"{len(covering)} other things are painted over an outlier's halo"
-    assert lone in tips, "pointing at a halo doesn't show its reading"
-    assert gaps[tips[lone][1]] > max(widest, bar) - rounding
-    assert math.dist(halo.anchor(), tips[lone]) < rounding
+    ordinary = [each for each in hairs if each not in lone]
+    for halo in halos:
+        *_, strand = paths = hairs[halo.tooltip]
+        check_halo(scene, halo, strand, lone)
+        assert all(strand.stroke_width > 2 * hairs[each][-1].stroke_width for each in ordinary)
+        check_strand(paths, [tip for each, tip in tips.items() if each != halo.tooltip], crown)
+
+        value = value_of(halo.tooltip)
+        outliers_seen.add((sign_of(value), value > value_of(ordinary[0])))
+    if len(lone) == 2:
+        pairs_seen.add(tuple(sorted(sign_of(value_of(each)) for each in lone)))
+
+
+def sign_of(value):
+    return (value > 0) - (value < 0)
+
+
+def check_halo(scene, halo, strand, outliers):
+    """A halo is on its strand's tip, and nothing else is painted over it."""
+    assert math.dist(halo.anchor(), strand.points()[-1]) < 0.1
     assert halo.fill and halo.fill > 0.9 and stands_out(halo.stroke, wall_of(scene)), "a halo can't be seen"
     assert halo.zoom == 1 and halo.style["pointer-events"] != "none"
 
     # The strand, and then the dot on its tip, are all that's in front of the halo.
-    strand, dot = painted_over(scene, halo)
-    assert strand == hairs[lone][-1] and dot.number("r") * dot.zoom >= 4
-    assert all(strand.stroke_width > 2 * paths[-1].stroke_width for each, paths in hairs.items() if each != lone)
-    check_strand(hairs[lone], [tip for each, tip in tips.items() if each != lone], crown)
+    later = painted_over(scene, halo)
+    covering = {mark.tooltip for mark in later} - set(outliers)
+    assert not covering, f"{len(covering)} other things are painted over an outlier's halo"
+    line, dot = (mark for mark in later if mark.tooltip == halo.tooltip)
+    assert line == strand and dot.number("r") * dot.zoom >= 4
 
-    value, other = value_of(lone), value_of(min(tips.keys() - {lone}))
-    outliers_seen.add(((value > 0) - (value < 0), value > other))
+    # The other outlier may be painted later, if all of it keeps clear.
+    for mark in (mark for mark in later if mark.tooltip != halo.tooltip):
+        if {"halo", "tip"} & set(mark.part_of):
+            points, radius = [mark.anchor()], HALO_RADIUS
+        else:
+            points, radius = trace(mark), mark.stroke_width / 2
+        assert all(math.dist(each, halo.anchor()) > HALO_RADIUS + radius for each in points), \
+            "one outlier is painted over the other's halo"
 
 
 def check_placard(scene, name, size):
