@@ -1,9 +1,6 @@
 # Notes
 
 ## Open questions
-- Should a head with a lone reading at each end have two outliers? As built, only the end with the wider
-  gap counts, or the upper on a tie, and the ticket says that what counts stays the same. So among marks
-  from 70 to 90, a 30 is an ordinary hair, lost in the trunk, if there's also a 140.
 - How large a film has to open (rule 5)? As built, every row is drawn. Chromium took some 14 seconds for
   200,000 rows, and hadn't shown a million rows, or 100,000 groups, after two minutes. The program could
   warn of that, or refuse.
@@ -22,7 +19,8 @@
 5. Whatever is in my table, I get a picture that opens, and nothing in a cell can run as markup.
 6. My table is never overwritten, and the same table always gives the same film.
 7. No child droops deeper than the one who gets the droop card.
-8. An outlier's tip and halo are never hidden by other hair, and pointing at them shows its own row.
+8. Every outlier's tip and halo can be seen, even with two on one head. No other hair hides them, and
+   pointing at them shows its own row.
 9. No line of my table vanishes into another row without the credits saying that rows ran over several
    lines.
 
@@ -60,9 +58,11 @@
   other card, the single highest reading gets one, unless another group ties with it.
 - An interquartile range is what's left when a quarter of the readings, rounded down, go from each end.
 - An outlier is one reading, of five or more, whose gap from the rest is over twice the interquartile
-  range and at least a twelfth of the scale.
+  range and at least a twelfth of the scale. Each end of a head is judged by itself, so it can have two.
+  The card and the face go by the one with the wider gap, or the upper on a tie.
 - An outlier is a bold, wavy strand with a halo. If it's the shortest hair on its head, it has a pale
-  edge too. One that ends at the crown, or just above it, curls in from the temple.
+  edge too. One that ends at the crown, or just above it, curls in from the temple. Of two on one head,
+  the shorter is in front.
 - Tiers each have a fifth of the group or more, rounded down, and at least three readings. Their gap is
   at least a twelfth of the scale, one and a half times either tier's interquartile range, and twice any
   gap inside a tier. If no empty gap will do, one reading in twenty may stray into it, and the widest such

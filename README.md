@@ -2,7 +2,7 @@
 
 Charts a CSV table as an SVG strip of silent film. Each group is a child who has just come off a
 plastic slide. Each row is one hair, and the height of its tip is its value. A steady group wears a
-flat top, a divided one gets two tiers, an outlier is one wavy strand with a halo, in front of all the
+flat top, a divided one gets two tiers, each outlier is a wavy strand with a halo, in front of all the
 rest, and negative values droop below the crown. Title cards gasp at the findings, and the credits count
 the unreadable rows.
 
@@ -46,6 +46,8 @@ They're about *levels*: the table's numbers, rounded to the twelfth digit of the
   however it was shoved. A greater level is never lower, and a negative one is never above the crown. All
   of a film's hair is drawn from such tips, on one scale, and every tip is between the bunting, the floor
   and the sides of its frame. That the hair, the head and the ruler are painted there is only tested.
+- **Strands.** The hairs that a scene asks to have drawn as strands are just its outliers, at either end
+  or both. That they and their halos are painted, and can be seen, is only tested.
 - **True cards.** Each finding that's put into words is true of the levels of the child that it's about.
   Most of the towering child's readings reach its median, and that's so of no other child. A record beats
   every other child's readings. An outlier is beyond all the rest of its group. The tiers hold just the
@@ -67,17 +69,17 @@ They're about *levels*: the table's numbers, rounded to the twelfth digit of the
 Besides the steps named above: the bulges, the strand and its halo, the placards, the credits, and that a
 film opens and no cell can run as markup.
 
-test/read_back.py tries the whole program on 900 made-up tables. It works out what a viewer would paint,
+test/read_back.py tries the whole program on 1,050 made-up tables. It works out what a viewer would paint,
 through every reference, transform and inherited style, and refuses any attribute that it doesn't know.
 - In each scene, every row has one visible hair with its own tooltip and a dot on its tip. The tip is
   measured against that scene's ruler, whose zero has to be the top of the head. The placard is read.
-- Each outlier has a visible halo, with nothing but its own strand painted over it, and that strand stands
-  out from longer hair without hiding a tip.
+- Each outlier has a visible halo, with nothing but its own strand painted over it, even with two on one
+  head. That strand stands out from longer hair without hiding a tip.
 - Each sentence on the findings' cards is checked in exact fractions, as are the credits and who gets the
   droop card. On 200 of the tables, a plain model of NOTES.md says just which cards there should be.
 - On a few more, it measures the bulges, rising and drooping, and tries names that look like markup.
 
-test/browser.py opens two films in Chromium, reads the pixels at their tips and halos, and points at the
+test/browser.py opens four films in Chromium, reads the pixels at their tips and halos, and points at the
 halos. It's skipped if there's no Chromium, and no other browser is tried.
 
 The other tests cover the hairdos' shapes, both sides of the thresholds, the lengths of film, damaged and

@@ -15,14 +15,14 @@ const shortest_upright = 44.0
 
 type Point = Vec2<F64>
 
-// `outlier` is the position of the hair that's drawn as a magnificent strand, if there is one.
-pub fn draw(child: Child, tips: [Tip], outlier: Size?, scale: Scale) -> Html {
+// `outliers` has the positions of the hairs that are drawn as magnificent strands.
+pub fn draw(child: Child, tips: [Tip], outliers: [Size], scale: Scale) -> Html {
   proved require is_true_to(tips, child, scale)
 
   var rng = random.new(tips.size), hairs: Html = ""
   crown = F64(scale.crown_y) / F64(pixel)
   for i, tip in tips {
-    if outlier == i { continue }
+    if outliers.has(i) { continue }
     reading = child.readings[i]
     curve = if reading.level < 0 {
       drooping(tip, crown, edit rng)
@@ -35,8 +35,9 @@ pub fn draw(child: Child, tips: [Tip], outlier: Size?, scale: Scale) -> Html {
       """)
   }
 
-  // The strand comes last, so that no other hair can cover it.
-  if outlier is some(at) {
+  // Strands come last, so that no other hair can cover them. The longer of two may pass the other's
+  // tip on its way, so it goes behind.
+  for at in outliers.sorted_by(each => -(tips[each].y - scale.crown_y).abs()) {
     hairs.add(strand(child.readings[at], tips[at], tips, scale.crown_y))
   }
 

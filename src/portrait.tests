@@ -8,6 +8,7 @@ fn face_of(values: Str) -> Face {
 
 expect face_of("1 2 3 4 99") == :awed
 expect face_of("1 96 97 98 99") == :startled
+expect face_of("1 60 60 60 99") == :startled  // The wider gap counts.
 expect face_of("1 2 3 50 51 52") == :torn
 expect face_of("5 5 5 5 5") == :smug
 expect face_of("-1 -2 3") == :glum

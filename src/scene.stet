@@ -52,20 +52,20 @@ pub fn Stage.scene(self, child: Child, place: Size) -> Html {
   // Every outlier is drawn as a strand, and no other hair is.
   claim before hair.draw(_, _, strands, _) {
     every at in 0..child.readings.size {
-      (strands == at) == shape.is_outlier(child.readings, at, @scale.span)
+      strands.has(at) == shape.is_outlier(child.readings, at, @scale.span)
     }
   }
 
   face = portrait.face(child, @scale.span, place)
-  outlier = shape.strand(child, @scale.span)?.lone
+  outliers = shape.outliers(child, @scale.span).map(found => found.lone)
   tips = hairdo.tips(child, @scale, @peak_charge)
   """
     <use href="#stage"/>
     <g class="child" transform="translate({head_x})">
     {portrait.draw(face, place, @scale.crown_y)}
     {placard(child)}
-    {sparks.draw(tips, outlier)}
-    {hair.draw(child, tips, outlier, @scale)}
+    {sparks.draw(tips, outliers)}
+    {hair.draw(child, tips, outliers, @scale)}
     </g>
     """
 }

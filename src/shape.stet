@@ -14,20 +14,27 @@ pub data Strand { lone: Size, nearest: Size, gap: Int }
 // How many readings are in the lower and the upper tier.
 pub data Tiers { lower: Size, upper: Size, gap: Int }
 
-// Returns the one reading that's far above or far below all the others.
+// Returns the reading that's far above all the others, if there is one, and then the one far below.
+pub fn outliers(child: Child, span: Int) -> List<Strand> {
+  claim every at in 0..child.readings.size {
+    result.any(found => found.lone == at) == is_outlier(child.readings, at, span)
+  }
+
+  readings = child.readings
+  if readings.size < fewest_for_a_shape { return [] }
+  last = readings.size - 1
+  above = Strand { lone: last, nearest: last - 1, gap: gap_before(readings, last) }
+  below = Strand { lone: 0, nearest: 1, gap: gap_before(readings, 1) }
+  [above, below].filter(end => end.gap > 2 * middle_half(readings) and end.gap * 12 >= span)
+}
+
+// Returns the outlier with the wider gap, which is the one that a card or a face reacts to.
 pub fn strand(child: Child, span: Int) -> Strand? {
   claim if result is some(found) { stands_alone(child.readings, found) }
   claim (result is not none) == has_outlier(child.readings, span)
   claim if result is some(found) { is_at_the_wider_end(child.readings, found) }
 
-  readings = child.readings
-  if readings.size < fewest_for_a_shape { return none }
-  last = readings.size - 1
-  above = Strand { lone: last, nearest: last - 1, gap: gap_before(readings, last) }
-  below = Strand { lone: 0, nearest: 1, gap: gap_before(readings, 1) }
-  found = if above.gap >= below.gap { above } else { below }
-  if found.gap <= 2 * middle_half(readings) or found.gap * 12 < span { return none }
-  found
+  outliers(child, span).max_by(found => found.gap)
 }
 
 // Every other reading is at `nearest` or on the far side of it.

@@ -6,7 +6,7 @@ fn shapes(groups: [Text]) -> Text {
   children = cast_of(groups).children
   (child, span) = (children[0], Scale.fitting(children).span)
   var names = List<Text>()
-  if strand(child, span) is some(found) {
+  for found in outliers(child, span) {
     names.push("strand {child.readings[found.lone].number.written}")
   }
 
@@ -53,9 +53,18 @@ test "an outlier is over twice the interquartile range, and a twelfth of the sca
   expect on_fixed_scale("0 0 0 99") == ""
 }
 
-test "of two lone readings, the outlier is the further, or else the upper" {
-  expect on_fixed_scale("9.999 50 50 50 90") == "strand 9.999"
-  expect on_fixed_scale("10 50 50 50 90") == "strand 90"
+test "each end is judged by itself" {
+  expect on_fixed_scale("30 50 50 50 70") == "strand 70, strand 30"
+  expect on_fixed_scale("30.001 50 50 50 120") == "strand 120"
+  expect on_fixed_scale("0 50 50 50 69.999") == "strand 0"
+  expect on_fixed_scale("9.999 50 60 70 120") == "strand 120, strand 9.999"
+  expect on_fixed_scale("10 50 60 70 120") == "strand 120"
+}
+
+test "of two outliers, the card is for the further, or else the upper" {
+  (values, lone) = each(("9.999 50 50 50 90", 0), ("10 50 50 50 90", 4))
+  children = cast_of([values]).children
+  expect strand(children[0], Scale.fitting(children).span)?.lone == lone
 }
 
 test "a flat top is five readings, within a quarter of their size and a sixteenth of the scale" {

@@ -13,10 +13,10 @@ const band_height = 44 * pixel
 
 // A bolt jumps from the outermost tip on each side of each band of heights. An outlier has a
 // halo instead, which is drawn with its strand.
-pub fn draw(tips: [Tip], outlier: Size?) -> Html {
+pub fn draw(tips: [Tip], outliers: [Size]) -> Html {
   var outermost = Map<(Int, Bool), Tip>(), sparks: Html = ""
   for i, tip in tips {
-    if outlier == i { continue }
+    if outliers.has(i) { continue }
     edit leader = outermost.get_or_insert((tip.y / band_height, tip.x < 0), tip)
     if tip.x.abs() > leader.x.abs() { leader = tip }
   }
@@ -39,7 +39,7 @@ pub fn halo(tip: Tip) -> Html {
 test "only the outermost tips spark, and the outlier has the halo" {
   tips = [-9000, -100, 100, 9000].map(x => Tip { x, y: 30000, charge: 3.0 })
     + [Tip { x: 0, y: 7200, charge: 0.0 }]
-  drawn = draw(tips, 4).into_text()
+  drawn = draw(tips, [4]).into_text()
   expect drawn.count("#bolt") == 2 and drawn.contains("(-90 300)") and drawn.contains("(90 300)")
   expect halo(tips[4]).text().contains("#halo\" transform=\"translate(0 72)")
 }
