@@ -43,3 +43,69 @@ test "children who show the same name say where their first hairs came from" {
     Placard { tooltip: "Boston", name: "Boston", count: "1 hair" },
   ]
 }
+
+// Pieces of names. `looks` is what a viewer makes of the piece.
+table Piece   | text: Str                    | looks: Str {
+  accented    | "\u{e9}"                     | "\u{e9}"
+  combining   | "e\u{301}"                   | "\u{e9}"
+  space       | " "                          | " "
+  line_break  | "\n"                         | " "
+  zero_width  | "\u{200b}"                   | ""
+  delete      | "\u{7f}"                     | ""
+  bell        | "\u{7}"                      | "\u{fffd}"
+  replacement | "\u{fffd}"                   | "\u{fffd}"
+  unnamed     | "(unnamed)"                  | "(unnamed)"
+  long        | "abcdefghijklmnopqrstuvwxyz" | "abcdefghijklmnopqrstuvwxyz"
+}
+
+fn looks(lettered: Str) -> Text {
+  var seen = Text(lettered)
+  for piece in Piece.all { seen = seen.replace(piece.text, piece.looks) }
+  seen.words().list().join(" ")
+}
+
+test "no two placards read the same, and only namesakes give a line" (
+  around: Piece,
+  rows: List<(Piece?, Piece?, i8)>,
+) {
+  var input = "", lines = Map<Text, List<Int>>()
+  for (first, second, value) in rows {
+    name = [around, first, second, around].map(piece => piece?.text else "").join("")
+    lines.get_or_insert(name.trim(), []).push(input.count("\n") + 2)
+    input.add("\"{name}\",{value}\n")
+  }
+
+  found = placards(input)
+  expect Set.of(found.map(each => looks("{each.name} {each.count}"))).size == lines.size
+  for at, own in lines.values() {
+    namesakes = found.count(other => looks(other.name) == looks(found[at].name))
+    from_line = if namesakes > 1 { ", from line {own[0]}" } else { "" }
+    expect found[at].count == "{own.size.with_noun("hair", "hairs")}{from_line}"
+  }
+}
+
+table Glyph | text: Str                    | columns: Int {
+  letter    | "a"                          | 1
+  combining | "e\u{301}"                   | 1
+  wide      | "長"                         | 2
+  flag      | "\u{1f1eb}\u{1f1f7}"         | 2
+  joined    | "\u{1f469}\u{200d}\u{1f52c}" | 2
+}
+
+type GlyphCount = Int where 20 <= it <= 60
+
+test "a name is whole, or keeps as many whole characters as fit at each end" (
+  pattern: [Glyph; 7],
+  size: GlyphCount,
+) {
+  glyphs = List.filled_by(size, at => pattern[at % 7])
+  var start = "", end = ""
+  for at, glyph in glyphs {
+    if glyphs[..at + 1].sum(each => each.columns) <= 24 { start.add(glyph.text) }
+    if glyphs[at..].sum(each => each.columns) <= 23 { end.add(glyph.text) }
+  }
+
+  name = glyphs.map(glyph => glyph.text).join("")
+  shown = if glyphs.sum(each => each.columns) <= 48 { name } else { "{start}…{end}" }
+  expect placards("{name},1") == [Placard { tooltip: name, name: shown, count: "1 hair" }]
+}
