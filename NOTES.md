@@ -6,8 +6,6 @@
   warn of that, or refuse.
 - Should rule 3 hold across the crown? As built, drooping hair is parted to clear the face, so four
   scattered negative readings stand wider than a crowd of nine above them. Otherwise they'd hang over it.
-- Should long names be cut in the middle? As built, two that share their first 47 columns look the same on
-  placards and cards, and only a placard's tooltip tells them apart.
 
 ## Rules that must always hold
 1. Every row of my table is either one hair on its own group's head, or is counted in the credits.
@@ -23,6 +21,7 @@
    pointing at them shows its own row.
 9. No line of my table vanishes into another row without the credits saying that rows ran over several
    lines.
+10. No two children's placards read the same.
 
 ## Other rules that a user would notice
 - Cells are split at commas, semicolons, tabs or bars: the first that gives the header both columns.
@@ -42,8 +41,12 @@
   file fed them, so then `--out` replaces only an earlier film or an empty file.
 - The film is cut into lengths that lie one under another, and differ by one frame at most. A large
   `--across` gives one strip.
-- Children appear in the order that their groups first do. A name is cut at 48 columns, and its
-  placard's tooltip has all of it.
+- Children appear in the order that their groups first do.
+- A group's or a column's name of over 48 columns keeps up to its first 24 and last 23, with "…" between.
+  No character is split, and a placard's tooltip has the whole name.
+- If children show the same name, each one's placard adds the line of its first hair, as in "2 hairs, from
+  line 2". They're never merged. Names are the same if they differ only in spacing, invisible or control
+  characters, or how an accent was typed. A Latin and a Cyrillic "a" are different letters.
 - The scale is linear and always includes zero. If negative hair would reach the floor, every child
   sits on the same pile of cushions.
 - Drooping hair is parted to clear the face, so its bulge shows in how thick the two bunches are.

@@ -84,8 +84,8 @@ halos. It's skipped if there's no Chromium, and no other browser is tried.
 
 The other tests cover the hairdos' shapes, both sides of the thresholds, the lengths of film, damaged and
 huge tables, and that `--out` doesn't overwrite the table, whether it's named, linked, redirected, piped or
-filtered. On drawn tables, the credits have to own up to every line that vanishes into a row.
-Overflow and indexes are checked at run time wherever they aren't proved.
+filtered. On drawn tables, the credits have to own up to every line that vanishes into a row, and
+no two placards may read the same. Overflow and indexes are checked at run time wherever they aren't proved.
 
 ## The code
 In src/, a table passes through `sheet` (rows), `cast` (levels), `scale` (heights) and `hairdo` (tips).

@@ -11,7 +11,9 @@ pub const brown = "#6f5a3e"
 pub const tan = "#c4ae86"
 pub const cream = "#f6ecd2"
 
-const longest_name = 48  // In columns. A longer one would be too small to read.
+// How many columns of a long name are kept at each end. Any more would be too small to read.
+const name_start = 24
+const name_end = 23
 
 // Writes hundredths of a pixel as pixels, with no rounding.
 pub fn exact(hundredths: Int) -> Text { decimal.text(hundredths, 2).without_trailing_zeros() }
@@ -21,7 +23,22 @@ pub fn point(x: F64, y: F64) -> Text { "{x.round_to(1)} {y.round_to(1)}" }
 // Returns a group's or a column's name as it's shown, on one line.
 pub fn label(name: Str) -> Text {
   if name.is_empty() { return "(unnamed)" }
-  unicode.truncate(unicode.words(name).join(" "), longest_name)
+  whole = unicode.words(name).join(" ")
+  if unicode.display_width(whole) <= name_start + 1 + name_end { return whole }
+  "{unicode.truncate(whole, name_start, "")}…{unicode.truncate_start(whole, name_end, "")}"
+}
+
+// Returns a key that names share if their labels read the same. A viewer can't see an invisible
+// character, how an accent was typed, or which character was replaced because SVG forbids it.
+pub fn appearance(name: Str) -> Text {
+  var visible = ""
+  for c in label(name).chars {
+    is_invisible = unicode.is_default_ignorable(c) or c is '\u{7f}'..='\u{9f}'
+    if not is_invisible { visible.push_char(c) }
+  }
+
+  lettered: Html = "{unicode.nfc(unicode.words(visible).join(" "))}"
+  lettered.xml()
 }
 
 // Estimates how wide the text is, in ems. The viewer picks the font, so this errs on the wide side.
@@ -52,4 +69,5 @@ pub fn line(text: Str, y: Int, size: Int, room: Int = 370) -> Html {
 
 expect exact(42200) == "422" and exact(7201) == "72.01" and exact(-50) == "-0.5"
 expect label("") == "(unnamed)" and label("two\n lines") == "two lines"
-expect label("x".repeat(99)) == "{"x".repeat(47)}…"
+expect label("x".repeat(99)) == "{"x".repeat(24)}…{"x".repeat(23)}"
+expect label("x".repeat(48)) == "x".repeat(48)

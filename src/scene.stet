@@ -14,14 +14,30 @@ import ./sparks
 const head_x = 264
 
 // What all the scenes of a film have in common.
-pub type Stage { pub readonly scale: Scale, peak_charge: F64, ruler: Html }
+pub type Stage {
+  pub readonly scale: Scale,
+  peak_charge: F64,
+  ruler: Html,
+  shared_names: Set<Text>,  // the appearance of each name that several children show
+}
 
 pub fn Stage.of(cast: Cast) -> Stage {
   claim every child in cast.children { has_room(result.scale, child) }
 
   scale = Scale.fitting(cast.children)
   peak_charge = hairdo.peak_charge(cast.children, scale)
-  Stage { scale, peak_charge, ruler: ruler(scale, cast.power) }
+  shared_names = names_in_common(cast.children)
+  Stage { scale, peak_charge, ruler: ruler(scale, cast.power), shared_names }
+}
+
+fn names_in_common(children: [Child]) -> Set<Text> {
+  var seen = Set<Text>(), repeated = Set<Text>()
+  for child in children {
+    name = ink.appearance(child.name)
+    if not seen.add(name) { repeated.add(name) }
+  }
+
+  repeated
 }
 
 // Returns the drawings that scenes refer to by id.
@@ -63,7 +79,7 @@ pub fn Stage.scene(self, child: Child, place: Size) -> Html {
     <use href="#stage"/>
     <g class="child" transform="translate({head_x})">
     {portrait.draw(face, place, @scale.crown_y)}
-    {placard(child)}
+    {@placard(child)}
     {sparks.draw(tips, outliers)}
     {hair.draw(child, tips, outliers, @scale)}
     </g>
@@ -87,11 +103,18 @@ fn gridline(text: Str, y: Int, is_crown: Bool) -> Html {
     """
 }
 
-fn placard(child: Child) -> Html {
+// Each line starts one row at most, so the line of a first hair tells any namesakes apart.
+fn Stage.placard(self, child: Child) -> Html {
+  var count = child.readings.size.with_noun("hair", "hairs")
+  if @shared_names.has(ink.appearance(child.name)) {
+    first = child.readings.min_by(reading => reading.line) else panic("every child has a hair")
+    count.add(", from line {first.line}")
+  }
+
   """
     <g class="placard"><title>{child.name}</title>
     <path d="M-160 620h320l-12 23 12 23h-320l12-23z" fill="{black}" stroke="{cream}" stroke-width="1.5"/>
-    <g fill="{cream}">{ink.line(ink.label(child.name), 644, 23, 284)}{ink.line(child.readings.size.with_noun("hair", "hairs"), 659, 12)}</g>
+    <g fill="{cream}">{ink.line(ink.label(child.name), 644, 23, 284)}{ink.line(count, 659, 12)}</g>
     </g>
     """
 }

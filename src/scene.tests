@@ -44,6 +44,12 @@ test "children who show the same name say where their first hairs came from" {
   ]
 }
 
+test "the first hair is the first readable row, whatever its value" {
+  ends = "x".repeat(24)
+  found = placards("{ends}a{ends},none\n{ends}b{ends},1\n{ends}a{ends},9\n{ends}a{ends},1\n")
+  expect found.map(each => each.count) == ["1 hair, from line 3", "2 hairs, from line 4"]
+}
+
 // Pieces of names. `looks` is what a viewer makes of the piece.
 table Piece   | text: Str                    | looks: Str {
   accented    | "\u{e9}"                     | "\u{e9}"

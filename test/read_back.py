@@ -77,6 +77,15 @@ def check_bulge(sign, mode):
         assert bands.pop(mode) > 2 * max(bands.values()), "the hair doesn't bulge where values crowd"
 
 
+def shortened(name):
+    def columns(text):
+        return len(text) + text.count("長")
+
+    start = max((name[:size] for size in range(25) if columns(name[:size]) <= 24), key=len)
+    end = max((name[-size:] for size in range(1, 24) if columns(name[-size:]) <= 23), key=len)
+    return name if columns(name) <= 48 else f"{start}…{end}"
+
+
 def check_hostile(name):
     """A group's or a column's name is only ever words. The viewer refuses any markup that could run."""
     column = name.replace("\x00", "")  # No argument can hold that.
@@ -85,7 +94,8 @@ def check_hostile(name):
     assert part(scene, "child") and part(other, "child") and not any(part(frame, "halo") for frame in film)
     if name.isprintable():
         assert part(scene, "placard")[0].tooltip == name
-        assert all(name[:20] in part(card, "card")[0].tooltip for card in (opening, legend, droop))
+        for card, whole in (opening, "v" + name), (legend, "g" + name), (droop, name):
+            assert shortened(whole) in part(card, "card")[0].tooltip
 
 
 def made_up_values(rng):
