@@ -50,6 +50,18 @@ test "rows that vanish between two ditto marks are mentioned" with scenarios {
   })
 }
 
+test "grouping by an ID column draws every row, with a warning" with scenarios {
+  with_tool(() => {
+    write_file(
+      "ids.csv",
+      "id,v\n{List.filled_by(2001, i => "{i + 1},{(i + 1) % 9 + 1}\n").join("")}",
+    )
+    expect run_command("ids.csv --value v --group id --out ids.svg")
+      == refusal(0, "a browser may not open a film of 2,001 hairs on 2,001 heads")
+    expect read_file("ids.svg")?.count("<title>line ") == 2001
+  })
+}
+
 // stet damages what a test gives to the tool, so this one has every part of the format.
 test "a table as a spreadsheet saves it is charted, with its findings" with scenarios {
   with_tool(() => {
