@@ -1,12 +1,34 @@
 #!/bin/sh
-# A million rows, and then a hundred thousand groups: every hair still has to be drawn.
+# At any size, every hair is drawn in a well-formed film. Just those beyond the limits get a warning.
 set -eu
 
-expect_hairs() {
-  hairs=$("$PROGRAM" - --value v --group g | grep -c '<title>line ')
-  [ "$hairs" = "$1" ] || { echo "expected $1 hairs, but got $hairs"; exit 1; }
+# Makes a film of $1 hairs on $2 heads, from a table that ends with the lines in $3. Standard error
+# has to have just the lines that follow.
+expect_film() {
+  hairs=$1 heads=$2 ending=$3
+  shift 3
+  awk -v hairs="$hairs" -v heads="$heads" -v ending="$ending" 'BEGIN {
+    print "g,v"
+    for (i = 0; i < hairs; i++) print i % heads "," i % 1009 - 200
+    print ending
+  }' | "$PROGRAM" - --value v --group g > film.svg 2> err
+
+  drawn=$(grep -c '<title>line ' film.svg)
+  [ "$drawn" = "$hairs" ] || { echo "expected $hairs hairs, but got $drawn"; exit 1; }
+  python3 -c 'import pyexpat, sys; pyexpat.ParserCreate().ParseFile(sys.stdin.buffer)' < film.svg
+  for line in "$@"; do echo "stand-on-end: $line"; done | diff - err
 }
 
-awk 'BEGIN { print "g,v"; for (i = 0; i < 1000000; i++) print i % 7 "," i % 1009 - 200 }' |
-  expect_hairs 1000000
-awk 'BEGIN { print "g,v"; for (i = 0; i < 100000; i++) print i "," i % 13 }' | expect_hairs 100000
+too_large='a browser may not open a film of'
+expect_film 200000 2000 ''
+expect_film 200001 1 '' "$too_large 200,001 hairs on 1 head"
+expect_film 2001 2001 '' "$too_large 2,001 hairs on 2,001 heads"
+expect_film 1000000 7 '' "$too_large 1,000,000 hairs on 7 heads"
+expect_film 100000 100000 '' "$too_large 100,000 hairs on 100,000 heads"
+
+# An unreadable row is neither a hair nor a head, and the warning comes last.
+expect_film 200000 2000 'new,' "1 of 200,001 rows couldn't be read, starting at line 200002"
+expect_film 3000 2001 '"two\nlines",' \
+  "1 of 3,001 rows couldn't be read, starting at line 3002" \
+  '1 row runs over several lines, starting at line 3002' \
+  "$too_large 3,000 hairs on 2,001 heads"
