@@ -1,9 +1,6 @@
 # Notes
 
 ## Open questions
-- How large a film has to open (rule 5)? As built, every row is drawn. Chromium took some 14 seconds for
-  200,000 rows, and hadn't shown a million rows, or 100,000 groups, after two minutes. The program could
-  warn of that, or refuse.
 - Should rule 3 hold across the crown? As built, drooping hair is parted to clear the face, so four
   scattered negative readings stand wider than a crowd of nine above them. Otherwise they'd hang over it.
 
@@ -14,7 +11,8 @@
    shoved sideways. Zero is the crown, and negative values hang below it.
 3. No hair leaves its frame, and a hairdo is widest where its values crowd together.
 4. A card never says anything that my table doesn't show. A tie is never called a win.
-5. Whatever is in my table, I get a picture that opens, and nothing in a cell can run as markup.
+5. Whatever is in my table, I get a well-formed picture, and nothing in a cell can run as markup. It opens
+   if it has at most 200,000 hairs and at most 2,000 heads.
 6. My table is never overwritten, and the same table always gives the same film.
 7. No child droops deeper than the one who gets the droop card.
 8. Every outlier's tip and halo can be seen, even with two on one head. No other hair hides them, and
@@ -35,8 +33,9 @@
 - A quoted cell may span lines. Each row that's read as one though it takes several lines is counted,
   readable or not, and so is such a header. A line ends at an LF, so a lone CR doesn't start one.
 - A row with a number but no group is readable, and is a hair on an unnamed child.
-- Unreadable rows also get one line on standard error, and then rows of several lines get one. A table
-  with no readable row still gets its titles and credits.
+- Unreadable rows also get one line on standard error, and then rows of several lines get one. A warning
+  that the film may not open comes last.
+- A table with no readable row still gets its titles and credits.
 - `--out` is refused if it's the table's own file, by any name. Standard input and pipes don't say which
   file fed them, so then `--out` replaces only an earlier film or an empty file.
 - The film is cut into lengths that lie one under another, and differ by one frame at most. A large

@@ -24,8 +24,7 @@ up, and four of its rows are unreadable on purpose.
 
 It exits with 0 if it made a film, 1 if the table has no usable header or lacks a column, 2 for a wrong
 option, a file that can't be read or an `--out` that could be the table, and 3 if the film couldn't be
-written. A million rows take about 3 seconds and 550 MB, and make a file of some 140 MB, which may be
-more than a browser can open.
+written. A million rows take about 3 seconds and 550 MB, and make a file of some 140 MB.
 
 ## Limits
 - **Stray quotes can pair up.** A quoted cell may span lines, so two stray quotes, such as ditto marks, make
@@ -33,6 +32,9 @@ more than a browser can open.
   lines, and give the first one's first and last lines. Standard error mentions them too.
 - **A damaged row's later lines are read as rows.** If a row of several lines has a stray quote, its first
   line is unreadable, and the others count as rows and can become hairs.
+- **A film opens with up to 200,000 hairs and 2,000 heads,** which takes Chromium some 20 seconds. With more
+  of either, every row is still drawn and the exit code is 0, but standard error warns that a browser may
+  not open it.
 
 ## What's proved
 The proofs begin with a row's cells, and end with tips and findings, before those become SVG or words.
@@ -80,7 +82,9 @@ through every reference, transform and inherited style, and refuses any attribut
 - On a few more, it measures the bulges, rising and drooping, and tries names that look like markup.
 
 test/browser.py opens four films in Chromium, reads the pixels at their tips and halos, and points at the
-halos. It's skipped if there's no Chromium, and no other browser is tried.
+halos. It's skipped if there's no Chromium, and no other browser is tried. slow/opens.sh, which is run by
+hand, opens the largest films that get no warning. test/large.sh checks the warning on both sides of each
+limit, and that films of up to a million hairs are well-formed.
 
 The other tests cover the hairdos' shapes, both sides of the thresholds, the lengths of film, damaged and
 huge tables, and that `--out` doesn't overwrite the table, whether it's named, linked, redirected, piped or

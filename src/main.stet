@@ -9,6 +9,10 @@ import ./sheet { Columns, Problem, Sheet }
 import ./strip { Across }
 import ./wording
 
+// A film is known to open up to these sizes. A larger one is still made, with a warning.
+const most_hairs = 200_000
+const most_heads = 2_000
+
 // Charts a CSV table as a strip of silent film, in SVG. Each group is a child fresh off a slide,
 // and each row is a hair whose tip stands at its value.
 data Options {
@@ -71,6 +75,10 @@ fn warnings(sheet: Sheet) -> List<Text> {
 
   if sheet.multiline_rows.first() is some(lines) {
     found.push("{wording.multiline_rows(sheet)}, starting at line {lines.first}")
+  }
+
+  if sheet.readable_count() > most_hairs or sheet.groups.size > most_heads {
+    found.push("a browser may not open a film of {wording.hairs_on_heads(sheet)}")
   }
 
   found

@@ -64,6 +64,8 @@ pub fn Sheet.read(input: [u8], columns: Columns) -> Sheet uses nothing {
   sheet
 }
 
+pub fn Sheet.readable_count(self) -> Int { @row_count - @unreadable.size }
+
 // The header decides, so that no damaged row can change how the others are read. If no separator
 // gives it both columns, a guess makes for the most helpful complaint.
 fn find_separator(input: [u8], columns: Columns) -> csv.Separator {

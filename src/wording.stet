@@ -30,13 +30,11 @@ pub fn legend(columns: Columns) -> List<Passage> {
 }
 
 pub fn credits(sheet: Sheet) -> List<Passage> {
-  hairs = sheet.row_count - sheet.unreadable.size
-  heads = sheet.groups.size.with_noun("head", "heads")
   var passages: List<Passage> = [
     :say(:shout, "The End"),
     :flourish,
     :say(:plain, "{sheet.row_count.with_noun("row", "rows")} auditioned."),
-    :say(:plain, "Starring {hairs.with_noun("hair", "hairs")} on {heads}."),
+    :say(:plain, "Starring {hairs_on_heads(sheet)}."),
   ]
   passages.append(unreadable_rows(sheet))
   if sheet.multiline_rows.first() is some(lines) {
@@ -47,6 +45,10 @@ pub fn credits(sheet: Sheet) -> List<Passage> {
   }
 
   passages
+}
+
+pub fn hairs_on_heads(sheet: Sheet) -> Text {
+  "{sheet.readable_count().with_noun("hair", "hairs")} on {sheet.groups.size.with_noun("head", "heads")}"
 }
 
 pub fn multiline_rows(sheet: Sheet) -> Text {
