@@ -3,11 +3,14 @@ import ./sheet { Columns, Sheet }
 
 data Placard { tooltip: Text, name: Text, count: Text }
 
+fn film_of(input: Str) -> Text {
+  columns = Columns { value: "v", group: "g" }
+  film.shoot(Sheet.read("g,v\n{input}", columns), columns, 5)
+}
+
 // Reads the placards off the film of a table.
 fn placards(input: Str) -> List<Placard> {
-  columns = Columns { value: "v", group: "g" }
-  picture = film.shoot(Sheet.read("g,v\n{input}", columns), columns, 5)
-  picture.split_text("class=\"placard\"").list()[1..].map(drawn => {
+  film_of(input).split_text("class=\"placard\"").list()[1..].map(drawn => {
     [name, count, ..] = contents(drawn, "text") else panic("a placard has two lines")
     Placard { tooltip: contents(drawn, "title")[0], name, count }
   })
@@ -114,4 +117,16 @@ test "a name is whole, or keeps as many whole characters as fit at each end" (
   name = glyphs.map(glyph => glyph.text).join("")
   shown = if glyphs.sum(each => each.columns) <= 48 { name } else { "{start}…{end}" }
   expect placards("{name},1") == [Placard { tooltip: name, name: shown, count: "1 hair" }]
+}
+
+// Reads the ruler's labels off the film of a table, from the lowest up.
+fn labels(input: Str) -> Text {
+  picture = film_of(input)
+  drawn = picture.cut_text("class=\"ruler\"").1 else panic("there's no ruler")
+  contents(drawn.cut_text("</g>").0, "text").join(" ").trim()
+}
+
+test "a ruler's labels are all written in one style" {
+  expect labels("North,24000000\nSouth,3000000\n") == "0 5,000,000 10,000,000 15,000,000 20,000,000"
+  expect labels("A,0.0000024\nB,0.0000003\n") == "0 0.0000005 0.000001 0.0000015 0.000002"
 }
