@@ -166,6 +166,11 @@ assert len(outliers_seen) == 6, f"tried only these outliers: {outliers_seen}"
 assert len(pairs_seen) == 5, f"tried only these pairs of outliers: {pairs_seen}"
 assert set(heard) == set(SENTENCES), f"never tried: {set(SENTENCES) - set(heard)}"
 
+# These rulers go past nine digits in both directions, with steps of 1, 2 and 5.
+for exponent in range(-11, 11):
+    for ends in (0, 9), (0, 10), (0, 24), (-99, 0), (-100, 30), (-24, 7):
+        check([("a", f"{end}e{exponent}") for end in ends])
+
 for sign in -1, 1:
     for mode in 25, 55, 85:
         check_bulge(sign, mode)

@@ -1,5 +1,7 @@
 """Holds a child's scene against its group's rows, for read_back.py."""
 import math
+import re
+from decimal import Decimal
 from fractions import Fraction
 
 from cards import counted
@@ -36,11 +38,22 @@ def true_y(ruler, value):
     return ruler[0] + (float(value / mark) * (ruler[mark] - ruler[0]) if value else 0)
 
 
+def check_style(labels):
+    """A ruler is plain if no label then has over nine digits. Otherwise, all but 0 have exponents."""
+    plain = [f"{Decimal(label.replace(',', '')).normalize():,f}" for label in labels]
+    if all(sum(map(str.isdigit, label)) <= 9 for label in plain):
+        assert labels == plain, f"a ruler should be plain: {labels}"
+    else:
+        assert all(re.fullmatch(r"0|-?[1-9](\.\d*[1-9])?e-?\d+", label) for label in labels), labels
+
+
 def read_ruler(scene):
     """Returns the y of each value that the scene's ruler marks."""
     wall, ruler = wall_of(scene), {}
     lines, labels = part(scene, "ruler", "path"), part(scene, "ruler", "text")
-    for line, label, text in zip(lines, labels, read(labels, wall), strict=True):
+    texts = read(labels, wall)
+    check_style(texts)
+    for line, label, text in zip(lines, labels, texts, strict=True):
         (left, y), (right, right_y) = line.points()
         assert y == right_y and left < line.clip.left + 20 and right > line.clip.right - 20
         assert stands_out(line.stroke, wall), "a gridline can't be seen"
