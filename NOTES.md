@@ -48,6 +48,8 @@
   characters, or how an accent was typed. A Latin and a Cyrillic "a" are different letters.
 - The scale is linear and always includes zero. If negative hair would reach the floor, every child
   sits on the same pile of cushions.
+- A ruler's labels are all plain if none then has over nine digits, counting every zero, even the one
+  before a point. Otherwise, all but 0 have exponents.
 - Drooping hair is parted to clear the face, so its bulge shows in how thick the two bunches are.
 - A busier head is wider, but not in proportion, so that a small group still shows its shape.
 - Each kind of finding gets at most one card, just before the child who shows it best. That's the

@@ -71,10 +71,11 @@ They're about *levels*: the table's numbers, rounded to the twelfth digit of the
 Besides the steps named above: the bulges, the strand and its halo, the placards, the credits, and that a
 film opens and no cell can run as markup.
 
-test/read_back.py tries the whole program on 1,050 made-up tables. It works out what a viewer would paint,
+test/read_back.py tries the whole program on some 1,200 made-up tables. It works out what a viewer would paint,
 through every reference, transform and inherited style, and refuses any attribute that it doesn't know.
 - In each scene, every row has one visible hair with its own tooltip and a dot on its tip. The tip is
-  measured against that scene's ruler, whose zero has to be the top of the head. The placard is read.
+  measured against that scene's ruler, whose zero has to be the top of the head, and whose labels have
+  to share one style. The placard is read.
 - Each outlier has a visible halo, with nothing but its own strand painted over it, even with two on one
   head. That strand stands out from longer hair without hiding a tip.
 - Each sentence on the findings' cards is checked in exact fractions, as are the credits and who gets the

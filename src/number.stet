@@ -57,19 +57,45 @@ pub fn Number.level(self, power: Int) -> Level {
   @sign * count
 }
 
-// Writes count × 10^power, with an exponent if it would otherwise need a long run of zeros.
-pub fn level_text(count: Int, power: Int) -> Text {
-  if count == 0 { return "0" }
+const most_plain_digits = 9  // A zero before the point counts too.
+
+// The value is significand × 10^exponent, with no zero at the end of the significand. Zero is 0
+// × 1.
+data Term { significand: Int, exponent: Int }
+
+// Writes each count × 10^power. They're all plain, or if one would be too long, all have exponents.
+pub fn level_texts(counts: [Level], power: Int) -> List<Text> {
+  terms = counts.map(count => Term.of(count, power))
+  are_short = terms.all(term => term.plain_digits() <= most_plain_digits)
+  terms.map(term => if are_short { term.plain() } else { term.with_exponent() })
+}
+
+fn Term.of(count: Level, power: Int) -> Term {
+  if count == 0 { return Term { significand: 0, exponent: 0 } }
   var significand = count, exponent = power
   while significand % 10 == 0 {
     significand /= 10
     exponent += 1
   }
 
-  if 0 <= exponent <= 6 { return "{significand}{"0".repeat(exponent)}".with_commas() }
-  if -6 <= exponent < 0 { return decimal.text(significand, -exponent) }
-  digits = "{significand.abs()}"
-  sign = if count < 0 { "-" } else { "" }
+  Term { significand, exponent }
+}
+
+// The exponent may be far too large to write the digits out and count them.
+fn Term.plain_digits(self) -> Int {
+  digits = "{@significand.abs()}".size
+  if @exponent >= 0 { digits + @exponent } else { max(digits, 1 - @exponent) }
+}
+
+fn Term.plain(self) -> Text {
+  if @exponent < 0 { return decimal.text(@significand, -@exponent) }
+  "{@significand}{"0".repeat(@exponent)}".with_commas()
+}
+
+fn Term.with_exponent(self) -> Text {
+  if @significand == 0 { return "0" }
+  digits = "{@significand.abs()}"
+  sign = if @significand < 0 { "-" } else { "" }
   point = if digits.size > 1 { "." } else { "" }
-  "{sign}{digits[..1]}{point}{digits[1..]}e{exponent + digits.size - 1}"
+  "{sign}{digits[..1]}{point}{digits[1..]}e{@exponent + digits.size - 1}"
 }

@@ -51,11 +51,18 @@ expect number("-1e-400").level(0) == -1
 expect number("999999999999.9").level(0) == max_level
 expect number("0").level(-400) == 0
 
-expect level_text(0, 5) == "0"
-expect level_text(2500, 1) == "25,000"
-expect level_text(-2500, -4) == "-0.25"
-expect level_text(-2500, 20) == "-2.5e23"
-expect level_text(2, -9) == "2e-9"
+expect level_texts([0], 5) == ["0"]
+expect level_texts([2500], 1) == ["25,000"]
+expect level_texts([-2500], -4) == ["-0.25"]
+expect level_texts([-2500], 20) == ["-2.5e23"]
+expect level_texts([2], -9) == ["2e-9"]
+
+test "one label of ten digits gives them all exponents, apart from zero" {
+  expect level_texts([-9, 0, 5], 8) == ["-900,000,000", "0", "500,000,000"]
+  expect level_texts([-10, 0, 5], 8) == ["-1e9", "0", "5e8"]
+  expect level_texts([0, 5, 10], -8) == ["0", "0.00000005", "0.0000001"]
+  expect level_texts([0, 5, 10], -9) == ["0", "5e-9", "1e-8"]
+}
 
 expect Number.read("1e99999999999999999999") is none
 expect Number.read("1e-99999999999999999999") is none

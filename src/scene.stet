@@ -4,7 +4,7 @@ import ./cast { Cast, Child }
 import ./hair
 import ./hairdo
 import ./ink { black, brown, cream, exact, frame_width }
-import ./number { level_text }
+import ./number { level_texts }
 import ./portrait
 import ./scale { Scale, bunting_y, floor_y, has_room, pixel }
 import ./scenery
@@ -87,8 +87,10 @@ pub fn Stage.scene(self, child: Child, place: Size) -> Html {
 }
 
 fn ruler(scale: Scale, power: Int) -> Html {
+  levels = scale.gridlines()
+  labels = level_texts(levels, power)
   marks =
-    scale.gridlines().map(level => gridline(level_text(level, power), scale.y(level), level == 0))
+    List.filled_by(levels.size, at => gridline(labels[at], scale.y(levels[at]), levels[at] == 0))
   """
     <g class="ruler" text-anchor="start" fill="{black}">
     {marks}</g>
