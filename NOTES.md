@@ -1,15 +1,15 @@
 # Notes
 
 ## Open questions
-- Should rule 3 hold across the crown? As built, drooping hair is parted to clear the face, so four
-  scattered negative readings stand wider than a crowd of nine above them. Otherwise they'd hang over it.
+None.
 
 ## Rules that must always hold
 1. Every row of my table is either one hair on its own group's head, or is counted in the credits.
    None is lost, and none is counted twice.
 2. Every tip is at the true height of its value, on one scale for all the heads, however far it was
    shoved sideways. Zero is the crown, and negative values hang below it.
-3. No hair leaves its frame, and a hairdo is widest where its values crowd together.
+3. No hair leaves its frame, and a hairdo is widest where its values crowd together. Its width is judged
+   on each side of the crown separately: above it, and below it.
 4. A card never says anything that my table doesn't show. A tie is never called a win.
 5. Whatever is in my table, I get a well-formed picture, and nothing in a cell can run as markup. It opens
    if it has at most 200,000 hairs and at most 2,000 heads.
