@@ -1,7 +1,8 @@
 # Notes
 
 ## Open questions
-None.
+- Should rule 10 cover letters that only look alike, such as a Latin and a Cyrillic "a"? As built they're
+  different letters, so neither placard adds a line. Whether they look the same depends on the font.
 
 ## Rules that must always hold
 1. Every row of my table is either one hair on its own group's head, or is counted in the credits.
@@ -44,8 +45,8 @@ None.
 - A group's or a column's name of over 48 columns keeps up to its first 24 and last 23, with "…" between.
   No character is split, and a placard's tooltip has the whole name.
 - If children show the same name, each one's placard adds the line of its first hair, as in "2 hairs, from
-  line 2". They're never merged. Names are the same if they differ only in spacing, invisible or control
-  characters, or how an accent was typed. A Latin and a Cyrillic "a" are different letters.
+  line 2". They're never merged. A run of whitespace shows as one space, and neither an invisible character
+  nor the way that an accent was typed makes a name look different.
 - The scale is linear and always includes zero. If negative hair would reach the floor, every child
   sits on the same pile of cushions.
 - A ruler's labels are all plain if none then has over nine digits, counting every zero, even the one
