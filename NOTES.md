@@ -1,14 +1,15 @@
 # Notes
 
 ## Open questions
-- Should rule 10 cover letters that only look alike, such as a Latin and a Cyrillic "a"? As built they're
-  different letters, so neither placard adds a line. Whether they look the same depends on the font.
+- Should `--crown auto` make hair stand when every reading is the same negative number? The ticket says
+  both that `auto` makes all the hair stand, and that the crown is zero with no two different readings.
+  As built the second wins, so that hair droops.
 
 ## Rules that must always hold
 1. Every row of my table is either one hair on its own group's head, or is counted in the credits.
    None is lost, and none is counted twice.
 2. Every tip is at the true height of its value, on one scale for all the heads, however far it was
-   shoved sideways. Zero is the crown, and negative values hang below it.
+   shoved sideways. That height is its value minus the crown, which is zero unless I choose another.
 3. No hair leaves its frame, and a hairdo is widest where its values crowd together. Its width is judged
    on each side of the crown separately: above it, and below it.
 4. A card never says anything that my table doesn't show. A tie is never called a win.
@@ -20,7 +21,11 @@
    pointing at them shows its own row.
 9. No line of my table vanishes into another row without the credits saying that rows ran over several
    lines.
-10. No two children's placards read the same.
+10. No two children's placards read the same. Look-alike letters of different alphabets are different
+    letters.
+11. Adding one amount to every value and to the crown that I give moves no tip.
+12. A hair droops, and is counted as below the crown, exactly when its value is below it, however slightly.
+13. A crown of zero gives the same film as no `--crown`, byte for byte.
 
 ## Other rules that a user would notice
 - Cells are split at commas, semicolons, tabs or bars: the first that gives the header both columns.
@@ -47,17 +52,28 @@
 - If children show the same name, each one's placard adds the line of its first hair, as in "2 hairs, from
   line 2". They're never merged. A run of whitespace shows as one space, and neither an invisible character
   nor the way that an accent was typed makes a name look different.
-- The scale is linear and always includes zero. If negative hair would reach the floor, every child
-  sits on the same pile of cushions.
-- A ruler's labels are all plain if none then has over nine digits, counting every zero, even the one
-  before a point. Otherwise, all but 0 have exponents.
+- `--crown` takes a number as a cell would write it, with any spaces around it, or just `auto`.
+- `auto` takes the largest power of ten that's at most half the distance from the lowest reading to the
+  highest. The crown is its greatest multiple at or below the lowest reading. With no two different
+  readings, the crown is zero.
+- The scale is linear and always includes the crown, but needn't include zero. If drooping hair would reach
+  the floor, every child sits on the same pile of cushions.
+- The ruler is in the table's units. Its step is the least 1, 2 or 5 times a power of ten that's at least a
+  ninth of the range of the readings and the crown, and it marks the step's multiples in that range. The
+  crown's solid line has its own label, and replaces any mark less than half a step away.
+- A ruler's labels are all plain if none then has over nine digits, or twelve if the crown isn't zero,
+  counting every zero, even the one before a point. Otherwise, all but 0 have exponents.
+- If a label would need over twelve significant digits, nothing is written. The crown's own label counts,
+  even if `auto` chose it or no row is readable.
+- The legend and the droop card write the crown as the ruler does, or as "zero". If it isn't zero, a placard
+  counts any drooping hairs, as in "6 hairs, 3 below 500", before any "from line".
 - Drooping hair is parted to clear the face, so its bulge shows in how thick the two bunches are.
 - A busier head is wider, but not in proportion, so that a small group still shows its shape.
 - Each kind of finding gets at most one card, just before the child who shows it best. That's the
   widest gap for an outlier or tiers, the smallest range for a flat top, and the earlier child on a tie.
   A table with nothing remarkable gets none. A child's face reacts to its shape, with or without a card.
-- Findings are judged to the twelfth digit of the table's largest number. So beside a filler such as
-  `9.97e36`, ordinary readings of one sign all tie, and a lead among them gets no card.
+- Findings are judged to the twelfth digit of the largest distance from the crown. So beside a filler such
+  as `9.97e36`, ordinary readings on one side of the crown all tie, and a lead among them gets no card.
 - "And then came…" needs a median that leads all the others by over a quarter of its own group's
   interquartile range. Of two middle readings, the one that makes the lead smaller counts. If there's no
   other card, the single highest reading gets one, unless another group ties with it.
@@ -73,7 +89,8 @@
   gap inside a tier. If no empty gap will do, one reading in twenty may stray into it, and the widest such
   gap that will do is the one that counts.
 - A flat top has five or more readings, which fit in a sixteenth of the scale, and are all zero or
-  differ by under a quarter of the smallest one's size.
-- A group droops if at least a quarter of its readings are negative. Its depth is the lowest value that
-  at least a quarter of its readings are at or below. The droop card goes to the lowest depth, compared
-  exactly, then to the larger share of negative readings, and then to the earlier child.
+  differ by under a quarter of the smallest one's size. Size is measured from zero, whatever the crown.
+  A flat-topped child with a reading at or above the crown looks smug, even if it droops.
+- A group droops if at least a quarter of its readings are below the crown. Its depth is the lowest value
+  that at least a quarter of its readings are at or below. The droop card goes to the lowest depth, compared
+  exactly, then to the larger share of readings below the crown, and then to the earlier child.

@@ -35,6 +35,8 @@ written. A million rows take about 3 seconds and 550 MB, and make a file of some
 - **A film opens with up to 200,000 hairs and 2,000 heads,** which takes Chromium some 20 seconds. With more
   of either, every row is still drawn and the exit code is 0, but standard error warns that a browser may
   not open it.
+- **Look-alike letters of different alphabets are different letters.** Names that differ only by a Latin and
+  a Cyrillic "a" aren't namesakes, so neither placard adds its line, though the two may look the same.
 
 ## What's proved
 The proofs begin with a row's cells, and end with tips and findings, before those become SVG or words.
