@@ -1,3 +1,5 @@
+import big { Integer }
+
 fn number(text: Str) -> Number { Number.read(text) else panic("that's a number") }
 
 test "what isn't plainly a number is refused" {
@@ -14,7 +16,7 @@ test "numbers are ordered exactly" {
 }
 
 test "spellings of one number tie" {
-  (a, b) = each(("1.50", "+15e-1"), ("-0", "0.0"), ("007", "7."))
+  (a, b) = each(("1.50", "+15e-1"), ("-0", "0.0"), ("0e9", "0e-9"), ("007", "7."))
   expect not number(a).is_below(number(b)) and not number(b).is_below(number(a))
 }
 
@@ -43,6 +45,58 @@ test "order and levels agree with exact arithmetic" (
   for _ in -18..power { unit *= 10 }
   for (level, exact) in [(first.level(power), exact_a), (second.level(power), exact_b)] {
     expect level == (if exact < 0 { exact - unit + 1 } else { exact + unit - 1 }) / unit
+  }
+}
+
+test "a difference is exact, however many digits cancel" {
+  (a, b, difference) = each(
+    ("499.6", "500", "-0.4"),
+    ("-45", "-40", "-5"),
+    ("999.5", "-.5", "1000"),
+    ("500.0", "5e2", "0"),
+    ("0", "37.2", "-37.2"),
+    ("-7", "0", "-7"),
+    ("0.{"9".repeat(400)}", "1", "-1e-400"),
+  )
+  found = number(a).minus(number(b))
+  expect not found.is_below(number(difference)) and not number(difference).is_below(found)
+}
+
+test "the tiniest number still counts beside the largest" {
+  (huge, tiny) = (number("1e72057594037927935"), "1e-72057594037927935")
+  (less, more) = (huge.minus(number(tiny)), huge.minus(number("-{tiny}")))
+  expect less.magnitude == huge.magnitude - 1 and more.magnitude == huge.magnitude
+  expect less.level(less.magnitude - level_digits) == max_level
+  expect more.level(more.magnitude - level_digits) == max_level / 10 + 1
+}
+
+// Runs of nines and zeros make long carries and borrows.
+table Run | digits: Str {
+  zero    | "0"
+  one     | "1"
+  five    | "5"
+  nine    | "9"
+  zeros   | "000000"
+  nines   | "999999"
+}
+
+data Sample { is_negative: Bool, runs: List<Run>, zeros: Places }
+
+fn Sample.text(self) -> Text {
+  digits = @runs.map(run => run.digits).join("")
+  "{if @is_negative { "-" } else { "" }}0{digits}{"0".repeat(@zeros)}"
+}
+
+fn Sample.exact(self) -> Integer { Integer.parse_decimal(@text()) else panic("that's whole") }
+
+test "a difference rounds as the exact one does" (a: Sample, b: Sample, exponent: i8) {
+  found = number("{a.text()}e{exponent}").minus(number("{b.text()}e{exponent}"))
+  exact = number("{a.exact().sub(b.exact())}e{exponent}")
+  expect found.sign == exact.sign
+  if exact.sign == 0 { return }
+  expect found.magnitude == exact.magnitude
+  for power in exact.magnitude - level_digits..=exact.magnitude {
+    expect found.level(power) == exact.level(power)
   }
 }
 
