@@ -1,4 +1,5 @@
 // The film's children: one for each group, with its readings in order and on one grid of levels.
+// Levels are counted from the crown.
 import ./number { Level, Number, level_digits }
 import ./sheet { Row, Sheet }
 
@@ -10,10 +11,10 @@ pub type Child { pub readonly name: Text, pub readonly readings: List<Reading> }
     every j in i..@readings.size { @readings[i].level <= @readings[j].level }
   }
 
-// A level of 1 stands for 10^power.
-pub data Cast { children: List<Child>, power: Int }
+// A level of 1 stands for 10^power more than the crown.
+pub data Cast { children: List<Child>, crown: Number, power: Int }
 
-pub fn Cast.of(sheet: Sheet) -> Cast {
+pub fn Cast.of(sheet: Sheet, crown: Number) -> Cast {
   claim result.children.sum(child => child.readings.size) + sheet.unreadable.size == sheet.row_count
 
   // Each group becomes one child, in the same order, with its own name and its own rows.
@@ -21,15 +22,17 @@ pub fn Cast.of(sheet: Sheet) -> Cast {
     is_made_of(result.children[at], group.key, group.value)
   }
 
-  // All the levels are on one grid.
-  claim every child in result.children {
+  // All the levels are on one grid, and the crown is subtracted before they're rounded to it.
+  claim result.crown == crown and every child in result.children {
     every each in child.readings {
-      is_within(each.number, result.power + 12) and each.level == each.number.level(result.power)
+      height = each.number.minus(crown)
+      is_within(height, result.power + 12) and each.level == height.level(result.power)
     }
   }
 
-  power = level_power(sheet)
-  Cast { children: sheet.groups.map((name, rows) => Child.of(name, rows, power)), power }
+  power = level_power(sheet, crown)
+  children = sheet.groups.map((name, rows) => Child.of(name, rows, crown, power))
+  Cast { children, crown, power }
 }
 
 spec fn is_made_of(child: Child, name: Str, rows: [Row]) -> Bool {
@@ -38,43 +41,47 @@ spec fn is_made_of(child: Child, name: Str, rows: [Row]) -> Bool {
 
 spec fn row_of(reading: Reading) -> Row { Row { number: reading.number, line: reading.line } }
 
-// Picks the finest grid that holds the table's largest number.
-fn level_power(sheet: Sheet) -> Int {
-  claim every _, rows in sheet.groups { are_within(rows, result + 12) }
+// Picks the finest grid that holds the largest distance from the crown, or with none, the crown.
+fn level_power(sheet: Sheet, crown: Number) -> Int {
+  claim every _, rows in sheet.groups { are_within(rows, crown, result + 12) }
 
   var largest: Int? = none
   for _, rows in sheet.groups {
-    invariant every name, done in sheet.groups { _rest.has(name) or are_within(done, largest) }
+    invariant every name, done in sheet.groups {
+      _rest.has(name) or are_within(done, crown, largest)
+    }
 
     spec before = largest
     for at, row in rows {
-      invariant are_within(rows[..at], largest)
+      invariant are_within(rows[..at], crown, largest)
       invariant if before is some(earlier) { largest is some(now) and now >= earlier }
 
-      if row.number.sign == 0 { continue }
-      largest = max(largest else row.number.magnitude, row.number.magnitude)
+      height = row.number.minus(crown)
+      if height.sign == 0 { continue }
+      largest = max(largest else height.magnitude, height.magnitude)
     }
   }
 
-  if largest is some(magnitude) { magnitude - level_digits } else { 0 }
+  (largest else crown.magnitude) - level_digits
 }
 
-spec fn are_within(rows: [Row], magnitude: Int?) -> Bool {
-  every row in rows { is_within(row.number, magnitude) }
+spec fn are_within(rows: [Row], crown: Number, magnitude: Int?) -> Bool {
+  every row in rows { is_within(row.number.minus(crown), magnitude) }
 }
 
 spec fn is_within(value: Number, magnitude: Int?) -> Bool {
   value.sign == 0 or (magnitude is some(most) and value.magnitude <= most)
 }
 
-fn Child.of(name: Str, rows: [Row], power: Int) -> Child {
+fn Child.of(name: Str, rows: [Row], crown: Number, power: Int) -> Child {
   claim result.readings.size == rows.size and is_made_of(result, name, rows)
   claim every each in result.readings {
-    is_within(each.number, power + 12) and each.level == each.number.level(power)
+    height = each.number.minus(crown)
+    is_within(height, power + 12) and each.level == height.level(power)
   }
 
   var readings = rows.map(row => {
-    Reading { level: row.number.level(power), number: row.number, line: row.line }
+    Reading { level: row.number.minus(crown).level(power), number: row.number, line: row.line }
   })
 
   spec unsorted = readings

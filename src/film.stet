@@ -3,6 +3,7 @@ import markup
 import ./card
 import ./cast { Cast }
 import ./findings
+import ./number
 import ./scene { Stage }
 import ./sheet { Columns, Sheet }
 import ./strip { Across }
@@ -13,7 +14,7 @@ pub fn shoot(sheet: Sheet, columns: Columns, most_across: Across) -> Text uses n
   // There's one stage, so all the scenes share its scale and its ruler.
   claim Stage.of.calls.size == 1
 
-  cast = Cast.of(sheet)
+  cast = Cast.of(sheet, number.zero)
   stage = Stage.of(cast)
   gasps = findings.gasps(cast.children, stage.scale.span)
   var frames: List<Html> = [card.draw(wording.opening(columns)), card.draw(wording.legend(columns))]

@@ -1,7 +1,8 @@
+import decimal
 import ./helpers { cast_of }
 
-fn hairdos(groups: [Text]) -> List<List<Tip>> {
-  cast = cast_of(groups)
+fn hairdos(groups: [Text], crown: Str = "0") -> List<List<Tip>> {
+  cast = cast_of(groups, crown)
   scale = Scale.fitting(cast.children)
   peak = peak_charge(cast.children, scale)
   cast.children.map(child => tips(child, scale, peak))
@@ -91,4 +92,20 @@ test "a crowd fills its bulge, and doesn't pile up at the edge" {
   inner = if sign == "" { 0 } else { parting }
   quarter = each(0..4)
   expect xs.count(x => min((x - inner) * 4 / (reach - inner), 3) == quarter) * 6 > xs.size
+}
+
+test "adding one amount to every value and to the crown moves no tip" (
+  groups: List<List<Int>>,
+  crown: Int,
+  amount: Int,
+  places: decimal.Places,
+) {
+  // The last shift takes the crown to zero.
+  found = [0, i128(amount), -i128(crown)].map(shift => {
+    cells = groups.map(values => values.map(value => decimal.text(shift + value, places)).join(" "))
+    moved = hairdos(cells, decimal.text(shift + crown, places))
+    moved.map(hairdo => hairdo.map(tip => (tip.x, tip.y)))
+  })
+
+  expect found[1] == found[0] and found[2] == found[0]
 }

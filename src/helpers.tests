@@ -1,4 +1,5 @@
 import ./cast { Cast }
+import ./number { Number }
 import ./sheet { Columns, Sheet }
 
 // Writes a table whose groups are a, b, c and so on, from each one's values, such as "1 2 3".
@@ -11,6 +12,7 @@ pub fn table_of(groups: [Text]) -> Text {
   text
 }
 
-pub fn cast_of(groups: [Text]) -> Cast {
-  Cast.of(Sheet.read(table_of(groups), Columns { value: "v", group: "g" }))
+pub fn cast_of(groups: [Text], crown: Str = "0") -> Cast {
+  sheet = Sheet.read(table_of(groups), Columns { value: "v", group: "g" })
+  Cast.of(sheet, Number.read(crown) else panic("the crown is a number"))
 }

@@ -13,7 +13,7 @@ const highest_crown_y = 182 * pixel      // This leaves room above the child for
 pub const full_height = floor_y - bunting_y
 const most_gridlines = 9
 
-// `span` levels take up `full_height`. The crown stands for zero.
+// `span` levels take up `full_height`. The crown is at level zero.
 pub type Scale {
   pub readonly low: Level,
   pub readonly high: Level,
