@@ -3,7 +3,9 @@
 import ./number { Level, Number, level_digits }
 import ./sheet { Row, Sheet }
 
-pub data Reading { level: Level, number: Number, line: Int }
+// `from_zero` is the number's own size, in levels. It stops at `max_level`, which is already ample
+// for any flat top.
+pub data Reading { level: Level, from_zero: Level, number: Number, line: Int }
 
 pub type Child { pub readonly name: Text, pub readonly readings: List<Reading> }
   where readings.size > 0
@@ -26,7 +28,9 @@ pub fn Cast.of(sheet: Sheet, crown: Number) -> Cast {
   claim result.crown == crown and every child in result.children {
     every each in child.readings {
       height = each.number.minus(crown)
-      is_within(height, result.power + 12) and each.level == height.level(result.power)
+      is_within(height, result.power + 12)
+        and each.level == height.level(result.power)
+        and each.from_zero == each.number.size_in_levels(result.power)
     }
   }
 
@@ -77,11 +81,19 @@ fn Child.of(name: Str, rows: [Row], crown: Number, power: Int) -> Child {
   claim result.readings.size == rows.size and is_made_of(result, name, rows)
   claim every each in result.readings {
     height = each.number.minus(crown)
-    is_within(height, power + 12) and each.level == height.level(power)
+    is_within(height, power + 12)
+      and each.level == height.level(power)
+      and each.from_zero == each.number.size_in_levels(power)
   }
 
   var readings = rows.map(row => {
-    Reading { level: row.number.minus(crown).level(power), number: row.number, line: row.line }
+    level = row.number.minus(crown).level(power)
+    Reading {
+      level,
+      from_zero: row.number.size_in_levels(power),
+      number: row.number,
+      line: row.line,
+    }
   })
 
   spec unsorted = readings

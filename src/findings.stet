@@ -269,7 +269,7 @@ fn deepest_droop(children: [Child]) -> Gasp? {
   Gasp { child: leader, finding: :droop(try shape.droop(children[leader])) }
 }
 
-// The lower depth wins, and then the larger share of negative readings.
+// The lower depth wins, and then the larger share of readings below the crown.
 fn droops_more(child: Child, other: Child) -> Bool {
   (own, others) = (depth(child), depth(other))
   if own.level != others.level { return own.level < others.level }

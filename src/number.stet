@@ -117,6 +117,11 @@ pub fn Number.level(self, power: Int) -> Level {
   @sign * count
 }
 
+// Returns how many levels the number is from zero, or `max_level` if it's any more.
+pub fn Number.size_in_levels(self, power: Int) -> Level {
+  if @sign != 0 and @magnitude - power > level_digits { max_level } else { @level(power).abs() }
+}
+
 const most_plain_digits = 9  // A zero before the point counts too.
 
 // The value is significand × 10^exponent, with no zero at the end of the significand. Zero is 0

@@ -21,8 +21,10 @@ pub fn face(child: Child, span: Int, place: Size) -> Face {
   }
 
   if shape.tiers(child, span) is not none { return :torn }
+
+  // A steady child who reaches the crown is on target, even if some of its hair droops.
+  if shape.flat_top(child, span) is not none and child.highest().level >= 0 { return :smug }
   if shape.droop(child) is not none { return :glum }
-  if shape.flat_top(child, span) is not none { return :smug }
   plain_faces[place % plain_faces.size]
 }
 

@@ -291,9 +291,10 @@ pub fn flat_top(child: Child, span: Int) -> Int? {
   (low, high) = (child.lowest().level, child.highest().level)
   if child.readings.size < fewest_for_a_shape or (high - low) * 16 > span { return none }
 
-  // Rounding to levels may hide up to one level of the range, except at zero.
-  is_all_zero = low == 0 and high == 0
-  if is_all_zero or (high - low + 1) * 4 <= min(low.abs(), high.abs()) { high - low } else { none }
+  // Rounding to levels may hide up to one level of the range, except at the crown and at zero.
+  is_exact = (low == 0 and high == 0) or child.readings.all(each => each.from_zero == 0)
+  is_close = child.readings.all(each => (high - low + 1) * 4 <= each.from_zero)
+  if is_exact or is_close { high - low } else { none }
 }
 
 spec fn fits_in_a_sixteenth(readings: [Reading], span: Int) -> Bool {
@@ -307,12 +308,13 @@ pub spec fn has_flat_top(readings: [Reading], span: Int) -> Bool {
 }
 
 pub spec fn is_steady(readings: [Reading]) -> Bool {
-  is_all_zero = every each in readings { each.level == 0 }
-  is_close = every each in readings { (full_range(readings) + 1) * 4 <= each.level.abs() }
-  readings.size >= 5 and (is_all_zero or is_close)
+  is_on_the_crown = every each in readings { each.level == 0 }
+  is_all_zero = every each in readings { each.from_zero == 0 }
+  is_close = every each in readings { (full_range(readings) + 1) * 4 <= each.from_zero }
+  readings.size >= 5 and (is_on_the_crown or is_all_zero or is_close)
 }
 
-// Returns how many readings are negative, if at least a quarter are.
+// Returns how many readings are below the crown, if at least a quarter are.
 pub fn droop(child: Child) -> Size? {
   spec negatives = child.readings.count(each => each.level < 0)
   claim if result is some(count) { count == negatives and count >= 1 }

@@ -2,8 +2,8 @@ import ./helpers { cast_of }
 import ./scale { Scale }
 
 // Names the shapes of the first group.
-fn shapes(groups: [Text]) -> Text {
-  children = cast_of(groups).children
+fn shapes(groups: [Text], crown: Str = "0") -> Text {
+  children = cast_of(groups, crown).children
   (child, span) = (children[0], Scale.fitting(children).span)
   var names = List<Text>()
   for found in outliers(child, span) {
@@ -75,6 +75,28 @@ test "a flat top is five readings, within a quarter of their size and a sixteent
   expect on_fixed_scale("100 104 108 112 115") == "flat"
   expect on_fixed_scale("100 104 108 112 115.001") == ""
   expect on_fixed_scale("50 50 50 50") == ""
+}
+
+test "a flat top's size is measured from zero, and its droop from the crown" {
+  expect shapes(["499.6 499.9 500 500.2 500.4", "480"], "500") == "flat, droop 2"
+  expect shapes(["40 42 45 48 49.999", "-80 160"], "40") == "flat"
+  expect shapes(["40 42 45 48 50", "-80 160"], "40") == ""
+  expect shapes(["1 2 3 4 5"], "-500") == ""
+  expect shapes(["-2 -1 0 1 2"], "-500") == ""
+  expect shapes(["1e9 1e9 1e9 1e9 1000000000.001", "999999999"], "1e9") == "flat"
+}
+
+test "a flat top still has to fit in a sixteenth of the scale around the crown" {
+  expect shapes(["500 504 508 512 515", "380 620"], "500") == "flat"
+  expect shapes(["500 504 508 512 515.001", "380 620"], "500") == ""
+}
+
+test "readings that are all zero, or all on the crown, are flat on any scale" {
+  expect shapes(["0 0 0 0 0", "1e40"], "500") == "flat, droop 5"
+  expect shapes([".5 .5 .5 .5 .5", each(".5", "1e40")], ".5") == "flat"
+
+  // These share zero's level, but they're far from steady.
+  expect shapes(["0 1e-20 2e-20 3e-20 4e-20"], "-500") == ""
 }
 
 test "a tier has a fifth of its group, and at least three readings" {
