@@ -122,45 +122,29 @@ pub fn Number.size_in_levels(self, power: Int) -> Level {
   if @sign != 0 and @magnitude - power > level_digits { max_level } else { @level(power).abs() }
 }
 
-const most_plain_digits = 9  // A zero before the point counts too.
-
-// The value is significand × 10^exponent, with no zero at the end of the significand. Zero is 0
-// × 1.
-data Term { significand: Int, exponent: Int }
-
-// Writes each count × 10^power. They're all plain, or if one would be too long, all have exponents.
-pub fn level_texts(counts: [Level], power: Int) -> List<Text> {
-  terms = counts.map(count => Term.of(count, power))
-  are_short = terms.all(term => term.plain_digits() <= most_plain_digits)
-  terms.map(term => if are_short { term.plain() } else { term.with_exponent() })
-}
-
-fn Term.of(count: Level, power: Int) -> Term {
-  if count == 0 { return Term { significand: 0, exponent: 0 } }
-  var significand = count, exponent = power
-  while significand % 10 == 0 {
-    significand /= 10
-    exponent += 1
-  }
-
-  Term { significand, exponent }
+// Writes the numbers in one style. They're all plain, or if one would then have too many digits,
+// all have exponents. A zero before the point counts too.
+pub fn labels(numbers: [Number], most_plain_digits: Int) -> List<Text> {
+  are_short = numbers.all(each => each.plain_digits() <= most_plain_digits)
+  numbers.map(each => if are_short { each.plain() } else { each.with_exponent() })
 }
 
 // The exponent may be far too large to write the digits out and count them.
-fn Term.plain_digits(self) -> Int {
-  digits = "{@significand.abs()}".size
-  if @exponent >= 0 { digits + @exponent } else { max(digits, 1 - @exponent) }
+fn Number.plain_digits(self) -> Int { max(@magnitude, 1) + max(-@last_power(), 0) }
+
+fn Number.plain(self) -> Text {
+  var text = if @sign < 0 { "-" } else { "" }
+  for power in reverse min(@last_power(), 0)..max(@magnitude, 1) {
+    if power == -1 { text.add(".") }
+    text.add_int(@digit(power))
+  }
+
+  text.with_commas()
 }
 
-fn Term.plain(self) -> Text {
-  if @exponent < 0 { return decimal.text(@significand, -@exponent) }
-  "{@significand}{"0".repeat(@exponent)}".with_commas()
-}
-
-fn Term.with_exponent(self) -> Text {
-  if @significand == 0 { return "0" }
-  digits = "{@significand.abs()}"
-  sign = if @significand < 0 { "-" } else { "" }
-  point = if digits.size > 1 { "." } else { "" }
-  "{sign}{digits[..1]}{point}{digits[1..]}e{@exponent + digits.size - 1}"
+fn Number.with_exponent(self) -> Text {
+  if @sign == 0 { return "0" }
+  sign = if @sign < 0 { "-" } else { "" }
+  point = if @digits.size > 1 { "." } else { "" }
+  "{sign}{@digits[..1]}{point}{@digits[1..]}e{@magnitude - 1}"
 }

@@ -105,6 +105,12 @@ expect number("-1e-400").level(0) == -1
 expect number("999999999999.9").level(0) == max_level
 expect number("0").level(-400) == 0
 
+fn level_texts(counts: [Int], power: Int) -> List<Text> {
+  labels(counts.map(count => Number.of(count, power)), 9)
+}
+
+expect labels([number("9999999.9990"), number("1e7")], 12) == ["9,999,999.999", "10,000,000"]
+expect labels([number("-1234.5678")], 12) == ["-1,234.5678"]
 expect level_texts([0], 5) == ["0"]
 expect level_texts([2500], 1) == ["25,000"]
 expect level_texts([-2500], -4) == ["-0.25"]

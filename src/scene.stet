@@ -4,7 +4,7 @@ import ./cast { Cast, Child }
 import ./hair
 import ./hairdo
 import ./ink { black, brown, cream, exact, frame_width }
-import ./number { level_texts }
+import ./number { Number }
 import ./portrait
 import ./scale { Scale, bunting_y, floor_y, has_room, pixel }
 import ./scenery
@@ -88,7 +88,7 @@ pub fn Stage.scene(self, child: Child, place: Size) -> Html {
 
 fn ruler(scale: Scale, power: Int) -> Html {
   levels = scale.gridlines()
-  labels = level_texts(levels, power)
+  labels = number.labels(levels.map(level => Number.of(level, power)), 9)
   marks =
     List.filled_by(levels.size, at => gridline(labels[at], scale.y(levels[at]), levels[at] == 0))
   """
