@@ -59,8 +59,8 @@
 - The scale is linear and always includes the crown, but needn't include zero. If drooping hair would reach
   the floor, every child sits on the same pile of cushions.
 - The ruler is in the table's units. Its step is the least 1, 2 or 5 times a power of ten that's at least a
-  ninth of the range of the readings and the crown, and it marks the step's multiples in that range. The
-  crown's solid line has its own label, and replaces any mark less than half a step away.
+  ninth of the range of the readings and the crown, rounded as for findings. It marks the step's multiples
+  in that range. The crown's solid line has its own label, and replaces any mark less than half a step away.
 - A ruler's labels are all plain if none then has over nine digits, or twelve if the crown isn't zero,
   counting every zero, even the one before a point. Otherwise, all but 0 have exponents.
 - If a label would need over twelve significant digits, nothing is written. The crown's own label counts,

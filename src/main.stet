@@ -5,6 +5,7 @@ import io
 import system
 import ./film
 import ./ink
+import ./ruler
 import ./sheet { Columns, Problem, Sheet }
 import ./strip { Across }
 import ./wording
@@ -58,7 +59,11 @@ fn run(options: Options) {
     fail Failure { exit: :bad_table, message: explain(problem) }
   }
 
-  picture = film.shoot(sheet, columns, options.across)
+  picture = film.shoot(sheet, columns, options.across) catch ruler.TooManyDigits(_) {
+    message = "with this crown, the ruler would need more than {ruler.most_digits} digits"
+    fail Failure { exit: :bad_request, message }
+  }
+
   io.save_or_print(options.out?.path(), add => add(picture)) catch e {
     fail Failure { exit: :lost_output, message: "the film wasn't written: {e}" }
   }

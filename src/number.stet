@@ -10,6 +10,8 @@ pub const max_level = 1_000_000_000_000
 // is done on levels.
 pub type Level = Int where -max_level <= it <= max_level
 
+const int_digits = 18  // An Int holds any number of this many digits.
+
 // The library gives this for any exponent that's larger, so the true one is no longer known.
 const saturated_exponent = 1 << 56
 
@@ -94,6 +96,8 @@ fn Number.combine(self, direction: Int, small: Number, sign: Int) -> Number {
   Number.of_digits(sign, digits.utf8() else panic("digits are ASCII"), last_power)
 }
 
+pub fn Number.significant_digits(self) -> Size { @digits.size }
+
 fn Number.last_power(self) -> Int { @magnitude - @digits.size }
 
 // Returns the digit that stands for 10^power.
@@ -107,14 +111,25 @@ pub fn Number.level(self, power: Int) -> Level {
   require @sign == 0 or @magnitude - power <= level_digits
 
   if @sign == 0 { return 0 }
-  whole_digits = @magnitude - power
+  @sign * (@whole_count(power) + if @last_power() < power { 1 } else { 0 })
+}
+
+// Returns the greatest count of 10^power that isn't above the number, or none if an Int might not
+// hold it.
+pub fn Number.floor(self, power: Int) -> Int? {
+  if @sign == 0 { return 0 }
+  if @magnitude - power > int_digits { return none }
+  @sign * @whole_count(power) - if @sign < 0 and @last_power() < power { 1 } else { 0 }
+}
+
+// Returns how many times 10^power goes into the number's size.
+fn Number.whole_count(self, power: Int) -> Int {
   var count = 0
-  for at in 0..whole_digits {
+  for at in 0..@magnitude - power {
     count = count * 10 + if at < @digits.size { Int(@digits[at] - '0') } else { 0 }
   }
 
-  if @digits.size > whole_digits { count += 1 }
-  @sign * count
+  count
 }
 
 // Returns how many levels the number is from zero, or `max_level` if it's any more.

@@ -24,6 +24,7 @@ test "order and levels agree with whole hundredths" (a: i32, b: i32) {
   (first, second) = (number(decimal.text(a, 2)), number(decimal.text(b, 2)))
   expect first.is_below(second) == (a < b)
   expect first.level(-2) == a
+  expect first.floor(-2) == a and first.floor(1) == Int(a).floor_div(1000)
   expect first.level(0) == Int(a).sign() * Int(a).abs().ceil_div(100)
 }
 

@@ -84,11 +84,17 @@ pub proof fn greater_is_never_lower(scale: Scale, lesser: Level, greater: Level)
   claim scale.y(greater) <= scale.y(lesser)
 }
 
-// Returns the round levels that the ruler marks, from the lowest up. Zero is always one of them.
-pub fn Scale.gridlines(self) -> List<Level> {
-  step = round_step((@high - @low).ceil_div(most_gridlines))
+// Returns how many levels apart the ruler's round values are.
+pub fn Scale.step(self) -> Int { round_step((@high - @low).ceil_div(most_gridlines)) }
+
+// Returns their levels from the lowest up, given that one of them is `drop` levels below the crown.
+pub fn Scale.gridlines(self, drop: Level) -> List<Level> {
+  step = @step()
   var levels = List<Level>()
-  for count in @low / step..=@high / step { levels.push(count * step) }
+  for count in (@low + drop).ceil_div(step)..=(@high + drop).floor_div(step) {
+    levels.push(count * step - drop)
+  }
+
   levels
 }
 

@@ -15,14 +15,14 @@ test "long drooping hair lifts the child" {
 
 test "a table of zeros has a scale too" {
   scale = Scale.fitting(cast_of(["0 0"]).children)
-  expect scale.y(0) == resting_crown_y and scale.gridlines() == [0]
+  expect scale.y(0) == resting_crown_y and scale.gridlines(0) == [0]
 }
 
-expect Scale.between(-25, 97).gridlines() == [-20, 0, 20, 40, 60, 80]
+expect Scale.between(-25, 97).gridlines(0) == [-20, 0, 20, 40, 60, 80]
 
 test "gridlines are in view, and far enough apart to label" (below: Level, above: Level) {
   scale = Scale.between(-below.abs(), above.abs())
-  lines = scale.gridlines().map(level => scale.y(level))
+  lines = scale.gridlines(0).map(level => scale.y(level))
   expect lines.has(scale.crown_y) and lines.all(y => bunting_y <= y <= floor_y)
   if scale.span >= 10 { expect lines.size >= 3 }
   for at in 1..lines.size { expect lines[at - 1] - lines[at] >= 30 * pixel }

@@ -4,8 +4,8 @@ import ./cast { Cast, Child }
 import ./hair
 import ./hairdo
 import ./ink { black, brown, cream, exact, frame_width }
-import ./number { Number }
 import ./portrait
+import ./ruler { Ruler }
 import ./scale { Scale, bunting_y, floor_y, has_room, pixel }
 import ./scenery
 import ./shape
@@ -16,18 +16,21 @@ const head_x = 264
 // What all the scenes of a film have in common.
 pub type Stage {
   pub readonly scale: Scale,
+  pub readonly ruler: Ruler,
   peak_charge: F64,
-  ruler: Html,
   shared_names: Set<Text>,  // the appearance of each name that several children show
 }
 
 pub fn Stage.of(cast: Cast) -> Stage {
-  claim every child in cast.children { has_room(result.scale, child) }
+  claim if succeeds {
+    every child in cast.children { has_room(result.scale, child) }
+  }
 
   scale = Scale.fitting(cast.children)
+  ruler = Ruler.of(scale, cast.crown, cast.power)
   peak_charge = hairdo.peak_charge(cast.children, scale)
   shared_names = names_in_common(cast.children)
-  Stage { scale, peak_charge, ruler: ruler(scale, cast.power), shared_names }
+  Stage { scale, ruler, peak_charge, shared_names }
 }
 
 fn names_in_common(children: [Child]) -> Set<Text> {
@@ -49,7 +52,7 @@ pub fn Stage.definitions(self) -> Html {
     <marker id="tip" overflow="visible"><circle r="2.1" fill="{black}"/></marker>
     <g id="stage">
     {scenery.draw(head_x, @scale.crown_y)}
-    {@ruler}
+    {@draw_ruler()}
     </g>
     """
 }
@@ -86,11 +89,8 @@ pub fn Stage.scene(self, child: Child, place: Size) -> Html {
     """
 }
 
-fn ruler(scale: Scale, power: Int) -> Html {
-  levels = scale.gridlines()
-  labels = number.labels(levels.map(level => Number.of(level, power)), 9)
-  marks =
-    List.filled_by(levels.size, at => gridline(labels[at], scale.y(levels[at]), levels[at] == 0))
+fn Stage.draw_ruler(self) -> Html {
+  marks = @ruler.marks.map(mark => gridline(mark.label, @scale.y(mark.level), mark.level == 0))
   """
     <g class="ruler" text-anchor="start" fill="{black}">
     {marks}</g>
