@@ -1,9 +1,10 @@
 import ./helpers { table_of }
+import ./number
 
 const columns = Columns { value: "v", group: "g" }
 
 fn film_of(input: [u8], most_across: Across = 5) -> Text {
-  shoot(Sheet.read(input, columns), columns, most_across)
+  shoot(Sheet.read(input, columns), columns, number.zero, most_across)
 }
 
 test "frames are cut into even lengths, or left in one" {
@@ -45,5 +46,6 @@ test "after any damage, each row is still a hair or is counted" (damage: List<(u
   var rows = copy "a,1\r\n\"b,\"\"c\",-2.5e1\n\n\"d\ne\",3\né,\n".bytes
   for (at, byte) in damage { rows[Int(at) % rows.size] = byte }
   sheet = Sheet.read(concat(["g,v\n", rows]), columns)
-  expect shoot(sheet, columns, 5).count("<title>line ") + sheet.unreadable.size == sheet.row_count
+  expect shoot(sheet, columns, number.zero, 5).count("<title>line ") + sheet.unreadable.size
+    == sheet.row_count
 }

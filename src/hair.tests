@@ -1,5 +1,6 @@
 import ./film
 import ./helpers { cast_of, table_of }
+import ./number
 import ./scene { Stage }
 import ./sheet { Columns, Sheet }
 
@@ -23,7 +24,7 @@ test "no other hair is painted over an outlier near the crown" {
 
 fn film_of(groups: [Text]) -> Text {
   columns = Columns { value: "v", group: "g" }
-  film.shoot(Sheet.read(table_of(groups), columns), columns, 5)
+  film.shoot(Sheet.read(table_of(groups), columns), columns, number.zero, 5)
 }
 
 // Returns the tooltips of a film's strands, in the order of their lines.

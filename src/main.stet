@@ -5,6 +5,7 @@ import io
 import system
 import ./film
 import ./ink
+import ./number
 import ./ruler
 import ./sheet { Columns, Problem, Sheet }
 import ./strip { Across }
@@ -59,7 +60,7 @@ fn run(options: Options) {
     fail Failure { exit: :bad_table, message: explain(problem) }
   }
 
-  picture = film.shoot(sheet, columns, options.across) catch ruler.TooManyDigits(_) {
+  picture = film.shoot(sheet, columns, number.zero, options.across) catch ruler.TooManyDigits(_) {
     message = "with this crown, the ruler would need more than {ruler.most_digits} digits"
     fail Failure { exit: :bad_request, message }
   }

@@ -108,6 +108,11 @@ fn gridline(text: Str, y: Int, is_crown: Bool) -> Html {
 // Each line starts one row at most, so the line of a first hair tells any namesakes apart.
 fn Stage.placard(self, child: Child) -> Html {
   var count = child.readings.size.with_noun("hair", "hairs")
+  drooping = shape.count_below(child, 0)
+  if drooping > 0 and @ruler.crown_label is some(crown) {
+    count.add(", {drooping.with_commas()} below {crown}")
+  }
+
   if @shared_names.has(ink.appearance(child.name)) {
     first = child.readings.min_by(reading => reading.line) else panic("every child has a hair")
     count.add(", from line {first.line}")
@@ -116,7 +121,7 @@ fn Stage.placard(self, child: Child) -> Html {
   """
     <g class="placard"><title>{child.name}</title>
     <path d="M-160 620h320l-12 23 12 23h-320l12-23z" fill="{black}" stroke="{cream}" stroke-width="1.5"/>
-    <g fill="{cream}">{ink.line(ink.label(child.name), 644, 23, 284)}{ink.line(count, 659, 12)}</g>
+    <g fill="{cream}">{ink.line(ink.label(child.name), 644, 23, 284)}{ink.line(count, 659, 12, 284)}</g>
     </g>
     """
 }

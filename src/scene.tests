@@ -1,16 +1,18 @@
 import ./film
+import ./number { Number }
 import ./sheet { Columns, Sheet }
 
 data Placard { tooltip: Text, name: Text, count: Text }
 
-fn film_of(input: Str) -> Text {
+fn film_of(input: Str, crown: Str = "0") -> Text {
+  chosen = Number.read(crown) else panic("the crown is a number")
   columns = Columns { value: "v", group: "g" }
-  film.shoot(Sheet.read("g,v\n{input}", columns), columns, 5)
+  film.shoot(Sheet.read("g,v\n{input}", columns), columns, chosen, 5)
 }
 
 // Reads the placards off the film of a table.
-fn placards(input: Str) -> List<Placard> {
-  film_of(input).split_text("class=\"placard\"").list()[1..].map(drawn => {
+fn placards(input: Str, crown: Str = "0") -> List<Placard> {
+  film_of(input, crown).split_text("class=\"placard\"").list()[1..].map(drawn => {
     [name, count, ..] = contents(drawn, "text") else panic("a placard has two lines")
     Placard { tooltip: contents(drawn, "title")[0], name, count }
   })
@@ -51,6 +53,23 @@ test "the first hair is the first readable row, whatever its value" {
   ends = "x".repeat(24)
   found = placards("{ends}a{ends},none\n{ends}b{ends},1\n{ends}a{ends},9\n{ends}a{ends},1\n")
   expect found.map(each => each.count) == ["1 hair, from line 3", "2 hairs, from line 4"]
+}
+
+test "with a crown other than zero, a placard counts its drooping hairs before its line" {
+  input = "a b,1199.{"9".repeat(40)}\na b,1200\na  b,1300\n{"c,-1\n".repeat(1000)}"
+  expect placards(input, "12e2").map(each => each.count) == [
+    "2 hairs, 1 below 1,200, from line 2",
+    "1 hair, from line 4",
+    "1,000 hairs, 1,000 below 1,200",
+  ]
+  expect placards(input)[2].count == "1,000 hairs"
+}
+
+test "the legend and the droop card write the crown as the ruler does" {
+  (reading, crown) = each(("400", "500"), ("-1e15", "5e2"))
+  picture = film_of("a,{reading}\n", "+500.0")
+  expect picture.contains(">{crown}</text>") and picture.contains("The crown is {crown}. ")
+  expect picture.contains("Its only reading is below {crown}, at {reading}.")
 }
 
 // Pieces of names. `looks` is what a viewer makes of the piece.

@@ -1,5 +1,5 @@
-// The words on the cards. Every number that a card quotes is a count, or a cell just as it's
-// written.
+// The words on the cards. Every number that a card quotes is a count, a cell just as it's written,
+// or `crown`, which is the crown as the ruler writes it or the word "zero".
 import ./card { Passage }
 import ./cast { Child }
 import ./findings { Gasp }
@@ -19,12 +19,12 @@ pub fn opening(columns: Columns) -> List<Passage> {
 
 pub fn subject(columns: Columns) -> Text { "{label(columns.value)}, by {label(columns.group)}" }
 
-pub fn legend(columns: Columns) -> List<Passage> {
+pub fn legend(columns: Columns, crown: Str) -> List<Passage> {
   [
     :say(:lead_in, "Down the slide they go!"),
     :flourish,
     :say(:plain, "One child for each “{label(columns.group)}”, and one hair for each row."),
-    :say(:plain, "The height of its tip is its “{label(columns.value)}”. The crown is zero."),
+    :say(:plain, "The height of its tip is its “{label(columns.value)}”. The crown is {crown}."),
     :say(:plain, "Where values crowd, the hair bulges."),
   ]
 }
@@ -74,7 +74,7 @@ fn line_list(lines: [Int]) -> Text {
   "{if lines.size == 1 { "line" } else { "lines" }} {first_few}{if lines.size > 3 { ", …" } else { "" }}"
 }
 
-pub fn gasp(children: [Child], chosen: Gasp) -> List<Passage> {
+pub fn gasp(children: [Child], chosen: Gasp, crown: Str) -> List<Passage> {
   proved require findings.is_true(children, chosen)
 
   child = children[chosen.child]
@@ -85,7 +85,7 @@ pub fn gasp(children: [Child], chosen: Gasp) -> List<Passage> {
     :strand(found) => ("Good heavens,", strand(child, found))
     :tiers(found) => ("In two minds, are we,", tiers(child, found))
     :flat_top => ("Not a hair out of place,", flat_top(child))
-    :droop(count) => ("Oh, what a droop,", droop(child, count))
+    :droop(count) => ("Oh, what a droop,", droop(child, count, crown))
   }
 
   mark = if finding is :tiers(_) { "?" } else { "!" }
@@ -142,12 +142,12 @@ fn flat_top(child: Child) -> List<Text> {
   ["All {size(child)} of its readings lie from {low.written} to {high.written}."]
 }
 
-fn droop(child: Child, count: Size) -> List<Text> {
+fn droop(child: Child, count: Size, crown: Str) -> List<Text> {
   lowest = child.lowest().number.written
-  if child.readings.size == 1 { return ["Its only reading is below zero, at {lowest}."] }
+  if child.readings.size == 1 { return ["Its only reading is below {crown}, at {lowest}."] }
   verb = if count == 1 { "is" } else { "are" }
   [
-    "{count.with_commas()} of its {size(child)} readings {verb} below zero.",
+    "{count.with_commas()} of its {size(child)} readings {verb} below {crown}.",
     "The lowest is {lowest}.",
   ]
 }

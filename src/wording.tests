@@ -5,7 +5,7 @@ import ./scale { Scale }
 fn cards(groups: [Text]) -> List<Text> {
   children = cast_of(groups).children
   found = findings.gasps(children, Scale.fitting(children).span)
-  found.map(each => card.transcript(gasp(children, each)))
+  found.map(each => card.transcript(gasp(children, each, "zero")))
 }
 
 expect cards(["1 2 3", "7 8.0 9 10"])
@@ -78,7 +78,7 @@ expect cards(["9007199254740993 {"9007199254740992 ".repeat(4)}"]) == [
 test "the opening cards say which column is which, and how to read a hair" {
   columns = Columns { value: "volts", group: "day" }
   expect card.transcript(opening(columns)).ends_with("Being a true account of volts, by day")
-  expect card.transcript(legend(columns))
+  expect card.transcript(legend(columns, "zero"))
     == [
       "Down the slide they go! One child for each “day”, and one hair for each row.",
       "The height of its tip is its “volts”. The crown is zero.",
