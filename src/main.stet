@@ -1,11 +1,11 @@
-// stand-on-end FILE --value COLUMN --group COLUMN [--out FILE] [--across N]
+// stand-on-end FILE --value COLUMN --group COLUMN [--out FILE] [--across N] [--crown VALUE]
 import cli
 import file_details
 import io
 import system
+import ./crown
 import ./film
 import ./ink
-import ./number
 import ./ruler
 import ./sheet { Columns, Problem, Sheet }
 import ./strip { Across }
@@ -18,15 +18,20 @@ const most_heads = 2_000
 // Charts a CSV table as a strip of silent film, in SVG. Each group is a child fresh off a slide,
 // and each row is a hair whose tip stands at its value.
 data Options {
-  file: cli.FileOrDash,  // the table, or - for standard input
-  value: Text,           // the column of numbers
-  group: Text,           // the column to group by
-  out: cli.File?,        // save the film here, and don't print it
-  across: Across = 5,    // the most frames in one length of film
+  file: cli.FileOrDash,                 // the table, or - for standard input
+  value: Text,                          // the column of numbers
+  group: Text,                          // the column to group by
+  out: cli.File?,                       // save the film here, and don't print it
+  across: Across = 5,                   // the most frames in one length of film
+  crown: crown.Choice = crown.at_zero,  // the value at the top of each head
 }
 
 Options is cli.Cli {
-  file as "FILE", value as "-v --value COLUMN", group as "-g --group COLUMN", out as "-o --out"
+  file as "FILE",
+  value as "-v --value COLUMN",
+  group as "-g --group COLUMN",
+  out as "-o --out",
+  crown as "--crown VALUE"
 }
 
 table Exit    | code: u8 {
@@ -60,7 +65,12 @@ fn run(options: Options) {
     fail Failure { exit: :bad_table, message: explain(problem) }
   }
 
-  picture = film.shoot(sheet, columns, number.zero, options.across) catch ruler.TooManyDigits(_) {
+  picture = film.shoot(
+    sheet,
+    columns,
+    options.crown.settle(),
+    options.across,
+  ) catch ruler.TooManyDigits(_) {
     message = "with this crown, the ruler would need more than {ruler.most_digits} digits"
     fail Failure { exit: :bad_request, message }
   }

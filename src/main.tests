@@ -151,3 +151,101 @@ test "if the table's file is named, any other file is replaced" with scenarios {
     expect read_file("old") == run_command("in.csv -v volts -g day").stdout
   })
 }
+
+// Writes a table from each group's name and values, such as "A 1 2 3".
+fn save_table(groups: [Text]) {
+  var text = "g,v\n"
+  for group in groups {
+    words = group.words().list()
+    for value in words[1..] { text.add("{words[0]},{value}\n") }
+  }
+
+  write_file("t.csv", text)
+}
+
+const fills: List<Text> = [
+  "A 499.6 499.9 500 500.2 500.4",
+  "B 493.5 494 494.5 505.5 506 506.5",
+  "C 478.2 499 500.0 500.5 501 501.5",
+]
+
+fn film_with(crown: Str, groups: [Text]) -> Text {
+  save_table(groups)
+  expect run_command("t.csv -v v -g g --crown {crown} -o film.svg") == CommandResult {}
+  read_file("film.svg") else panic("there's no film")
+}
+
+// Returns what's between each `start` and the next `end`.
+fn pieces(picture: Str, start: Str, end: Str) -> List<Text> {
+  picture.split_text(start).list()[1..].map(rest => Text(rest.cut_text(end).0))
+}
+
+fn marks(picture: Str) -> Text {
+  labels = pieces(picture, "<text x=\"16\"", "<").map(label => Text(label.cut('>').1 else ""))
+  labels.join(" ")
+}
+
+// Returns the cards between the legend and the credits.
+fn findings_in(picture: Str) -> List<Text> {
+  cards = pieces(picture, "class=\"card\"><title>", "</title>")
+  copy cards[2..cards.size - 1]
+}
+
+const fills_shapes: List<Text> = [
+  "Not a hair out of place, A! All 5 of its readings lie from 499.6 to 500.4.",
+  "In two minds, are we, B? 3 of its readings are 494.5 or less, and 3 are 505.5 or more. Not one lies between.",
+  "Good heavens, C! One lone reading sinks to 478.2. None of its other 5 is below 499.",
+]
+
+test "with the crown at 500, each line of bottles shows its shape" with scenarios {
+  with_tool(() => {
+    picture = film_with("500", fills)
+    expect marks(picture) == "480 485 490 495 500 505" and picture.contains("The crown is 500. ")
+    droop = "Oh, what a droop, B! 3 of its 6 readings are below 500. The lowest is 493.5."
+    expect findings_in(picture) == [fills_shapes[0], fills_shapes[1], droop, fills_shapes[2]]
+    expect pieces(picture, "href=\"#face-", "\"") == ["smug", "torn", "startled"]
+    expect picture.contains(">5 hairs, 2 below 500<") and picture.contains(">6 hairs, 3 below 500<")
+    expect picture.contains("<title>line 15: 500.0</title>")
+  })
+}
+
+test "a crown may be between marks, negative, or have an exponent" with scenarios {
+  with_tool(() => {
+    expect marks(film_with("37.2", ["East 36.1 36.8 37.2", "West 37.9 39.4"]))
+      == "36.5 37.2 37.5 38 38.5 39"
+
+    signal = film_with("-40", ["Kitchen -45 -46 -44", "Shed -80 -88 -75"])
+    expect marks(signal) == "-80 -70 -60 -50 -40" and signal.count(">3 hairs, 3 below -40<") == 2
+    expect findings_in(signal)
+      .has("Oh, what a droop, Shed! 3 of its 3 readings are below -40. The lowest is -88.")
+
+    expect marks(film_with("1e7", ["A 10000000.00125 10000000.0031", "B 9999999.9984"]))
+      == "9,999,999.999 10,000,000 10,000,000.001 10,000,000.002 10,000,000.003"
+  })
+}
+
+test "a crown of zero changes nothing, however it's written" with scenarios {
+  with_tool(() => {
+    expect run_command("in.csv -v volts -g day --crown {each("0", "-0", "-.0", "0e99", "' 0 '")}")
+      == run_command("in.csv -v volts -g day")
+  })
+}
+
+test "a crown that no cell could write is a wrong option" with scenarios {
+  with_tool(() => {
+    wrong = each("1,200", "NaN", "''", "5%", "Auto", "1e99999999999999999999")
+    made = run_command("in.csv -v volts -g day --crown {wrong}")
+    expect made.exit_code == 2 and made.stdout == "" and made.stderr.contains("--crown")
+  })
+}
+
+test "nothing is written if the ruler would need too many digits" with scenarios {
+  with_tool(() => {
+    save_table(["A 10000000.000001", "B 10000000.000004 n/a"])
+    write_file("old.svg", "kept")
+    (crown, out) = (each("1e7", "1.000000000001"), each("", "-o old.svg", "-o new.svg"))
+    expect run_command("t.csv -v v -g g --crown {crown} {out}")
+      == refusal(2, "with this crown, the ruler would need more than 12 digits")
+    expect read_file("old.svg") == "kept" and read_file("new.svg") is none
+  })
+}
