@@ -2,24 +2,60 @@
 import unicode
 import ./number { Number }
 import ./ruler { TooManyDigits, most_digits }
+import ./sheet { Sheet }
 
 // What --crown asks for.
-pub data Choice { given: Number }
+pub type Choice = auto | given(Number)
 
-pub const at_zero = Choice { given: number.zero }
+pub const at_zero = Choice.given(number.zero)
 
 pub Choice is Shown {
-  fn text(self) -> Text { number.labels([@given], most_digits)[0] }
+  fn text(self) -> Text {
+    if self is :given(value) { number.labels([value], most_digits)[0] } else { "auto" }
+  }
 }
 
 pub Choice is FromText {
-  misfit = "must be a number, such as 500 or -.5"
+  misfit = "must be auto or a number, such as 500 or -.5"
 
-  fn read(text: Str) -> Choice? { Choice { given: try Number.read(unicode.trim(text)) } }
+  fn read(text: Str) -> Choice? {
+    if text == "auto" { :auto } else { :given(try Number.read(unicode.trim(text))) }
+  }
 }
 
 // A crown that's too long for its own label is refused here, before it's taken from every row.
-pub fn Choice.settle(self) -> Number {
-  if @given.significant_digits() > most_digits { fail TooManyDigits {} }
-  @given
+pub fn Choice.settle(self, sheet: Sheet) -> Number {
+  crown = if self is :given(value) { value } else { below_all(sheet) }
+  if crown.significant_digits() > most_digits { fail TooManyDigits {} }
+  crown
+}
+
+// Returns a round number at or just below the lowest reading, or zero if no two readings differ.
+fn below_all(sheet: Sheet) -> Number {
+  (lowest, highest) = extremes(sheet) else return number.zero
+  distance = highest.minus(lowest)
+  if distance.sign == 0 { return number.zero }
+
+  // This is the largest power of ten that's at most half the distance.
+  first = distance.magnitude - 1
+  power = if distance.is_below(Number.of(2, first)) { first - 1 } else { first }
+
+  // The ruler's step will be at most five of those, so too long a count means too long a label.
+  Number.of(lowest.floor(power) else fail TooManyDigits {}, power)
+}
+
+fn extremes(sheet: Sheet) -> (Number, Number)? {
+  var found: (Number, Number)? = none
+  for _, rows in sheet.groups {
+    for row in rows {
+      if edit found is some((lowest, highest)) {
+        if row.number.is_below(lowest) { lowest = row.number }
+        if highest.is_below(row.number) { highest = row.number }
+      } else {
+        found = (row.number, row.number)
+      }
+    }
+  }
+
+  found
 }

@@ -6,7 +6,8 @@ import ./sheet { Columns, Sheet }
 pub fn table_of(groups: [Text]) -> Text {
   var text = "g,v\n"
   for at, values in groups {
-    for value in values.words() { text.add("{Char(u8(at + 'a'))},{value}\n") }
+    name = if at < 26 { "{Char(u8(at + 'a'))}" } else { "group {at}" }
+    for value in values.words() { text.add("{name},{value}\n") }
   }
 
   text

@@ -23,7 +23,7 @@ data Options {
   group: Text,                          // the column to group by
   out: cli.File?,                       // save the film here, and don't print it
   across: Across = 5,                   // the most frames in one length of film
-  crown: crown.Choice = crown.at_zero,  // the value at the top of each head
+  crown: crown.Choice = crown.at_zero,  // the value at the top of each head, or auto
 }
 
 Options is cli.Cli {
@@ -65,12 +65,10 @@ fn run(options: Options) {
     fail Failure { exit: :bad_table, message: explain(problem) }
   }
 
-  picture = film.shoot(
-    sheet,
-    columns,
-    options.crown.settle(),
-    options.across,
-  ) catch ruler.TooManyDigits(_) {
+  picture = {
+    settled = options.crown.settle(sheet)
+    film.shoot(sheet, columns, settled, options.across)
+  } catch ruler.TooManyDigits(_) {
     message = "with this crown, the ruler would need more than {ruler.most_digits} digits"
     fail Failure { exit: :bad_request, message }
   }

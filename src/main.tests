@@ -224,6 +224,21 @@ test "a crown may be between marks, negative, or have an exponent" with scenario
   })
 }
 
+test "auto makes all the bottles' hair stand, and still shows their shapes" with scenarios {
+  with_tool(() => {
+    picture = film_with("auto", fills)
+    expect picture == film_with("470", fills) and findings_in(picture) == fills_shapes
+  })
+}
+
+test "with no two different readings, auto changes nothing" with scenarios {
+  with_tool(() => {
+    save_table(["A 7", "B 7.0 n/a"])
+    made = run_command("t.csv -v v -g g --crown auto")
+    expect made == run_command("t.csv -v v -g g") and made.stdout.contains("The crown is zero.")
+  })
+}
+
 test "a crown of zero changes nothing, however it's written" with scenarios {
   with_tool(() => {
     expect run_command("in.csv -v volts -g day --crown {each("0", "-0", "-.0", "0e99", "' 0 '")}")
@@ -243,7 +258,7 @@ test "nothing is written if the ruler would need too many digits" with scenarios
   with_tool(() => {
     save_table(["A 10000000.000001", "B 10000000.000004 n/a"])
     write_file("old.svg", "kept")
-    (crown, out) = (each("1e7", "1.000000000001"), each("", "-o old.svg", "-o new.svg"))
+    (crown, out) = (each("1e7", "1.000000000001", "auto"), each("", "-o old.svg", "-o new.svg"))
     expect run_command("t.csv -v v -g g --crown {crown} {out}")
       == refusal(2, "with this crown, the ruler would need more than 12 digits")
     expect read_file("old.svg") == "kept" and read_file("new.svg") is none
