@@ -16,6 +16,10 @@ def count(text):
     return int(text.replace(",", ""))
 
 
+def named(crown):
+    return 0 if crown == "zero" else Fraction(crown.replace(",", ""))
+
+
 def counted(size, noun):
     return f"{size:,} {noun}{'' if size == 1 else 's'}"
 
@@ -67,18 +71,19 @@ SENTENCES = {
     r"All (\S+) of its readings lie from (\S+) to (\S+)\.":
         lambda own, _, n, low, high:
         (len(own), min(own), max(own)) == (count(n), Fraction(low), Fraction(high)),
-    r"(\S+) of its (\S+) readings (?:is|are) below zero\. The lowest is (\S+)\.":
-        lambda own, _, below, n, low: (sum(value < 0 for value in own), len(own), min(own))
+    r"(\S+) of its (\S+) readings (?:is|are) below (\S+)\. The lowest is (\S+)\.":
+        lambda own, _, below, n, crown, low: (sum(value < named(crown) for value in own), len(own), min(own))
         == (count(below), count(n), Fraction(low)),
-    r"Its only reading is below zero, at (\S+)\.":
-        lambda own, _, value: own == [Fraction(value)] and own[0] < 0,
+    r"Its only reading is below (\S+), at (\S+)\.":
+        lambda own, _, crown, value: own == [Fraction(value)] and own[0] < named(crown),
 }
 heard = collections.Counter()
 
 
-def check_card(card, name, groups):
+def check_card(card, name, groups, crown_name):
     own, others = groups[name], [values for other, values in groups.items() if other != name]
     said = read_card(card)
+    assert not said.startswith("Oh, what a droop") or re.search(rf" below {re.escape(crown_name)}[.,] ", said)
     for pattern, is_true in SENTENCES.items():
         if match := re.fullmatch(r".* (\S+)[!?] " + pattern, said):
             assert match[1] == name and is_true(own, others, *match.groups()[1:]), (said, groups)
@@ -87,7 +92,7 @@ def check_card(card, name, groups):
     raise AssertionError(f"a card says something unknown: {said}")
 
 
-def deepest_droop(groups):
+def deepest_droop(groups, crown):
     """Returns a list of the one name that's due the droop card, or an empty list."""
     def share(name, is_counted):
         return Fraction(sum(map(is_counted, groups[name])), len(groups[name]))
@@ -95,9 +100,9 @@ def deepest_droop(groups):
     def depth(name):
         return min(bar for bar in groups[name] if share(name, lambda value: value <= bar) >= 0.25)
 
-    negative = {name: share(name, lambda value: value < 0) for name in groups}
-    drooping = [name for name in groups if negative[name] >= 0.25]
-    return sorted(drooping, key=lambda name: (depth(name), -negative[name]))[:1]
+    below = {name: share(name, lambda value: value < crown) for name in groups}
+    drooping = [name for name in groups if below[name] >= 0.25]
+    return sorted(drooping, key=lambda name: (depth(name), -below[name]))[:1]
 
 
 def interquartile(values):
@@ -108,7 +113,7 @@ def steps(values):
     return [high - low for low, high in zip(values, values[1:])]
 
 
-def cards_due(groups, scale):
+def cards_due(groups, scale, crown):
     """Returns how each finding's card should begin, by NOTES.md. `scale` is the height of the scale.
 
     It's for groups of under twenty, which have no strays between tiers, and for short numbers.
@@ -144,7 +149,7 @@ def cards_due(groups, scale):
 
     due = (award("And then came", towering) + award("Good heavens,", outlier)
            + award("In two minds, are we,", tiers) + award("Not a hair out of place,", flat_top)
-           + [f"Oh, what a droop, {name}" for name in deepest_droop(groups)])
+           + [f"Oh, what a droop, {name}" for name in deepest_droop(groups, crown)])
     return due or award("Hats off to", record)
 
 

@@ -1,6 +1,7 @@
 #!/bin/sh
 # At any size, every hair is drawn in a well-formed film. Just those beyond the limits get a warning.
 set -eu
+crown=
 
 # Makes a film of $1 hairs on $2 heads, from a table that ends with the lines in $3. Standard error
 # has to have just the lines that follow.
@@ -11,7 +12,7 @@ expect_film() {
     print "g,v"
     for (i = 0; i < hairs; i++) print i % heads "," i % 1009 - 200
     print ending
-  }' | "$PROGRAM" - --value v --group g > film.svg 2> err
+  }' | "$PROGRAM" - --value v --group g ${crown:+--crown "$crown"} > film.svg 2> err
 
   drawn=$(grep -c '<title>line ' film.svg)
   [ "$drawn" = "$hairs" ] || { echo "expected $hairs hairs, but got $drawn"; exit 1; }
@@ -32,3 +33,9 @@ expect_film 3000 2001 '"two\nlines",' \
   "1 of 3,001 rows couldn't be read, starting at line 3002" \
   '1 row runs over several lines, starting at line 3002' \
   "$too_large 3,000 hairs on 2,001 heads"
+
+# A chosen crown is as quick, even one whose exact difference from a reading would never end.
+crown=auto
+expect_film 1000000 7 '' "$too_large 1,000,000 hairs on 7 heads"
+crown=1e-72057594037927935
+expect_film 200000 2000 ''

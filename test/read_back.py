@@ -6,9 +6,11 @@ tip against the ruler behind it, and cards.py checks each sentence on the cards 
 """
 import random
 import re
+import subprocess
 from fractions import Fraction
 
-from cards import FLAWS, SENTENCES, cards_due, check_card, check_credits, deepest_droop, heard
+from cards import FLAWS, SENTENCES, cards_due, check_card, check_credits, deepest_droop, heard, read_card
+from crowns import crown_due, is_too_long, marks_due
 from scenes import (check_hairs, check_ink, check_outliers, check_placard, check_seat, outliers_seen,
                     pairs_seen, read_ruler, thickness)
 from viewer import film_of, frames, part
@@ -16,46 +18,65 @@ from viewer import film_of, frames, part
 UNREADABLE = [cell for cells in FLAWS.values() for cell in cells]
 HOSTILE_NAMES = ["</title><script>alert(1)</script>", '"&]]><!--', "\x00\x1b\uffff", "a\nb", "長" * 999,
                  '" onload="alert(1)', '</text><use href="#halo"/><text>', "&lt;b&gt;&#0;", "<?xml?>"]
+TOO_MANY_DIGITS = b"stand-on-end: with this crown, the ruler would need more than 12 digits\n"
 
 
-def shoot(*table):
-    return frames(film_of(*table))
+def shoot(*table, crown=None):
+    return frames(film_of(*table, crown=crown))
 
 
-def check(rows):
-    """Checks the film of those rows, and returns its groups and how each finding's card begins."""
+def check_refused(rows, option):
+    try:
+        film_of(rows, crown=option)
+    except subprocess.CalledProcessError as refusal:
+        assert (refusal.returncode, refusal.stdout, refusal.stderr) == (2, b"", TOO_MANY_DIGITS), refusal.stderr
+    else:
+        raise AssertionError(f"a ruler has too many digits: {option}, {rows}")
+
+
+def check(rows, option=None):
+    """Checks the film of those rows and that --crown, and returns its groups and how each finding's card begins."""
     readable = {}
     for line, (name, cell) in enumerate(rows, 2):
         if cell not in UNREADABLE:
             readable.setdefault(name, []).append((line, cell))
     groups = {name: [Fraction(cell) for _, cell in own] for name, own in readable.items()}
 
+    values = sum(groups.values(), [])
+    crown = crown_due(option, values)
+    marks = marks_due(crown, values)
+    if any(map(is_too_long, marks)):
+        return check_refused(rows, option)
+
     names, cards, headings, scales = [], [], [], []
-    _opening, _legend, *story, credits = shoot(rows)
+    _opening, legend, *story, credits = shoot(rows, crown=option)
     for frame in story:
         if part(frame, "card"):
             cards.append(frame)
             continue
 
         names.append(part(frame, "placard")[0].tooltip)
-        ruler = read_ruler(frame)
+        ruler, crown_label = read_ruler(frame, crown)
+        assert [crown + height for height in ruler] == marks, (option, ruler, marks)
+        crown_name = crown_label if crown else "zero"
+        assert f" The crown is {crown_name}. " in read_card(legend)
         scales.append({value: round(y - frame[0].clip.top, 2) for value, y in ruler.items()})
         check_seat(frame, ruler[0])
-        check_placard(frame, names[-1], len(groups[names[-1]]))
-        check_hairs(frame, readable[names[-1]], ruler)
+        check_placard(frame, names[-1], groups[names[-1]], crown, crown_label)
+        check_hairs(frame, readable[names[-1]], ruler, crown)
         check_ink(frame)
-        check_outliers(frame, ruler[0])
+        check_outliers(frame, ruler[0], crown)
         while cards:
-            headings.append(re.split("[!?]", check_card(cards.pop(), names[-1], groups))[0])
+            headings.append(re.split("[!?]", check_card(cards.pop(), names[-1], groups, crown_name))[0])
     assert names == list(groups) and not cards
     assert all(scale == scales[0] for scale in scales), "the heads don't share a scale"
     droops = [heading.split()[-1] for heading in headings if heading.startswith("Oh, what a droop")]
-    assert droops == deepest_droop(groups), (droops, groups)
+    assert droops == deepest_droop(groups, crown), (droops, groups)
     check_credits(credits, rows, groups)
     return groups, headings
 
 
-def check_choice_of_cards(rng):
+def check_choice_of_cards(rng, crown=0):
     """Makes a table that often lands just on a threshold, or beside it. It gets the cards it's due."""
     rows = [("z", "-24"), ("z", "0"), ("z", "1"), ("z", "6"), ("z", "24")]  # The scale is 48 tall.
     for name in "abc"[:rng.randint(1, 3)]:
@@ -63,8 +84,31 @@ def check_choice_of_cards(rng):
         starts = [low] * rng.choice([1, 2, 3, 4, 9]) + [low + gap] * rng.choice([1, 2, 3, 4, 9])
         rows += [(name, str(start + rng.randint(0, spread))) for start in starts]
     rng.shuffle(rows)
-    groups, headings = check(rows)
-    assert sorted(headings) == sorted(cards_due(groups, 48)), (headings, groups)
+    groups, headings = check([(name, str(int(cell) + crown)) for name, cell in rows], crown and str(crown))
+    assert sorted(headings) == sorted(cards_due(groups, 48, crown)), (headings, groups)
+
+
+def check_shift(rng):
+    """Adding one amount to every value and to the crown moves no tip, up or sideways."""
+    rows = [(name, value) for name in "ab" for value in made_up_values(rng)]
+    crown, amount, exponent = rng.choice([0, 20, -45]), rng.choice([-20, 7, 10 ** 9]), rng.choice([0, -3, 400])
+
+    def tips(shift):
+        film = shoot([(name, f"{value + shift}e{exponent}") for name, value in rows], crown=f"{crown + shift}e{exponent}")
+        return [(dot.tooltip.split(":")[0], round(x - dot.clip.left, 2), round(y - dot.clip.top, 2))
+                for frame in film for dot in part(frame, "tip") for x, y in [dot.anchor()]]
+
+    assert tips(0) == tips(amount)
+
+
+def check_clock():
+    """A tip is true though its value differs from the crown only in the tenth digit."""
+    film = shoot([("A", "10000000.00125"), ("A", "10000000.0031"), ("B", "9999999.9984")], crown="1e7")
+    scene = next(frame for frame in film if part(frame, "child"))
+    ruler, _ = read_ruler(scene, 10 ** 7)
+    low, high = ruler[Fraction("0.001")], ruler[Fraction("0.002")]
+    [dot] = [dot for dot in part(scene, "tip") if dot.tooltip.startswith("line 2:")]
+    assert abs((dot.anchor()[1] - low) / (high - low) - 0.25) < 0.001
 
 
 def check_bulge(sign, mode):
@@ -170,6 +214,28 @@ assert set(heard) == set(SENTENCES), f"never tried: {set(SENTENCES) - set(heard)
 for exponent in range(-11, 11):
     for ends in (0, 9), (0, 10), (0, 24), (-99, 0), (-100, 30), (-24, 7):
         check([("a", f"{end}e{exponent}") for end in ends])
+
+# A crown is often one of the table's own cells, so that readings are on it or only just beside it.
+outcomes = set()
+for seed in range(300):
+    rng = random.Random(seed)
+    rows = rng.choice([made_up_table, made_up_table, close_droops])(rng)
+    cell = rng.choice([cell for _, cell in rows if cell not in UNREADABLE])
+    option = rng.choice(["auto", "auto", cell, cell, "-2", "20.5", "-37.25", "1e-400", "5e401", "7e20"])
+    outcomes.add((option == "auto", check(rows, option) is None))
+assert len(outcomes) == 4, "each kind of crown should be both drawn and refused"
+for seed in range(100):
+    rng = random.Random(seed)
+    check_choice_of_cards(rng, rng.choice([-12, -4, 4, 9, 500]))
+for seed in range(30):
+    check_shift(random.Random(seed))
+check([], "500")
+check_clock()
+
+# These go past twelve digits, in all and significant.
+for exponent in range(-14, 14):
+    check([("a", f"{end}e{exponent}") for end in (-7, 24)], f"13e{exponent}")
+    check([("a", str(10 ** (exponent + 14) + end)) for end in (-7, 24)], f"1e{exponent + 14}")
 
 for sign in -1, 1:
     for mode in 25, 55, 85:

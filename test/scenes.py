@@ -11,7 +11,7 @@ SCALE_HEIGHT = 530  # From the bunting to the floor, in pixels.
 CHILD_HEIGHT = 182
 HALO_RADIUS = 24
 ROUNDING = 0.03  # A tip and the ruler's marks are each drawn to a hundredth of a pixel.
-outliers_seen = set()  # Each one's sign, and whether it's above the rest.
+outliers_seen = set()  # The sign of each one's height, and whether it's above the rest.
 pairs_seen = set()  # The signs of two outliers on one head.
 
 
@@ -33,42 +33,44 @@ def value_of(tooltip):
     return Fraction(tooltip.split(": ")[1])
 
 
-def true_y(ruler, value):
+def true_y(ruler, height):
     mark = max(ruler, key=abs)
-    return ruler[0] + (float(value / mark) * (ruler[mark] - ruler[0]) if value else 0)
+    return ruler[0] + (float(height / mark) * (ruler[mark] - ruler[0]) if height else 0)
 
 
-def check_style(labels):
-    """A ruler is plain if no label then has over nine digits. Otherwise, all but 0 have exponents."""
+def check_style(labels, most_digits):
+    """A ruler is plain if no label then has too many digits. Otherwise, all but 0 have exponents."""
     plain = [f"{Decimal(label.replace(',', '')).normalize():,f}" for label in labels]
-    if all(sum(map(str.isdigit, label)) <= 9 for label in plain):
+    if all(sum(map(str.isdigit, label)) <= most_digits for label in plain):
         assert labels == plain, f"a ruler should be plain: {labels}"
     else:
         assert all(re.fullmatch(r"0|-?[1-9](\.\d*[1-9])?e-?\d+", label) for label in labels), labels
 
 
-def read_ruler(scene):
-    """Returns the y of each value that the scene's ruler marks."""
+def read_ruler(scene, crown):
+    """Returns the y of each mark, by its value minus the crown, and the label on the one solid line."""
     wall, ruler = wall_of(scene), {}
     lines, labels = part(scene, "ruler", "path"), part(scene, "ruler", "text")
     texts = read(labels, wall)
-    check_style(texts)
+    check_style(texts, 12 if crown else 9)
     for line, label, text in zip(lines, labels, texts, strict=True):
         (left, y), (right, right_y) = line.points()
         assert y == right_y and left < line.clip.left + 20 and right > line.clip.right - 20
         assert stands_out(line.stroke, wall), "a gridline can't be seen"
         assert 0 <= y - label.anchor()[1] < 8, "a label isn't on its gridline"
-        assert ruler.setdefault(Fraction(text.replace(",", "")), y) == y
+        assert ruler.setdefault(Fraction(text.replace(",", "")) - crown, y) == y
     assert all(abs(y - true_y(ruler, value)) < ROUNDING for value, y in ruler.items()), ruler
     assert all({"ruler", "child"} & set(mark.part_of) for mark in painted_over(scene, lines[0]))
-    return ruler
+    [solid] = [text for line, text in zip(lines, texts) if line.style["stroke-dasharray"] == "none"]
+    assert Fraction(solid.replace(",", "")) == crown and len(ruler) == len(lines)
+    return ruler, solid
 
 
 def check_seat(scene, crown):
-    """The top of the head is at zero, its hair grows from it, and it sits on the slide's foot."""
+    """The top of the head is on the crown's line, its hair grows from it, and it sits on the slide's foot."""
     [head] = part(scene, "head", "circle")
     center, radius = head.anchor(), head.number("r") * head.zoom
-    assert head.fill and abs(center[1] - radius - head.stroke_width / 2 - crown) < 0.5, "zero isn't the crown"
+    assert head.fill and abs(center[1] - radius - head.stroke_width / 2 - crown) < 0.5, "the crown is off"
     for *_, hair in hairs_of(scene).values():
         assert math.dist(hair.points()[0], center) <= radius + 1, "a hair has no root"
     assert math.dist(part(scene, "slide")[0].anchor(), (center[0], crown)) < ROUNDING
@@ -109,7 +111,7 @@ def check_strand(paths, other_tips, crown):
     assert all(math.dist(line[-1], tip) > HALO_RADIUS for tip in other_tips)
 
 
-def check_outliers(scene, crown):
+def check_outliers(scene, crown, crown_value):
     """Each end of a head has one halo if it's an outlier, whatever is at the other end."""
     hairs, halos = hairs_of(scene), part(scene, "halo")
     tips = {tooltip: paths[-1].points()[-1] for tooltip, paths in hairs.items()}
@@ -137,9 +139,9 @@ def check_outliers(scene, crown):
         check_strand(paths, [tip for each, tip in tips.items() if each != halo.tooltip], crown)
 
         value = value_of(halo.tooltip)
-        outliers_seen.add((sign_of(value), value > value_of(ordinary[0])))
+        outliers_seen.add((sign_of(value - crown_value), value > value_of(ordinary[0])))
     if len(lone) == 2:
-        pairs_seen.add(tuple(sorted(sign_of(value_of(each)) for each in lone)))
+        pairs_seen.add(tuple(sorted(sign_of(value_of(each) - crown_value) for each in lone)))
 
 
 def sign_of(value):
@@ -169,25 +171,30 @@ def check_halo(scene, halo, strand, outliers):
             "one outlier is painted over the other's halo"
 
 
-def check_placard(scene, name, size):
+def check_placard(scene, name, values, crown, crown_label):
     ribbon, *lines = part(scene, "placard")
-    assert read(lines, ribbon.fill) == [name, counted(size, "hair")], "a placard is wrong"
+    below = sum(value < crown for value in values)
+    count = counted(len(values), "hair") + (f", {below:,} below {crown_label}" if crown and below else "")
+    assert read(lines, ribbon.fill) == [name, count], "a placard is wrong"
 
 
-def check_hairs(scene, rows, ruler):
+def check_hairs(scene, rows, ruler, crown):
     """Each of the group's rows, as a line and a cell, is one hair with its tip at the true height."""
     assert hairs_of(scene).keys() == {f"line {line}: {cell}" for line, cell in rows}
     for tooltip, (*edges, hair) in hairs_of(scene).items():
-        value, points = value_of(tooltip), hair.points()
+        height, points = value_of(tooltip) - crown, hair.points()
         assert len(edges) <= ("strand" in hair.part_of), "a row has two hairs"
         assert all(edge.points() == points for edge in edges)
-        assert abs(points[-1][1] - true_y(ruler, value)) < ROUNDING, ("a tip is off", value, points, ruler)
+        assert abs(points[-1][1] - true_y(ruler, height)) < ROUNDING, ("a tip is off", height, points, ruler)
         assert all(hair.clip.holds(point) for point in points), "a hair leaves its frame"
 
         # A hair that arched past its tip would seem to reach further than its value does.
         if "strand" not in hair.part_of:
-            root, *bends, tip = (y if value < 0 else -y for _, y in points)
+            root, *bends, tip = (y if height < 0 else -y for _, y in points)
             assert max(bends) < max(root, tip) + 0.1, "a hair overshoots its tip"
+
+            # Drooping hair is one curve, and standing hair is two, even if its tip is on the crown's line.
+            assert (len(bends) == 2) == (height < 0), ("a hair droops or stands wrongly", tooltip)
 
 
 def check_ink(scene):

@@ -185,11 +185,11 @@ def paint(element, outer, ids):
             yield from paint(inner, end, ids)
 
 
-def film_of(rows, group="g", value="v"):
+def film_of(rows, group="g", value="v", crown=None):
     """Returns the SVG that the built program makes of those names and cells."""
     table = io.StringIO()
     csv.writer(table).writerows([(group, value)] + rows)
-    command = [os.environ["PROGRAM"], "-", "--value", value, "--group", group]
+    command = [os.environ["PROGRAM"], "-", "--value", value, "--group", group] + (["--crown", crown] if crown else [])
     return subprocess.run(command, input=table.getvalue().encode(), capture_output=True, check=True).stdout
 
 
