@@ -34,6 +34,14 @@ pub fn Cast.of(sheet: Sheet, crown: Number) -> Cast {
     }
   }
 
+  // Rounding never carries a reading onto the crown, or across it.
+  claim every child in result.children {
+    every each in child.readings {
+      (each.level < 0) == each.number.is_below(crown)
+        and (each.level > 0) == crown.is_below(each.number)
+    }
+  }
+
   power = level_power(sheet, crown)
   children = sheet.groups.map((name, rows) => Child.of(name, rows, crown, power))
   Cast { children, crown, power }

@@ -21,7 +21,7 @@ pub type Number {
   pub readonly sign: Int,
   pub readonly magnitude: Int,
   digits: Text,  // with no zero at either end
-}
+} where sign == 0 or (sign.abs() == 1 and digits.size > 0 and digits[0] != '0')
 
 pub const zero = Number { sign: 0, magnitude: 0, digits: "" }
 
@@ -61,6 +61,8 @@ fn Number.is_nearer_zero(self, other: Number) -> Bool {
 // 1e999999 and 1, only its first twelve digits are true. More digits still follow, so it rounds
 // truly.
 pub fn Number.minus(self, other: Number) -> Number {
+  claim (result.sign < 0) == @is_below(other) and (result.sign > 0) == other.is_below(self)
+
   sign = if @is_below(other) { -1 } else if other.is_below(self) { 1 } else { 0 }
   if other.sign == 0 {
     return Number { sign, magnitude: @magnitude, digits: @digits }
@@ -109,6 +111,7 @@ fn Number.digit(self, power: Int) -> Int {
 // number keeps its sign, and a higher level always means a higher number.
 pub fn Number.level(self, power: Int) -> Level {
   require @sign == 0 or @magnitude - power <= level_digits
+  claim result.sign() == @sign
 
   if @sign == 0 { return 0 }
   @sign * (@whole_count(power) + if @last_power() < power { 1 } else { 0 })
