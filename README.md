@@ -3,8 +3,8 @@
 Charts a CSV table as an SVG strip of silent film. Each group is a child who has just come off a
 plastic slide. Each row is one hair, and the height of its tip is its value. A steady group wears a
 flat top, a divided one gets two tiers, each outlier is a wavy strand with a halo, in front of all the
-rest, and negative values droop below the crown. Title cards gasp at the findings, and the credits count
-the unreadable rows.
+rest, and values below the crown droop. The crown is zero unless you choose another. Title cards gasp at
+the findings, and the credits count the unreadable rows.
 
     stet build
     tmp/main samples/slide.csv --value kilovolts --group day --out tmp/week.svg
@@ -19,14 +19,26 @@ up, and four of its rows are unreadable on purpose.
 | `-g`, `--group COLUMN` | The column to group by. |
 | `-o`, `--out FILE` | Where to save the film. Without it, the film is printed. |
 | `--across N` | The most frames in one length of film, 5 by default. A large N gives one long strip. |
+| `--crown VALUE` | What the top of each head stands for, 0 by default. A number as a cell would write it, or `auto`. |
 
     tmp/main - -v kilovolts -g trousers --across 99 < samples/slide.csv > tmp/trousers.svg
 
+If your readings are all far from zero, move the crown. With `--crown 500`, a bottle of 506 ml stands 6
+above it and one of 494 droops, while the ruler and the cards stay in your table's units. `--crown auto`
+picks a round number at or just below the lowest reading, so that all the hair stands. With no two different
+readings, it picks zero.
+
+    tmp/main samples/slide.csv -v kilovolts -g day --crown auto --out tmp/standing.svg
+
 It exits with 0 if it made a film, 1 if the table has no usable header or lacks a column, 2 for a wrong
-option, a file that can't be read or an `--out` that could be the table, and 3 if the film couldn't be
-written. A million rows take about 3 seconds and 550 MB, and make a file of some 140 MB.
+option, a crown that needs too many digits, a file that can't be read or an `--out` that could be the
+table, and 3 if the film couldn't be written. A million rows take about 3 seconds and 550 MB, and make a
+file of some 140 MB.
 
 ## Limits
+- **A ruler's labels have at most twelve significant digits,** the crown's included. With `--crown 1e7` or
+  `auto`, readings of 10000000.000001 and 10000000.000004 would need more, so nothing is written and the exit
+  code is 2. A crown of zero is never refused.
 - **Stray quotes can pair up.** A quoted cell may span lines, so two stray quotes, such as ditto marks, make
   one row of all the lines from the first to the second. The credits count the rows that run over several
   lines, and give the first one's first and last lines. Standard error mentions them too.
@@ -40,12 +52,17 @@ written. A million rows take about 3 seconds and 550 MB, and make a file of some
 
 ## What's proved
 The proofs begin with a row's cells, and end with tips and findings, before those become SVG or words.
-They're about *levels*: the table's numbers, rounded to the twelfth digit of the largest one.
+They're about *levels*: the table's numbers minus the crown, rounded to the twelfth digit of the largest
+distance from it.
 
 - **Rows.** A row whose number can be read joins its own group, and any other row is set aside. Each
   group becomes one child, with its name and exactly its rows. The readings and the unreadable rows add up
   to the count of rows that were read, and each reading gets one tip. Splitting the file into rows and
-  cells, handing each row on, reading a number and rounding it to a level are only tested.
+  cells, handing each row on, reading a number, subtracting the crown and rounding to a level are only
+  tested.
+- **Sides of the crown.** A reading's level is negative just when its number is below the crown, however
+  slightly, and positive just when it's above. Comparing two numbers is only tested, and so is that just
+  the hairs of negative level are drawn drooping and counted on the placard.
 - **Heights.** A tip's height above the crown is in proportion to its level, to a hundredth of a pixel,
   however it was shoved. A greater level is never lower, and a negative one is never above the crown. All
   of a film's hair is drawn from such tips, on one scale, and every tip is between the bunting, the floor
@@ -59,8 +76,8 @@ They're about *levels*: the table's numbers, rounded to the twelfth digit of the
   scale. A droop's count is exact. The words themselves, and where a card goes, are only tested.
 - **Which findings.** A clear lead, an outlier, tiers, a flat top and a droop are each chosen once if some
   child meets their thresholds in NOTES.md, and otherwise not at all. A record is chosen if there is one
-  and there's nothing else. That the thresholds are given the film's own scale, and that each chosen
-  finding's card is in the film, are only tested.
+  and there's nothing else. That the thresholds are given the film's own scale, that a reading's
+  size from zero is measured rightly, and that each chosen finding's card is in the film, are only tested.
 - **Who gets them.** The widest gap gets the card for an outlier, and for tiers. The smallest range gets
   it for a flat top. On a tie it's the earlier child. No child droops deeper than the one who gets the
   droop card: however far down a quarter of any child's readings go, so do a quarter of that one's. Who
@@ -70,18 +87,21 @@ They're about *levels*: the table's numbers, rounded to the twelfth digit of the
   or `>>`. Making the film uses no clock, file or outside source of chance.
 
 ## What's only tested
-Besides the steps named above: the bulges, the strand and its halo, the placards, the credits, and that a
-film opens and no cell can run as markup.
+Besides the steps named above: the bulges, the strand and its halo, the faces, the placards, the credits,
+the crown that `auto` picks, the ruler's marks and its limit, that adding one amount to every value and to
+the crown moves no tip, and that a film opens and no cell can run as markup.
 
-test/read_back.py tries the whole program on some 1,200 made-up tables. It works out what a viewer would paint,
-through every reference, transform and inherited style, and refuses any attribute that it doesn't know.
+test/read_back.py tries the whole program on some 1,700 made-up tables, about 500 of them with `--crown`.
+It works out what a viewer would paint, through every reference, transform and inherited style, and refuses
+any attribute that it doesn't know.
 - In each scene, every row has one visible hair with its own tooltip and a dot on its tip. The tip is
-  measured against that scene's ruler, whose zero has to be the top of the head, and whose labels have
-  to share one style. The placard is read.
+  measured against that scene's ruler, whose solid line has to be the crown and the top of the head, and
+  whose labels have to share one style. A model in exact fractions says which marks there should be, and
+  which crowns are refused. The placard is read.
 - Each outlier has a visible halo, with nothing but its own strand painted over it, even with two on one
   head. That strand stands out from longer hair without hiding a tip.
 - Each sentence on the findings' cards is checked in exact fractions, as are the credits and who gets the
-  droop card. On 200 of the tables, a plain model of NOTES.md says just which cards there should be.
+  droop card. On 300 of the tables, a plain model of NOTES.md says just which cards there should be.
 - On a few more, it measures the bulges, rising and drooping, and tries names that look like markup.
 
 test/browser.py opens four films in Chromium, reads the pixels at their tips and halos, and points at the
@@ -96,5 +116,6 @@ no two placards may read the same. Overflow and indexes are checked at run time 
 
 ## The code
 In src/, a table passes through `sheet` (rows), `cast` (levels), `scale` (heights) and `hairdo` (tips).
+`crown` settles what `--crown` asks for, and `ruler` chooses the marks around it.
 `shape` and `findings` decide what's remarkable, and `wording` says it. `film` puts the frames in
 order, and the other modules draw them, with the fixed drawings in src/art/.
