@@ -1,9 +1,7 @@
 # Notes
 
 ## Open questions
-- Should `--crown auto` make hair stand when every reading is the same negative number? The ticket says
-  both that `auto` makes all the hair stand, and that the crown is zero with no two different readings.
-  As built the second wins, so that hair droops.
+None.
 
 ## Rules that must always hold
 1. Every row of my table is either one hair on its own group's head, or is counted in the credits.
@@ -26,6 +24,8 @@
 11. Adding one amount to every value and to the crown that I give moves no tip.
 12. A hair droops, and is counted as below the crown, exactly when its value is below it, however slightly.
 13. A crown of zero gives the same film as no `--crown`, byte for byte.
+14. `--decimals` moves no tip, and never changes which cards appear or who gets them.
+15. Without `--decimals`, my film is what it was before there was such an option, byte for byte.
 
 ## Other rules that a user would notice
 - Cells are split at commas, semicolons, tabs or bars: the first that gives the header both columns.
@@ -55,7 +55,7 @@
 - `--crown` takes a number as a cell would write it, with any spaces around it, or just `auto`.
 - `auto` takes the largest power of ten that's at most half the distance from the lowest reading to the
   highest. The crown is its greatest multiple at or below the lowest reading. With no two different
-  readings, the crown is zero.
+  readings, the crown is zero, even if they're negative.
 - The scale is linear and always includes the crown, but needn't include zero. If drooping hair would reach
   the floor, every child sits on the same pile of cushions.
 - The ruler is in the table's units. Its step is the least 1, 2 or 5 times a power of ten that's at least a
@@ -94,3 +94,14 @@
 - A group droops if at least a quarter of its readings are below the crown. Its depth is the lowest value
   that at least a quarter of its readings are at or below. The droop card goes to the lowest depth, compared
   exactly, then to the larger share of readings below the crown, and then to the earlier child.
+- With `--decimals N`, a finding's card quotes a cell of N decimals or fewer as it's written. It rounds any
+  other to the nearest, with a half going away from zero. An exponent stays as written, and only the part
+  before it is counted and rounded. The ruler, tooltips, placards and the crown are never rounded by it.
+- A rounded number has just N decimals, and no point if N is 0. It has a digit before its point, and no plus
+  sign or needless leading zero. If it's zero, it has no minus sign.
+- If rounding changes a reading's value, the card says "about", and says which reading that is. Such a number
+  is never called exact, and nothing is counted or compared against it, since that could break rule 4.
+- The one exception to both "nearest" and "about" is a droop's lowest reading, if the nearest isn't below the
+  crown. It's rounded down, and the card says that the reading is above that: "below zero, but above -0.01".
+- If a card quotes two different readings, and the lower no longer looks lower, it adds "Rounding hides the
+  difference."
