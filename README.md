@@ -26,7 +26,7 @@ up, and four of its rows are unreadable on purpose.
 If your readings are all far from zero, move the crown. With `--crown 500`, a bottle of 506 ml stands 6
 above it and one of 494 droops, while the ruler and the cards stay in your table's units. `--crown auto`
 picks a round number at or just below the lowest reading, so that all the hair stands. With no two different
-readings, it picks zero.
+readings, it picks zero, so if they're all the same negative number, that hair droops.
 
     tmp/main samples/slide.csv -v kilovolts -g day --crown auto --out tmp/standing.svg
 

@@ -239,6 +239,15 @@ test "with no two different readings, auto changes nothing" with scenarios {
   })
 }
 
+test "if every reading is the same negative number, auto leaves the hair drooping" with scenarios {
+  with_tool(() => {
+    picture = film_with("auto", ["A -7 -7.0"])
+    expect picture == film_with("0", ["A -7 -7.0"])
+    expect findings_in(picture)
+      == ["Oh, what a droop, A! 2 of its 2 readings are below zero. The lowest is -7."]
+  })
+}
+
 test "a crown of zero changes nothing, however it's written" with scenarios {
   with_tool(() => {
     expect run_command("in.csv -v volts -g day --crown {each("0", "-0", "-.0", "0e99", "' 0 '")}")
