@@ -140,6 +140,43 @@ pub fn Number.size_in_levels(self, power: Int) -> Level {
   if @sign != 0 and @magnitude - power > level_digits { max_level } else { @level(power).abs() }
 }
 
+pub type Decimals = Int where 0 <= it <= 9
+
+// `nearest` takes a half away from zero, and `floor` never gives a higher number.
+pub type Rounding = nearest | floor
+
+// Rewrites a cell that has more decimals than that. Any exponent stays as it's written, and the
+// part before it is rounded.
+pub fn Number.rounded(self, decimals: Decimals, rounding: Rounding) -> Number {
+  parts = decimal.split(@written) else panic("only a cell is rounded")
+  if parts.fraction.size <= decimals { return self }
+
+  dropped = parts.fraction[decimals..]
+  is_away_from_zero = match rounding {
+    :nearest => dropped[0] >= '5'
+    :floor => parts.is_negative and dropped.bytes.any(digit => digit != '0')
+  }
+
+  // The zero in front takes any carry.
+  kept = "0{parts.whole}{parts.fraction[..decimals]}"
+  digits = if is_away_from_zero { plus_one(kept) } else { kept }
+  significant = digits.trim_start_chars("0")
+  var unsigned = significant.pad_start(decimals + 1, '0')
+  if decimals > 0 { unsigned.insert(unsigned.size - decimals, ".") }
+
+  sign = if parts.is_negative and not significant.is_empty() { "-" } else { "" }
+  exponent = @written.trim_start_chars(before_exponent)
+  Number.read("{sign}{unsigned}{exponent}") else panic("a rounded cell is a number")
+}
+
+const before_exponent = ascii_set("+-.0123456789")
+
+// The digits mustn't all be nines.
+fn plus_one(digits: Str) -> Text {
+  at = digits.trim_end_chars("9").size - 1
+  "{digits[..at]}{Char(digits[at] + 1)}".pad_end(digits.size, '0')
+}
+
 // Writes the numbers in one style. They're all plain, or if one would then have too many digits,
 // all have exponents. A zero before the point counts too.
 pub fn labels(numbers: [Number], most_plain_digits: Int) -> List<Text> {

@@ -127,3 +127,43 @@ test "one label of ten digits gives them all exponents, apart from zero" {
 
 expect Number.read("1e99999999999999999999") is none
 expect Number.read("1e-99999999999999999999") is none
+
+test "a cell with few enough decimals is left as it's written" {
+  cell = each("7", "7.5", "+007.50", "-.5", "5.", "-0.0", "1.25E-09", "12345e-4")
+  expect number(cell).rounded(2, each(Rounding.all)).written == cell
+}
+
+test "a longer cell is rounded to the nearest, and tidied" {
+  (cell, decimals, rounded) = each(
+    ("16.333333333333332", 2, "16.33"),
+    ("11.497916666666667", 2, "11.50"),
+    ("7.545", 2, "7.55"),
+    ("7.54499999999999999999", 2, "7.54"),
+    ("-3.25", 1, "-3.3"),
+    ("9.9500", 2, "9.95"),
+    ("9.996", 2, "10.00"),
+    ("+007.25", 1, "7.3"),
+    ("-.125", 2, "-0.13"),
+    (".5", 0, "1"),
+    ("40.0", 0, "40"),
+    ("-.4", 0, "0"),
+    ("-0.004", 2, "0.00"),
+    (".0000000005", 9, "0.000000001"),
+    ("1.23456e-7", 2, "1.23e-7"),
+    ("-9.996E+03", 2, "-10.00E+03"),
+    ("9.5e72057594037927935", 0, "10e72057594037927935"),
+  )
+  expect number(cell).rounded(decimals, :nearest).written == rounded
+}
+
+expect number("{"9".repeat(400)}.95").rounded(1, :nearest).written == "1{"0".repeat(400)}.0"
+
+test "rounding agrees with whole-number arithmetic" (count: i32, decimals: Decimals) {
+  for dropped in 1..=9 {
+    cell = number(decimal.text(count, decimals + dropped))
+    for (rounding, mode) in [(Rounding.nearest, Round.half_up), (Rounding.floor, Round.floor)] {
+      due = Int(count).mul_div(1, 10.pow(dropped), mode) else panic("it fits")
+      expect cell.rounded(decimals, rounding).written == decimal.text(due, decimals)
+    }
+  }
+}
