@@ -3,15 +3,20 @@ import markup
 import ./card
 import ./cast { Cast }
 import ./findings
-import ./number { Number }
+import ./number { Decimals, Number }
 import ./scene { Stage }
 import ./sheet { Columns, Sheet }
 import ./strip { Across }
 import ./wording
 
 // Returns the film as an SVG file. It uses no port, so the same sheet always gives the same film.
-pub fn shoot(sheet: Sheet, columns: Columns, crown: Number, most_across: Across) -> Text
-    uses nothing {
+pub fn shoot(
+  sheet: Sheet,
+  columns: Columns,
+  crown: Number,
+  most_across: Across,
+  decimals: Decimals? = none,
+) -> Text uses nothing {
   // There's one stage, so all the scenes share its scale and its ruler.
   claim Stage.of.calls.size == 1
 
@@ -26,7 +31,7 @@ pub fn shoot(sheet: Sheet, columns: Columns, crown: Number, most_across: Across)
   for at, child in cast.children {
     for gasp in gasps {
       if gasp.child == at {
-        frames.push(card.draw(wording.gasp(cast.children, gasp, crown_name)))
+        frames.push(card.draw(wording.gasp(cast.children, gasp, crown, crown_name, decimals)))
       }
     }
 

@@ -1,4 +1,5 @@
 // stand-on-end FILE --value COLUMN --group COLUMN [--out FILE] [--across N] [--crown VALUE]
+//   [--decimals N]
 import cli
 import file_details
 import io
@@ -6,6 +7,7 @@ import system
 import ./crown
 import ./film
 import ./ink
+import ./number { Decimals }
 import ./ruler
 import ./sheet { Columns, Problem, Sheet }
 import ./strip { Across }
@@ -24,6 +26,7 @@ data Options {
   out: cli.File?,                       // save the film here, and don't print it
   across: Across = 5,                   // the most frames in one length of film
   crown: crown.Choice = crown.at_zero,  // the value at the top of each head, or auto
+  decimals: Decimals?,                  // round the readings that the cards quote
 }
 
 Options is cli.Cli {
@@ -67,7 +70,7 @@ fn run(options: Options) {
 
   picture = {
     settled = options.crown.settle(sheet)
-    film.shoot(sheet, columns, settled, options.across)
+    film.shoot(sheet, columns, settled, options.across, options.decimals)
   } catch ruler.TooManyDigits(_) {
     message = "with this crown, the ruler would need more than {ruler.most_digits} digits"
     fail Failure { exit: :bad_request, message }

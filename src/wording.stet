@@ -1,9 +1,15 @@
-// The words on the cards. Every number that a card quotes is a count, a cell just as it's written,
-// or `crown`, which is the crown as the ruler writes it or the word "zero".
+// The words on the cards. Every number on a card is a count, a reading, or the crown's name, which
+// is the crown as the ruler writes it or the word "zero".
+//
+// What's true of a reading needn't be true of its rounded number: none of 1.1 and 1.4 is above 1.4,
+// but both are above 1. So where a quote isn't exact, the sentence says which reading it stands
+// for.
 import ./card { Passage }
 import ./cast { Child }
 import ./findings { Gasp }
 import ./ink { label }
+import ./number { Decimals, Number }
+import ./quote { Quote }
 import ./shape { Strand, Tiers }
 import ./sheet { Columns, Flaw, Sheet }
 
@@ -74,18 +80,24 @@ fn line_list(lines: [Int]) -> Text {
   "{if lines.size == 1 { "line" } else { "lines" }} {first_few}{if lines.size > 3 { ", …" } else { "" }}"
 }
 
-pub fn gasp(children: [Child], chosen: Gasp, crown: Str) -> List<Passage> {
+pub fn gasp(
+  children: [Child],
+  chosen: Gasp,
+  crown: Number,
+  crown_name: Str,
+  decimals: Decimals?,
+) -> List<Passage> {
   proved require findings.is_true(children, chosen)
 
   child = children[chosen.child]
   finding = chosen.finding
   (lead_in, evidence) = match finding {
-    :towering => ("And then came", towering(child))
-    :record => ("Hats off to", record(child))
-    :strand(found) => ("Good heavens,", strand(child, found))
-    :tiers(found) => ("In two minds, are we,", tiers(child, found))
-    :flat_top => ("Not a hair out of place,", flat_top(child))
-    :droop(count) => ("Oh, what a droop,", droop(child, count, crown))
+    :towering => ("And then came", towering(child, decimals))
+    :record => ("Hats off to", record(child, decimals))
+    :strand(found) => ("Good heavens,", strand(child, found, decimals))
+    :tiers(found) => ("In two minds, are we,", tiers(child, found, decimals))
+    :flat_top => ("Not a hair out of place,", flat_top(child, decimals))
+    :droop(count) => ("Oh, what a droop,", droop(child, count, crown, crown_name, decimals))
   }
 
   mark = if finding is :tiers(_) { "?" } else { "!" }
@@ -97,8 +109,12 @@ pub fn gasp(children: [Child], chosen: Gasp, crown: Str) -> List<Passage> {
   heading + evidence.map(sentence => Passage.say(:plain, sentence))
 }
 
-fn towering(child: Child) -> List<Text> {
-  bar = findings.low_median(child).number.written
+fn towering(child: Child, decimals: Decimals?) -> List<Text> {
+  bar = Quote.of(findings.low_median(child).number, decimals)
+  if not bar.is_exact {
+    return ["{low_median_name(child)} is {bar}.", "That reading beats every other group’s median."]
+  }
+
   if child.readings.size == 1 {
     return ["Its only reading is {bar}.", "No other group has most of its readings that high."]
   }
@@ -106,52 +122,116 @@ fn towering(child: Child) -> List<Text> {
   ["Most of its {size(child)} readings are {bar} or more.", "No other group can say the same."]
 }
 
-fn record(child: Child) -> List<Text> {
-  ["Its highest reading is {child.highest().number.written}.", "No other group gets that high."]
+fn low_median_name(child: Child) -> Text {
+  if child.readings.size == 1 { return "Its only reading" }
+  which = if child.readings.size % 2 == 1 { "middle one" } else { "lower of the middle two" }
+  "Of its {size(child)} readings, the {which}"
 }
 
-fn strand(child: Child, found: Strand) -> List<Text> {
-  (verb, side) = if found.lone > found.nearest { ("soars", "above") } else { ("sinks", "below") }
-  others = (child.readings.size - 1).with_commas()
-  [
-    "One lone reading {verb} to {written(child, found.lone)}.",
-    "None of its other {others} is {side} {written(child, found.nearest)}.",
-  ]
-}
-
-fn tiers(child: Child, found: Tiers) -> List<Text> {
-  strays = child.readings.size - found.lower - found.upper
-  lower_edge = written(child, found.lower - 1)
-  upper_edge = written(child, child.readings.size - found.upper)
-  [
-    "{found.lower.with_commas()} of its readings are {lower_edge} or less, and {found.upper.with_commas()} are {upper_edge} or more.",
-    match strays {
-      0 => "Not one lies between."
-      1 => "Only 1 lies between."
-      else => "Only {strays.with_commas()} lie between."
-    },
-  ]
-}
-
-fn flat_top(child: Child) -> List<Text> {
-  (low, high) = (child.lowest().number, child.highest().number)
-  if not low.is_below(high) {
-    return ["All {size(child)} of its readings are exactly {low.written}."]
+fn record(child: Child, decimals: Decimals?) -> List<Text> {
+  highest = Quote.of(child.highest().number, decimals)
+  boast = if highest.is_exact {
+    "No other group gets that high."
+  } else {
+    "That reading beats every other group’s highest."
   }
 
-  ["All {size(child)} of its readings lie from {low.written} to {high.written}."]
+  ["Its highest reading is {highest}.", boast]
 }
 
-fn droop(child: Child, count: Size, crown: Str) -> List<Text> {
-  lowest = child.lowest().number.written
-  if child.readings.size == 1 { return ["Its only reading is below {crown}, at {lowest}."] }
+fn strand(child: Child, found: Strand, decimals: Decimals?) -> List<Text> {
+  lone = quote_at(child, found.lone, decimals)
+  nearest = quote_at(child, found.nearest, decimals)
+  (verb, side, end, note) = if found.lone > found.nearest {
+    ("soars", "above", "highest", note_if_blurred(nearest, lone))
+  } else {
+    ("sinks", "below", "lowest", note_if_blurred(lone, nearest))
+  }
+
+  others = (child.readings.size - 1).with_commas()
+  rest = if nearest.is_exact {
+    "None of its other {others} is {side} {nearest}."
+  } else {
+    "The {end} of its other {others} is {nearest}."
+  }
+
+  ["One lone reading {verb} to {lone}.", rest] + note
+}
+
+fn tiers(child: Child, found: Tiers, decimals: Decimals?) -> List<Text> {
+  strays = child.readings.size - found.lower - found.upper
+  between = match strays {
+    0 => "Not one lies between"
+    1 => "Only 1 lies between"
+    else => "Only {strays.with_commas()} lie between"
+  }
+
+  (lower, upper) = (found.lower.with_commas(), found.upper.with_commas())
+  lower_edge = quote_at(child, found.lower - 1, decimals)
+  upper_edge = quote_at(child, child.readings.size - found.upper, decimals)
+  if lower_edge.is_exact and upper_edge.is_exact {
+    return [
+      "{lower} of its readings are {lower_edge} or less, and {upper} are {upper_edge} or more.",
+      "{between}.",
+    ]
+  }
+
+  [
+    "Its lowest {lower} readings end at {lower_edge}, and its highest {upper} begin at {upper_edge}.",
+    "{between} the two tiers.",
+  ] + note_if_blurred(lower_edge, upper_edge)
+}
+
+fn flat_top(child: Child, decimals: Decimals?) -> List<Text> {
+  (lowest, highest) = (child.lowest().number, child.highest().number)
+  (low, high) = (Quote.of(lowest, decimals), Quote.of(highest, decimals))
+  if not lowest.is_below(highest) {
+    how = if low.is_exact { "exactly" } else { "equal, at" }
+    return ["All {size(child)} of its readings are {how} {low}."]
+  }
+
+  if low.is_exact and high.is_exact {
+    return ["All {size(child)} of its readings lie from {low} to {high}."]
+  }
+
+  ["The lowest of its {size(child)} readings is {low}, and the highest is {high}."]
+    + note_if_blurred(low, high)
+}
+
+fn droop(
+  child: Child,
+  count: Size,
+  crown: Number,
+  crown_name: Str,
+  decimals: Decimals?,
+) -> List<Text> {
+  lowest = Quote.of(child.lowest().number, decimals)
+
+  // "Below zero, at about 0.00" would contradict itself, so that reading is rounded down instead.
+  (link, place) = if decimals is some(most) and not lowest.shown.is_below(crown) {
+    ("but", "above {child.lowest().number.rounded(most, :floor).written}")
+  } else {
+    ("at", "{lowest}")
+  }
+
+  if child.readings.size == 1 {
+    return ["Its only reading is below {crown_name}, {link} {place}."]
+  }
+
   verb = if count == 1 { "is" } else { "are" }
   [
-    "{count.with_commas()} of its {size(child)} readings {verb} below {crown}.",
-    "The lowest is {lowest}.",
+    "{count.with_commas()} of its {size(child)} readings {verb} below {crown_name}.",
+    "The lowest is {place}.",
   ]
+}
+
+// The reading behind `low` is below the one behind `high`, but their quotes may not show it.
+fn note_if_blurred(low: Quote, high: Quote) -> List<Text> {
+  if low.shown.is_below(high.shown) { [] } else { ["Rounding hides the difference."] }
 }
 
 fn size(child: Child) -> Text { child.readings.size.with_commas() }
 
-fn written(child: Child, at: Size) -> Str { child.readings[at].number.written }
+fn quote_at(child: Child, at: Size, decimals: Decimals?) -> Quote {
+  Quote.of(child.readings[at].number, decimals)
+}

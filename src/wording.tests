@@ -2,10 +2,12 @@ import ./card
 import ./helpers { cast_of }
 import ./scale { Scale }
 
-fn cards(groups: [Text]) -> List<Text> {
-  children = cast_of(groups).children
-  found = findings.gasps(children, Scale.fitting(children).span)
-  found.map(each => card.transcript(gasp(children, each, "zero")))
+fn cards(groups: [Text], decimals: Decimals? = none, crown: Str? = none) -> List<Text> {
+  made = cast_of(groups, crown else "0")
+  found = findings.gasps(made.children, Scale.fitting(made.children).span)
+  found.map(
+    each => card.transcript(gasp(made.children, each, made.crown, crown else "zero", decimals))
+  )
 }
 
 expect cards(["1 2 3", "7 8.0 9 10"])
@@ -74,6 +76,61 @@ test "depths that round to one level are still told apart" {
 expect cards(["9007199254740993 {"9007199254740992 ".repeat(4)}"]) == [
   "Not a hair out of place, a! All 5 of its readings lie from 9007199254740992 to 9007199254740993.",
 ]
+
+test "a rounded lead isn't a bar, which the winner might miss or a rival might reach" {
+  beats = "That reading beats every other group’s median."
+  expect cards(["7.1 7.2 7.2", "7.4 7.4 7.4"], 0)
+    == ["And then came b! Of its 3 readings, the middle one is about 7. {beats}"]
+  expect cards(["1", "7.6 7.7 7.8 7.9"], 0)
+    == ["And then came b! Of its 4 readings, the lower of the middle two is about 8. {beats}"]
+  expect cards(["7.2", "7.4"], 0) == ["And then came b! Its only reading is about 7. {beats}"]
+  expect cards(["1 5 9.4", "1 5 9.2"], 0) == [
+    "Hats off to a! Its highest reading is about 9. That reading beats every other group’s highest.",
+  ]
+}
+
+test "an outlier's neighbor is a bound only if it's quoted exactly" {
+  expect cards(["1 2 3 4.0 99.5"], 0)
+    == ["Good heavens, a! One lone reading soars to about 100. None of its other 4 is above 4."]
+  expect cards(["1 2 3 4.4 99"], 0)
+    == ["Good heavens, a! One lone reading soars to 99. The highest of its other 4 is about 4."]
+  expect cards(["1 91.6 93 94 95"], 0)
+    == ["Good heavens, a! One lone reading sinks to 1. The lowest of its other 4 is about 92."]
+}
+
+test "strays are counted between the tiers, and not between their rounded edges" {
+  expect cards(["{"0.6 ".repeat(20)} 0.9 {"9 ".repeat(20)} 5"], 0) == [
+    "In two minds, are we, a? Its lowest 20 readings end at about 1, and its highest 20 begin at 9. Only 2 lie between the two tiers.",
+  ]
+}
+
+test "a flat top says exactly only if it's so" {
+  expect cards(["5.500 ".repeat(5)], 1)
+    == ["Not a hair out of place, a! All 5 of its readings are exactly 5.5."]
+  expect cards(["5.54 ".repeat(5)], 1)
+    == ["Not a hair out of place, a! All 5 of its readings are equal, at about 5.5."]
+}
+
+test "a card owns up when two readings round alike, or out of order" {
+  (readings, ending) = each(
+    (".1 .1 .1 .1 .4", "soars to about 0. The highest of its other 4 is about 0."),
+    (".6 1 1 1 1", "sinks to about 1. None of its other 4 is below 1."),
+    ("11 11 11 11 1.4e1", "soars to about 1e1. None of its other 4 is above 11."),
+    (".1 .1 .1 .4 .4 .4", "begin at about 0. Not one lies between the two tiers."),
+    ("9.1 9.1 9.2 9.2 9.3", "readings is about 9, and the highest is about 9."),
+  )
+  expect cards([readings], 0) is [said]
+    and said.ends_with("{ending} Rounding hides the difference.")
+}
+
+test "a droop's lowest reading is never rounded onto the crown, or over it" {
+  expect cards(["-0.006"], 2)
+    == ["Oh, what a droop, a! Its only reading is below zero, at about -0.01."]
+  expect cards(["-0.004"], 2)
+    == ["Oh, what a droop, a! Its only reading is below zero, but above -0.01."]
+  expect cards(["499.6 501"], 0, "499.7")
+    == ["Oh, what a droop, a! 1 of its 2 readings is below 499.7. The lowest is above 499."]
+}
 
 test "the opening cards say which column is which, and how to read a hair" {
   columns = Columns { value: "volts", group: "day" }
