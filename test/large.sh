@@ -1,18 +1,19 @@
 #!/bin/sh
 # At any size, every hair is drawn in a well-formed film. Just those beyond the limits get a warning.
 set -eu
-crown=
+crown= fraction= decimals=
 
 # Makes a film of $1 hairs on $2 heads, from a table that ends with the lines in $3. Standard error
 # has to have just the lines that follow.
 expect_film() {
   hairs=$1 heads=$2 ending=$3
   shift 3
-  awk -v hairs="$hairs" -v heads="$heads" -v ending="$ending" 'BEGIN {
+  awk -v hairs="$hairs" -v heads="$heads" -v ending="$ending" -v fraction="$fraction" 'BEGIN {
     print "g,v"
-    for (i = 0; i < hairs; i++) print i % heads "," i % 1009 - 200
+    for (i = 0; i < hairs; i++) print i % heads "," (i % 1009 - 200) fraction
     print ending
-  }' | "$PROGRAM" - --value v --group g ${crown:+--crown "$crown"} > film.svg 2> err
+  }' | "$PROGRAM" - --value v --group g ${crown:+--crown "$crown"} ${decimals:+--decimals "$decimals"} \
+    > film.svg 2> err
 
   drawn=$(grep -c '<title>line ' film.svg)
   [ "$drawn" = "$hairs" ] || { echo "expected $hairs hairs, but got $drawn"; exit 1; }
@@ -39,3 +40,8 @@ crown=auto
 expect_film 1000000 7 '' "$too_large 1,000,000 hairs on 7 heads"
 crown=1e-72057594037927935
 expect_film 200000 2000 ''
+
+# So is a table of computed readings, whose cards are rounded.
+crown=500 fraction=.666666666666668 decimals=2
+expect_film 200000 1 ''
+grep -qF 'The lowest is about -200.67.' film.svg || { echo "the droop card isn't rounded"; exit 1; }

@@ -11,6 +11,7 @@ from fractions import Fraction
 
 from cards import FLAWS, SENTENCES, cards_due, check_card, check_credits, deepest_droop, heard, read_card
 from crowns import crown_due, is_too_long, marks_due
+from quotes import NOTE, ROUNDED_SENTENCES, check_rounded_card, heard_rounded
 from scenes import (check_hairs, check_ink, check_outliers, check_placard, check_seat, outliers_seen,
                     pairs_seen, read_ruler, thickness)
 from viewer import film_of, frames, part
@@ -101,6 +102,24 @@ def check_shift(rng):
     assert tips(0) == tips(amount)
 
 
+def check_decimals(rng):
+    """--decimals changes nothing but the evidence on the findings' cards, which stays true."""
+    def without_evidence(film):
+        return re.sub(rb'(class="card"><title>[\w ,]* [a-d][!?]).*?\n</g>', rb"\1", film, flags=re.DOTALL)
+
+    rows, decimals = computed_table(rng), rng.choice([0, 0, 1, 1, 2, 3, 9])
+    crown = rng.choice([None, None, "0.25", "-.0401", "2.9"])
+    plain, short = film_of(rows, crown=crown), film_of(rows, crown=crown, decimals=decimals)
+    assert without_evidence(short) == without_evidence(plain), (rows, crown, decimals)
+    for card, in_full in list(zip(frames(short), frames(plain)))[2:-1]:
+        if part(card, "card"):
+            said = read_card(card)
+            own = re.search(r"(\w)[!?]", said)[1]
+            cells = {group: [cell for name, cell in rows if name == group] for group, _ in rows}
+            others = [list(map(Fraction, cells[name])) for name in cells if name != own]
+            check_rounded_card(said, read_card(in_full), cells[own], others, Fraction(crown or 0), decimals)
+
+
 def check_clock():
     """A tip is true though its value differs from the crown only in the tenth digit."""
     film = shoot([("A", "10000000.00125"), ("A", "10000000.0031"), ("B", "9999999.9984")], crown="1e7")
@@ -161,6 +180,15 @@ def made_up_table(rng):
         rows += [(name, form.format(value, rng.randrange(3))) for value in made_up_values(rng)]
     rows += [(rng.choice("ae"), rng.choice(UNREADABLE)) for _ in range(rng.randrange(3))]
     rng.shuffle(rows)
+    return rows
+
+
+def computed_table(rng):
+    """Makes a table of fractions, which often round alike, onto the crown or from just a half."""
+    rows, divisor = [], rng.choice([3, 7, 8, 200, 3000])
+    for name in "abcd"[:rng.randint(1, 4)]:
+        form = rng.choice(["{}"] * 4 + ["{:.1f}", "{:+09.4f}", "{:.3e}", "{:.12E}"])
+        rows += [(name, form.format(value / divisor)) for value in made_up_values(rng)]
     return rows
 
 
@@ -236,6 +264,11 @@ check_clock()
 for exponent in range(-14, 14):
     check([("a", f"{end}e{exponent}") for end in (-7, 24)], f"13e{exponent}")
     check([("a", str(10 ** (exponent + 14) + end)) for end in (-7, 24)], f"1e{exponent + 14}")
+
+for seed in range(300):
+    check_decimals(random.Random(seed))
+untried = {NOTE, *ROUNDED_SENTENCES} - set(heard_rounded)
+assert not untried, f"never tried: {untried}"
 
 for sign in -1, 1:
     for mode in 25, 55, 85:

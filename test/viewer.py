@@ -185,11 +185,12 @@ def paint(element, outer, ids):
             yield from paint(inner, end, ids)
 
 
-def film_of(rows, group="g", value="v", crown=None):
+def film_of(rows, group="g", value="v", crown=None, decimals=None):
     """Returns the SVG that the built program makes of those names and cells."""
     table = io.StringIO()
     csv.writer(table).writerows([(group, value)] + rows)
     command = [os.environ["PROGRAM"], "-", "--value", value, "--group", group] + (["--crown", crown] if crown else [])
+    command += [] if decimals is None else ["--decimals", str(decimals)]
     return subprocess.run(command, input=table.getvalue().encode(), capture_output=True, check=True).stdout
 
 
