@@ -8,7 +8,7 @@ pub fn Quote.of(cell: Number, decimals: Decimals?) -> Quote {
   claim if decimals is none { result.is_exact and result.shown.written == cell.written }
 
   // A number that rounding has moved is never passed off as the reading.
-  claim result.is_exact == (result.shown.minus(cell).sign == 0)
+  claim result.is_exact != (result.shown.is_below(cell) or cell.is_below(result.shown))
 
   shown = if decimals is some(most) { cell.rounded(most, :nearest) } else { cell }
   Quote { shown, is_exact: not shown.is_below(cell) and not cell.is_below(shown) }

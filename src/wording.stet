@@ -2,8 +2,7 @@
 // is the crown as the ruler writes it or the word "zero".
 //
 // What's true of a reading needn't be true of its rounded number: none of 1.1 and 1.4 is above 1.4,
-// but both are above 1. So where a quote isn't exact, the sentence says which reading it stands
-// for.
+// but both are above 1. So where a quote isn't exact, the sentence says which reading it means.
 import ./card { Passage }
 import ./cast { Child }
 import ./findings { Gasp }
