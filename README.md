@@ -20,6 +20,7 @@ up, and four of its rows are unreadable on purpose.
 | `-o`, `--out FILE` | Where to save the film. Without it, the film is printed. |
 | `--across N` | The most frames in one length of film, 5 by default. A large N gives one long strip. |
 | `--crown VALUE` | What the top of each head stands for, 0 by default. A number as a cell would write it, or `auto`. |
+| `--decimals N` | Rounds the readings that the findings' cards quote to N decimals, from 0 to 9. Without it, they're quoted as written. |
 
     tmp/main - -v kilovolts -g trousers --across 99 < samples/slide.csv > tmp/trousers.svg
 
@@ -29,6 +30,14 @@ picks a round number at or just below the lowest reading, so that all the hair s
 readings, it picks zero, so if they're all the same negative number, that hair droops.
 
     tmp/main samples/slide.csv -v kilovolts -g day --crown auto --out tmp/standing.svg
+
+If your column is computed, shorten the cards. With `--decimals 2`, a lone reading of 16.333333333333332
+"soars to about 16.33", 1.23456e-7 is "about 1.23e-7", and 12.9 stays 12.9. A half goes away from zero. A card
+is reworded so that it stays true, and says so if rounding hides the difference between its two readings. A
+droop is never rounded up to the crown: -0.004 is "below zero, but above -0.01". The same children get the
+same cards, and the hair, ruler, tooltips, placards and crown don't change.
+
+    tmp/main samples/slide.csv -v kilovolts -g day --decimals 0 --out tmp/rounded.svg
 
 It exits with 0 if it made a film, 1 if the table has no usable header or lacks a column, 2 for a wrong
 option, a crown that needs too many digits, a file that can't be read or an `--out` that could be the
@@ -74,6 +83,9 @@ distance from it.
   every other child's readings. An outlier is beyond all the rest of its group. The tiers hold just the
   readings that they count, which are at least 95% of the group. A flat top fits in a sixteenth of the
   scale. A droop's count is exact. The words themselves, and where a card goes, are only tested.
+- **Quotes.** A quoted reading counts as exact just when rounding left its value alone. With no number of
+  decimals, it's the cell as written. The rounding itself, comparing two numbers, and the wording around an
+  inexact quote are only tested.
 - **Which findings.** A clear lead, an outlier, tiers, a flat top and a droop are each chosen once if some
   child meets their thresholds in NOTES.md, and otherwise not at all. A record is chosen if there is one
   and there's nothing else. That the thresholds are given the film's own scale, that a reading's
@@ -91,7 +103,7 @@ Besides the steps named above: the bulges, the strand and its halo, the faces, t
 the crown that `auto` picks, the ruler's marks and its limit, that adding one amount to every value and to
 the crown moves no tip, and that a film opens and no cell can run as markup.
 
-test/read_back.py tries the whole program on some 1,700 made-up tables, about 500 of them with `--crown`.
+test/read_back.py tries the whole program on some 2,000 made-up tables, about 700 of them with `--crown`.
 It works out what a viewer would paint, through every reference, transform and inherited style, and refuses
 any attribute that it doesn't know.
 - In each scene, every row has one visible hair with its own tooltip and a dot on its tip. The tip is
@@ -102,6 +114,8 @@ any attribute that it doesn't know.
   head. That strand stands out from longer hair without hiding a tip.
 - Each sentence on the findings' cards is checked in exact fractions, as are the credits and who gets the
   droop card. On 300 of the tables, a plain model of NOTES.md says just which cards there should be.
+- Another 300 are only filmed with and without `--decimals`, and compared. Just the findings' cards may differ,
+  and not in their kind, child or place. Each has to quote the same readings, rightly rounded, and be true.
 - On a few more, it measures the bulges, rising and drooping, and tries names that look like markup.
 
 test/browser.py opens four films in Chromium, reads the pixels at their tips and halos, and points at the
