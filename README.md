@@ -60,43 +60,47 @@ file of some 140 MB.
   a Cyrillic "a" aren't namesakes, so neither placard adds its line, though the two may look the same.
 
 ## What's proved
-The proofs begin with a row's cells, and end with tips and findings, before those become SVG or words.
-They're about *levels*: the table's numbers minus the crown, rounded to the twelfth digit of the largest
-distance from it.
+The proofs begin with a row's cells, and end with the places of the tips and the choice of findings. They're
+about *levels*: a reading's level is its number minus the crown, rounded to the twelfth digit of the largest
+distance from the crown. So readings that differ only beyond that digit can tie.
 
-- **Rows.** A row whose number can be read joins its own group, and any other row is set aside. Each
-  group becomes one child, with its name and exactly its rows. The readings and the unreadable rows add up
-  to the count of rows that were read, and each reading gets one tip. Splitting the file into rows and
-  cells, handing each row on, reading a number, subtracting the crown and rounding to a level are only
-  tested.
+All the rules below rely on these steps, which are only tested:
+- Splitting the file into rows and cells, and handing each row on.
+- Reading, comparing, subtracting and rounding the table's numbers.
+- Putting each child's scene and each finding's card into the film, once and in the right place.
+- Painting the hair, halos, heads, placards and ruler, and wording the cards, including which readings they quote.
+
+The rules:
+- **Rows.** A row with the right number of cells and a readable number joins its own group, and any other row
+  is set aside as unreadable. Together they add up to the rows that were read. Each group becomes one child,
+  with its name and exactly its rows, and each reading gets one tip.
 - **Sides of the crown.** A reading's level is negative just when its number is below the crown, however
-  slightly, and positive just when it's above. Comparing two numbers is only tested, and so is that just
-  the hairs of negative level are drawn drooping and counted on the placard.
+  slightly, and positive just when it's above.
 - **Heights.** A tip's height above the crown is in proportion to its level, to a hundredth of a pixel,
   however it was shoved. A greater level is never lower, and a negative one is never above the crown. All
-  of a film's hair is drawn from such tips, on one scale, and every tip is between the bunting, the floor
-  and the sides of its frame. That the hair, the head and the ruler are painted there is only tested.
-- **Strands.** The hairs that a scene asks to have drawn as strands are just its outliers, at either end
-  or both. That they and their halos are painted, and can be seen, is only tested.
-- **True cards.** Each finding that's put into words is true of the levels of the child that it's about.
-  Most of the towering child's readings reach its median, and that's so of no other child. A record beats
-  every other child's readings. An outlier is beyond all the rest of its group. The tiers hold just the
-  readings that they count, which are at least 95% of the group. A flat top fits in a sixteenth of the
-  scale. A droop's count is exact. The words themselves, and where a card goes, are only tested.
-- **Quotes.** A quoted reading counts as exact just when rounding left its value alone. With no number of
-  decimals, it's the cell as written. The rounding itself, comparing two numbers, and the wording around an
-  inexact quote are only tested.
+  the heads share one scale, and every tip is between the bunting, the floor and the sides of its frame.
+- **Strands.** Every outlier, high or low, is picked to be drawn as a strand, and no other hair is.
+- **True findings.** Each finding is true of the child that it's about.
+  - A clear lead: most of the child's readings reach its median, and no other child has most of its readings
+    that high.
+  - A record beats every reading of every other child.
+  - An outlier is beyond all the rest of its group.
+  - Tiers hold just the readings that they count, which are at least 95% of the group.
+  - A flat top fits in a sixteenth of the scale.
+  - A droop's count of readings below the crown is exact.
 - **Which findings.** A clear lead, an outlier, tiers, a flat top and a droop are each chosen once if some
   child meets their thresholds in NOTES.md, and otherwise not at all. A record is chosen if there is one
-  and there's nothing else. That the thresholds are given the film's own scale, that a reading's
-  size from zero is measured rightly, and that each chosen finding's card is in the film, are only tested.
+  and there's nothing else. That findings are judged against the film's own scale is only tested.
 - **Who gets them.** The widest gap gets the card for an outlier, and for tiers. The smallest range gets
   it for a flat top. On a tie it's the earlier child. No child droops deeper than the one who gets the
   droop card: however far down a quarter of any child's readings go, so do a quarter of that one's. Who
-  gets it when depths share a level is only tested.
-- **Your table.** Files are written in only one way, and only to a path that was just checked not to hold
-  the table. That this check knows the table is only tested, and it doesn't cover the shell's own `>`
-  or `>>`. Making the film uses no clock, file or outside source of chance.
+  gets the droop card on a tie is only tested.
+- **Quotes.** A quoted reading is marked as exact just when rounding left its value alone. If no rounding is
+  asked for, it's the cell as written. That a card stays true when its quotes are rounded is only tested.
+- **Your table.** No file is written unless its path has passed a check that it isn't the table. That the
+  check recognizes the table is only tested. It's made once, before the film is, so it misses a table that's
+  moved or linked to `--out` during the run. Nor does it cover the shell's own `>` or `>>`.
+- **The same film.** Making the film uses no clock, file or outside source of chance.
 
 ## What's only tested
 Besides the steps named above: the bulges, the strand and its halo, the faces, the placards, the credits,
