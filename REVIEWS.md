@@ -52,3 +52,50 @@ I saw each of these, and don't count them as bugs.
   - A damaged row's later lines become hairs. The lines `A,1,"x`, `B,99,y` and `z" `, under `g,v,n`, make a child B.
   - The ditto marks in the lines `",2` and `",3` make one child called ",2". The credits mention the joined lines.
   - With a filler of 9.97e36 among A's 1, 2, 3 and 4, B's clear lead at 50 to 54 gets no card.
+
+## 2027-01-07, at 5dd6349
+One new bug, again in how the film looks. The code hasn't changed since the review above, so its two bugs stand.
+
+### What I tried
+- 20,000 scrambled tables, with all four separators, against a CSV reader of my own. The two differed only where
+  there was a lone CR. Also 3,905 kinds of damaged line, each repeated 30,000 times, and none was slow.
+- 3,000 tables, each shifted along with its crown, scaled by a power of ten, and reordered. No tip moved, though six
+  shifted ones were refused for their rulers' digits. All 3,000 gave the same bytes as e37d24f, before `--decimals`.
+- Every Unicode character in a name, 300,000 columns, a name of 20 MB, 200,000 accents on one letter, three million
+  unreadable rows, and a million readings that are sorted, tied or in tiers. None took over 4 seconds.
+- A full disk, a write cut short, closed streams, eight runs saving to one file, a repeated `--out`, and file names
+  that aren't UTF-8. A failed save left the earlier film whole.
+- Whether a busier head is wider, from 2 to 50,000 hairs. In Chromium, large heads with ties and tiers, rising and
+  drooping, and the widths of Cyrillic, Greek and Georgian names.
+
+### Bugs
+**1. A large divided group that droops doesn't show its two tiers.**
+- Input: 1,000 readings from -25 to -35 and 4,000 from -60 to -70.
+
+      awk 'BEGIN { print "g,v"; for (i = 0; i < 5000; i++) print "A," (i < 1000 ? -25 : -60) - i % 101 / 10 }' > t.csv
+      tmp/main t.csv -v v -g g -o t.svg
+
+- Right answer: two tiers, as the card "In two minds, are we, A?" announces. SPEC.md says that a divided group gets
+  two tiers, and that the hairdo bulges wherever values crowd. NOTES.md says that a droop's bulge shows in how thick
+  its bunches are. Without the minus signs, the same readings make two plain tiers.
+- What it did: in Chromium, the hair is one smooth black curtain on each side, which hides the upper tier's 1,000 tips.
+  Only a few sparks mark the place. A bunch is 76 units thick at -30, in the middle of that tier, and 88 at -50, where
+  there's no reading. Both are the same when all 5,000 readings are from -60 to -70, and so is the look of the hair.
+- It's the same with tiers of 1,500 and 3,500, or 4,000 and 16,000. With 200 and 800, the upper tips are faintly
+  visible, but there's no bulge. Tiers of 2,500 each do show.
+
+### For the owner to decide
+I saw each of these, and don't count them as bugs.
+- **Should a piped table's film replace an SVG that isn't a film?** NOTES.md says that only an earlier film or an empty
+  file is replaced. But `cat t.csv | tmp/main - -v v -g g -o logo.svg` replaced a drawing that began with
+  `<svg xmlns="http://www.w3.org/2000/svg">`. With a named table, `--out` would replace it anyway.
+- **Should bad bytes in a column that isn't charted cost the row?** Under `g,v,n`, take `A,90,café` and `A,95,café` in
+  Latin-1, and then `A,1,x` and `B,5,x`. The card is "And then came B!" The credits do count the two rows.
+- **Should a repeated extreme still be a strand?** With 10 to 19 and one 100, there's a strand and a card. With the row
+  of 100 entered twice, there's neither.
+- **Should a table's only group get a record card?** NOTES.md gives the single highest reading one "unless another group
+  ties with it". A lone group of 1, 2 and 9 gets none.
+- **Should wide capitals be set smaller?** "ШИШКИНО!" is 414 units wide on its card, whose dotted borders are 400 apart.
+  "ЮЖНО-САХАЛИНСКИЙ МЯСОКОМБИНАТ №1" runs into both ends of its placard.
+- **Should printing onto the table be refused?** `tmp/main t.csv -v v -g g >> t.csv` appends the film to the table, with
+  exit code 0. README.md names this gap.
