@@ -54,8 +54,12 @@ table Threat | message: Str {
 // The film is all that's ever written, and never to a file that was found to be a threat.
 claim never uses files except [files.read, io.save_or_print]
 
+// Files can move while the film is being made, so only a check that comes after that counts.
 claim before io.save_or_print(out, _) {
-  if out is some(path) { last threat_to_table(out: path) returned none }
+  if out is some(path) {
+    film.shoot returned _
+      and after film.shoot returned _ { last threat_to_table(out: path) returned none }
+  }
 }
 
 fn run(options: Options) {

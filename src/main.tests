@@ -1,5 +1,6 @@
 // These tests run the real main on a simulated machine.
-import server/scenarios { CommandResult, read_file, run_command, write_file }
+import sim
+import server/scenarios { CommandResult, main_host, read_file, run_command, write_file }
 
 const small_table = "day,volts\nMon,1\nMon,2\nTue,-3\n"
 
@@ -149,6 +150,78 @@ test "if the table's file is named, any other file is replaced" with scenarios {
     write_file("old", each("day,amps\nMon,1\n", small_table))
     expect run_command("in.csv -v volts -g day -o old") == CommandResult {}
     expect read_file("old") == run_command("in.csv -v volts -g day").stdout
+  })
+}
+
+table Name | path: Path {
+  source   | "source"
+  out      | "out"
+  other    | "other"
+}
+
+// What someone may do to the files during a run.
+type Change =
+  | rename(Name, Name)
+  | link(Name, Name)
+  | duplicate(Name, Name)
+  | remove(Name)
+  | write(Name)
+
+fn Change.make(self) {
+  match self {
+    :rename(from, to) => io.rename(from.path, to.path)
+    :link(from, to) => file_details.make_symlink(from.path, to.path)
+    :duplicate(from, to) => io.copy_file(from.path, to.path)
+    :remove(name) => io.remove(name.path)
+    :write(name) => io.save(name.path, "something else")
+  }
+}
+
+fn names_of_table() -> List<Name> {
+  Name.all.filter(name => (io.read_text(name.path) catch _ { "" }) == small_table)
+}
+
+// Charts `source` into `out`, and makes the changes as soon as the table is open. Also returns the
+// names that the table had then.
+fn run_during(changes: [Change]) -> (CommandResult, List<Name>) {
+  write_file("source", small_table)
+  (made, names) = sim.pause_at_file_operation(
+    2,
+    1m,
+    () => run_command("source -v volts -g day -o out"),
+    _ => {
+      expect main_host().edit_disk(disk => disk.open_count()) == 1
+      for change in changes {
+        change.make() catch _ {}
+      }
+
+      names_of_table()
+    },
+  )
+  (made, names else panic("the run was never paused"))
+}
+
+fn all_changes() -> List<Change> {
+  var changes = List<Change>()
+  for name in Name.all {
+    changes.append([:remove(name), :write(name)])
+    for to in Name.all {
+      if to != name {
+        changes.append([:rename(name, to), :link(name, to), :duplicate(name, to)])
+      }
+    }
+  }
+
+  changes
+}
+
+test "no two changes to the files make a run lose the table" with scenarios {
+  with_tool(() => {
+    if each(false, true) { write_file("out", "old") }
+    (made, before) = run_during([each(all_changes()), each(all_changes())])
+    after = names_of_table()
+    expect after.is_empty() == before.is_empty() and after.has(:source) == before.has(:source)
+    if made.exit_code != 0 { expect after == before }
   })
 }
 
