@@ -13,7 +13,8 @@ None.
 4. A card never says anything that my table doesn't show. A tie is never called a win.
 5. Whatever is in my table, I get a well-formed picture, and nothing in a cell can run as markup. It opens
    if it has at most 200,000 hairs and at most 2,000 heads.
-6. My table is never overwritten, and the same table always gives the same film.
+6. My table is never overwritten, unless it becomes `--out` during the save itself, or by the shell's `>` or
+   `>>`. The same table always gives the same film.
 7. No child droops deeper than the one who gets the droop card.
 8. Every outlier's tip and halo can be seen, even with two on one head. No other hair hides them, and
    pointing at them shows its own row.
@@ -42,8 +43,10 @@ None.
 - Unreadable rows also get one line on standard error, and then rows of several lines get one. A warning
   that the film may not open comes last.
 - A table with no readable row still gets its titles and credits.
-- `--out` is refused if it's the table's own file, by any name. Standard input and pipes don't say which
-  file fed them, so then `--out` replaces only an earlier film or an empty file.
+- `--out` is refused if it's the table's own file, by any name, once the table is read or once the film is
+  ready. Standard input and pipes don't say which file fed them, so then `--out` replaces only an empty file,
+  or any file that begins as a film does. The same goes if a named table and `--out` have both changed during
+  the run, since the table may have been moved there from another disk.
 - The film is cut into lengths that lie one under another, and differ by one frame at most. A large
   `--across` gives one strip.
 - Children appear in the order that their groups first do.

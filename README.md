@@ -45,6 +45,8 @@ table, and 3 if the film couldn't be written. A million rows take about 3 second
 file of some 140 MB.
 
 ## Limits
+- **`--out` is last checked just before the save.** A table that's moved or linked there during the save itself
+  can still be overwritten. Nor does the check cover the shell's own `>` and `>>`.
 - **A ruler's labels have at most twelve significant digits,** the crown's included. With `--crown 1e7` or
   `auto`, readings of 10000000.000001 and 10000000.000004 would need more, so nothing is written and the exit
   code is 2. A crown of zero is never refused.
@@ -97,9 +99,8 @@ The rules:
   gets the droop card on a tie is only tested.
 - **Quotes.** A quoted reading is marked as exact just when rounding left its value alone. If no rounding is
   asked for, it's the cell as written. That a card stays true when its quotes are rounded is only tested.
-- **Your table.** No file is written unless its path has passed a check that it isn't the table. That the
-  check recognizes the table is only tested. It's made once, before the film is, so it misses a table that's
-  moved or linked to `--out` during the run. Nor does it cover the shell's own `>` or `>>`.
+- **Your table.** No file is written unless, after the film was made, its path passed a check that it isn't the
+  table. That the check recognizes the table is only tested.
 - **The same film.** Making the film uses no clock, file or outside source of chance.
 
 ## What's only tested
@@ -128,9 +129,9 @@ hand, opens the largest films that get no warning. test/large.sh checks the warn
 limit, and that films of up to a million hairs are well-formed.
 
 The other tests cover the hairdos' shapes, both sides of the thresholds, the lengths of film, damaged and
-huge tables, and that `--out` doesn't overwrite the table, whether it's named, linked, redirected, piped or
-filtered. On drawn tables, the credits have to own up to every line that vanishes into a row, and
-no two placards may read the same. Overflow and indexes are checked at run time wherever they aren't proved.
+huge tables, and that `--out` doesn't overwrite the table, whether it's named, linked, redirected, piped,
+filtered, or moved during the run. On drawn tables, the credits have to own up to every line that vanishes into a
+row, and no two placards may read the same. Overflow and indexes are checked at run time wherever they aren't proved.
 
 ## The code
 In src/, a table passes through `sheet` (rows), `cast` (levels), `scale` (heights) and `hairdo` (tips).

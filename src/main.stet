@@ -51,6 +51,10 @@ table Threat | message: Str {
   not_a_film | "--out isn't an earlier film, and may be where the table came from"
 }
 
+// The files as they were before the table was read. `source` is none if the table has no file of
+// its own.
+data Outset { source: io.Stat?, out: io.Stat? }
+
 // The film is all that's ever written, and never to a file that was found to be a threat.
 claim never uses files except [files.read, io.save_or_print]
 
@@ -64,9 +68,11 @@ claim before io.save_or_print(out, _) {
 
 fn run(options: Options) {
   columns = Columns { value: options.value, group: options.group }
-  input = read_input(options) catch io.Error(e) {
+  (input, outset) = read_input(options) catch io.Error(e) {
     fail Failure { exit: :bad_request, message: "{e}" }
   }
+
+  protect_table(options, outset)  // This spares the wait for a film that couldn't be saved.
 
   sheet = Sheet.read(input, columns) catch problem {
     fail Failure { exit: :bad_table, message: explain(problem) }
@@ -80,6 +86,7 @@ fn run(options: Options) {
     fail Failure { exit: :bad_request, message }
   }
 
+  protect_table(options, outset)
   io.save_or_print(options.out?.path(), add => add(picture)) catch e {
     fail Failure { exit: :lost_output, message: "the film wasn't written: {e}" }
   }
@@ -105,33 +112,51 @@ fn warnings(sheet: Sheet) -> List<Text> {
   found
 }
 
-// Returns the table, unless --out could overwrite it.
-fn read_input(options: Options) -> List<u8> {
+fn read_input(options: Options) -> (List<u8>, Outset) {
   source = options.file.path()
-  input = io.reader_or_stdin(source).read_all()
-  if options.out is some(file) and threat_to_table(file.path(), source) is some(threat) {
-    fail Failure { exit: :bad_request, message: threat.message }
+  outset = Outset {
+    source: if source is some(path) { own_file(path) } else { none },
+    out: if options.out is some(file) { io.stat(file.path()) } else { none },
   }
 
-  input
+  (io.reader_or_stdin(source).read_all(), outset)
+}
+
+// A file that's in no folder is only a copy, as a shell makes for a here-document.
+fn own_file(path: Path) -> io.Stat? {
+  named = try io.stat(path)
+  links = file_details.metadata(path, follow: true)?.links else 0
+  if named.kind is :file and links > 0 { named } else { none }
+}
+
+// Fails if --out could now overwrite the table.
+fn protect_table(options: Options, outset: Outset) {
+  file = options.out else return
+  threat = threat_to_table(file.path(), options.file.path(), outset) catch e {
+    fail Failure { exit: :bad_request, message: "{e}" }
+  }
+
+  if threat is some(found) { fail Failure { exit: :bad_request, message: found.message } }
 }
 
 // `source` is the table's path, or none for standard input.
-fn threat_to_table(out: Path, source: Path?) -> Threat? {
+fn threat_to_table(out: Path, source: Path?, outset: Outset) -> Threat? {
+  named = if source is some(path) { io.stat(path) } else { none }
   target = try io.stat(out)
-  if source is some(path) and io.stat(path) is some(named) {
-    if named.is_same_file(target) { return :same_file }
+  if named is some(now) and now.is_same_file(target) { return :same_file }
 
-    // A file that's in no folder is only a copy, as a shell makes for a here-document.
-    links = file_details.metadata(path, follow: true)?.links else 0
-    if named.kind is :file and links > 0 { return none }
+  // Another file can't have become the table unless both have changed.
+  is_original = outset.source is some(original) and original.is_same_file(target)
+  if outset.source is not none and not is_original {
+    if named == outset.source or outset.out == target { return none }
   }
 
-  // Any file may have fed a pipe or standard input, and been changed on the way. Only a film or an
-  // empty file can't be the table.
+  // A table that was moved to another disk is a new file. And any file may have fed a pipe or
+  // standard input, and been changed on the way. Only a film or an empty file can't be the table.
   if target.kind is not :file or target.size == 0 { return none }
   start = io.open(out).read_exact(0, strip.film_start.size)
-  if start == strip.film_start.bytes { none } else { :not_a_film }
+  if start == strip.film_start.bytes { return none }
+  if is_original { :same_file } else { :not_a_film }
 }
 
 fn explain(problem: Problem) -> Text {

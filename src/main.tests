@@ -186,7 +186,7 @@ fn names_of_table() -> List<Name> {
 fn run_during(changes: [Change]) -> (CommandResult, List<Name>) {
   write_file("source", small_table)
   (made, names) = sim.pause_at_file_operation(
-    2,
+    5,  // The first read.
     1m,
     () => run_command("source -v volts -g day -o out"),
     _ => {
@@ -222,6 +222,15 @@ test "no two changes to the files make a run lose the table" with scenarios {
     after = names_of_table()
     expect after.is_empty() == before.is_empty() and after.has(:source) == before.has(:source)
     if made.exit_code != 0 { expect after == before }
+  })
+}
+
+test "a table that moves anywhere else during a run still gets its film" with scenarios {
+  with_tool(() => {
+    if each(false, true) { write_file("out", "old") }
+    change = each(Change.rename(:source, :other), Change.remove(:source), Change.write(:source))
+    expect run_during([change]).0 == CommandResult {}
+    expect read_file("out") == run_command("in.csv -v volts -g day").stdout
   })
 }
 
