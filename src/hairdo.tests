@@ -25,6 +25,16 @@ test "a divided group bulges at both tiers, and not between them" {
   expect width(hairdo[23..]) > 2 * width(hairdo[20..23])
 }
 
+test "a crowd just below the crown doesn't widen a few hairs just above it" {
+  hairdo = hairdos(["{"-1 ".repeat(100)} {"1 ".repeat(4)} {"50 ".repeat(20)}"])[0]
+  expect width(hairdo[104..]) > width(hairdo[100..104])
+}
+
+test "five hairs are wider than four" {
+  hairdo = hairdos(["10 10 20 20 20 20 30 30 30 30 30"])[0]
+  expect width(hairdo[6..]) > width(hairdo[2..6])
+}
+
 test "the more crowded of two heads is the wider" {
   [sparse, crowded] = hairdos(["5 ".repeat(20), "5 ".repeat(200)]) else panic("two groups")
   expect width(crowded) * 10 > 18 * width(sparse)
