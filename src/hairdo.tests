@@ -96,6 +96,37 @@ test "a hairdo is thickest at its larger crowd" (
   for side in [-1, 1] { expect thickness(crowd, side) > 2 * thickness(rest, side) }
 }
 
+type Start = Int where 1 <= it <= 248
+type Pile = Int where 0 <= it <= 40
+
+// The readings span at most 864, so piles that are 72 apart are a twelfth of that or more. Those on
+// the other side of the crown may come right up to it.
+test "on each side of the crown, a fuller pile is never narrower" (
+  piles: [Pile; 5],
+  is_drooping: Bool,
+  start: Start,
+  across: List<(u8, Pile)>,
+  neighbors: u8,
+) {
+  sign = if is_drooping { -1 } else { 1 }
+  var values = "{sign * 608}"
+  for at, size in piles { values.add(" {sign * (start + 72 * at)}".repeat(size)) }
+  for (depth, size) in across { values.add(" {-sign * (1 + Int(depth))}".repeat(size)) }
+
+  child = cast_of([values]).children[0]
+  var found = Map<Int, List<Tip>>()
+  for at, tip in hairdos([values, "9 ".repeat(Int(neighbors) * 8)])[0] {
+    level = child.readings[at].level
+    if level.sign() == sign { found.get_or_insert(level, []).push(tip) }
+  }
+
+  for _, fuller in found {
+    for _, other in found {
+      if fuller.size > other.size { expect width(fuller) >= width(other) }
+    }
+  }
+}
+
 test "a crowd fills its bulge, and doesn't pile up at the edge" {
   sign = each("", "-")
   xs = hairdos(["{sign}5 ".repeat(each(40, 400, 4000))])[0].map(tip => tip.x.abs() / pixel)
