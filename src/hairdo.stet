@@ -8,10 +8,9 @@ const parting = 84  // How far out drooping hair starts, so that it clears the f
 const lone_sway = 12.0  // How far a hair with no neighbors may lean.
 const charge_range = 22  // How far up and down a tip's charge is felt.
 const full_charge = 16.0  // A table needs this much charge at some height to use all of `reach`.
-const elbow_room = 8.0  // Tips that are closer than this push each other apart.
 
 // The position is in hundredths of a pixel, and x is measured from the middle of the head. `charge`
-// is about how many other tips are at the same height.
+// is about how many other tips are at the same height, on the same side of the crown.
 pub data Tip { x: Int, y: Int, charge: F64 }
 
 pub fn Tip.in_pixels(self) -> (F64, F64) { (F64(@x) / F64(pixel), F64(@y) / F64(pixel)) }
@@ -26,7 +25,8 @@ pub spec fn is_true_to(tips: [Tip], child: Child, scale: Scale) -> Bool {
 pub fn peak_charge(children: [Child], scale: Scale) -> F64 {
   var peak = full_charge
   for child in children {
-    for charge in charges(heights_of(child, scale)) { peak = max(peak, charge) }
+    (drooping, standing) = heights_of(child, scale)
+    for charge in charges(drooping) + charges(standing) { peak = max(peak, charge) }
   }
 
   peak
@@ -36,22 +36,23 @@ pub fn peak_charge(children: [Child], scale: Scale) -> F64 {
 pub fn tips(child: Child, scale: Scale, peak: F64) -> List<Tip> {
   claim is_true_to(result, child, scale)
 
-  heights = heights_of(child, scale)
-  felt = charges(heights)
-  var shoves = fan_out(felt, peak)
-  jostle(edit shoves, heights)
+  (drooping, standing) = heights_of(child, scale)
+  (felt_below, felt_above) = (charges(drooping), charges(standing))
+  xs = fan_out(drooping, felt_below, peak).map(parted) + fan_out(standing, felt_above, peak)
+  felt = felt_below + felt_above
   List.filled_by(child.readings.size, i => {
-    level = child.readings[i].level
-    x = if level < 0 { parted(shoves[i]) } else { shoves[i] }
-
     // The frame's edge is a wall that no shove gets past.
-    walled_x = (x * F64(pixel)).to_int_clamped(-reach * pixel, reach * pixel)
-    Tip { x: walled_x, y: scale.y(level), charge: felt[i] }
+    walled_x = (xs[i] * F64(pixel)).to_int_clamped(-reach * pixel, reach * pixel)
+    Tip { x: walled_x, y: scale.y(child.readings[i].level), charge: felt[i] }
   })
 }
 
-fn heights_of(child: Child, scale: Scale) -> List<Int> {
-  child.readings.map(reading => scale.y(reading.level))
+// Returns the heights of the drooping tips, and then of the standing ones. Each side of the crown
+// is shaped by itself.
+fn heights_of(child: Child, scale: Scale) -> (List<Int>, List<Int>) {
+  heights = child.readings.map(reading => scale.y(reading.level))
+  drooping = child.readings.count(reading => reading.level < 0)
+  (heights[..drooping], heights[drooping..])
 }
 
 // Returns the charge that each tip feels from the others. One at the same height adds 1, and one
@@ -70,38 +71,42 @@ fn charges(heights: [Int]) -> List<F64> {
   })
 }
 
-// Spreads the tips, in pixels, over a width that grows with their charge. They go left and right by
-// turns, and steps of the golden ratio fill each side evenly however many there are.
-fn fan_out(felt: [F64], peak: F64) -> List<F64> {
-  // A head is measured halfway between its own peak and the film's. A busier head is still wider,
+// Spreads the tips, in pixels, over a width that grows with their charge.
+fn fan_out(heights: [Int], felt: [F64], peak: F64) -> List<F64> {
+  // Hair is measured halfway between its own peak and the film's. A busier head is still wider,
   // but a small group beside a huge one isn't squeezed into a stick with no shape.
-  own_peak = max(felt.max() else panic("every child has a hair"), full_charge)
+  own_peak = max(felt.max() else return [], full_charge)
   widest_charge = (own_peak * peak).sqrt()
+  shares = jostle(heights)
   List.filled_by(felt.size, i => {
     half_width = lone_sway + (F64(reach) - lone_sway) * (felt[i] / widest_charge).pow(0.6)
-    turns = 0.35 + F64(i) * 0.309016994
-    side = if i % 2 == 0 { -1.0 } else { 1.0 }
-    side * half_width * (turns - turns.floor())
+    shares[i] * half_width
   })
 }
 
-// Lets tips that nearly touch push each other sideways. The heights are in order, so each tip looks
-// only at the next few, which keeps a huge head fast.
-fn jostle(edit shoves: [F64], heights: [Int]) {
-  for _ in 0..12 {
-    for i in 0..shoves.size {
-      for j in i + 1..min(i + 24, shoves.size) {
-        apart_y = F64(heights[i] - heights[j]) / F64(pixel)
-        if apart_y >= elbow_room { break }
-        apart_x = shoves[j] - shoves[i]
-        overlap = (elbow_room * elbow_room - apart_y * apart_y).sqrt() - apart_x.abs()
-        if overlap <= 0.0 { continue }
-        push = if apart_x < 0.0 { -overlap / 3.0 } else { overlap / 3.0 }
-        shoves[i] -= push
-        shoves[j] += push
-      }
+// Returns where each tip is across the hairdo, from -1 to 1. The tips in each band of heights push
+// each other apart until they're evenly spaced from edge to edge, so a pile's width is set by its
+// charge and never by chance.
+fn jostle(heights: [Int]) -> List<F64> {
+  var shares = List<F64>()
+  for band in heights.chunks_by(y => y / (charge_range * pixel)) {
+    var places = List.filled_by(band.size, at => scattered(shares.size + at))
+    if band.size > 1 {
+      left_to_right = List.filled_by(band.size, at => at).sorted_by(at => places[at])
+      for rank, at in left_to_right { places[at] = 2.0 * F64(rank) / F64(band.size - 1) - 1.0 }
     }
+
+    shares.append(places)
   }
+
+  shares
+}
+
+// Tips go left and right by turns, and steps of the golden ratio keep neighbors far apart.
+fn scattered(at: Size) -> F64 {
+  turns = 0.35 + F64(at) * 0.309016994
+  side = if at % 2 == 0 { -1.0 } else { 1.0 }
+  side * (turns - turns.floor())
 }
 
 // Moves a drooping tip into the space beside the child.
