@@ -1,5 +1,7 @@
 """Holds a child's scene against its group's rows, for read_back.py."""
+import functools
 import math
+import operator
 import re
 from decimal import Decimal
 from fractions import Fraction
@@ -216,3 +218,39 @@ def thickness(scene, values, side):
     [head] = part(scene, "head", "circle")
     xs = [dot.anchor()[0] - head.anchor()[0] for dot in part(scene, "tip") if value_of(dot.tooltip) in values]
     return max(x for x in xs if x * side > 0) - min(x for x in xs if x * side > 0)
+
+
+def flattened(path):
+    """Returns points all along a path that's made of curves of any degree."""
+    knots, points = path.points(), []
+    for command in re.findall("[CQ]", path.element.get("d")):
+        degree = 3 if command == "C" else 2
+        curve, knots = knots[:degree + 1], knots[degree:]
+        for weights in bezier_weights(degree):
+            points.append(tuple(sum(map(operator.mul, weights, axis)) for axis in zip(*curve)))
+    return points
+
+
+@functools.cache
+def bezier_weights(degree, steps=12):
+    return [[math.comb(degree, at) * t ** at * (1 - t) ** (degree - at) for at in range(degree + 1)]
+            for t in (step / steps for step in range(steps + 1))]
+
+
+class Hairdo:
+    """The hair that's painted in a scene, from root to tip. x is measured from the middle of the head."""
+
+    def __init__(self, scene, crown=0):
+        [head] = part(scene, "head", "circle")
+        self.ruler, self.crown = read_ruler(scene, crown)[0], crown
+        self.hairs = [([(x - head.anchor()[0], y) for x, y in flattened(hair)], hair.stroke_width)
+                      for *_, hair in hairs_of(scene).values()]
+
+    def thicknesses(self, value):
+        """Returns how thick the hair is at that value: in one bunch above the crown, or two below it."""
+        y = true_y(self.ruler, Fraction(value) - self.crown)
+        edges = [ax + (bx - ax) * (y - ay) / (by - ay) + side * width / 2
+                 for points, width in self.hairs for (ax, ay), (bx, by) in zip(points, points[1:])
+                 if ay != by and min(ay, by) - ROUNDING <= y <= max(ay, by) + ROUNDING for side in (-1, 1)]
+        bunches = [[x for x in edges if x * side > 0] for side in (-1, 1)] if value < self.crown else [edges]
+        return [max(bunch) - min(bunch) for bunch in bunches]
