@@ -11,6 +11,8 @@ from viewer import painted_over, part, read, stands_out
 
 SCALE_HEIGHT = 530  # From the bunting to the floor, in pixels.
 CHILD_HEIGHT = 182
+HEAD_RADIUS = 48
+HAIRLINE = 25  # How far the brows are below the crown.
 HALO_RADIUS = 24
 ROUNDING = 0.03  # A tip and the ruler's marks are each drawn to a hundredth of a pixel.
 outliers_seen = set()  # The sign of each one's height, and whether it's above the rest.
@@ -253,4 +255,10 @@ class Hairdo:
                  for points, width in self.hairs for (ax, ay), (bx, by) in zip(points, points[1:])
                  if ay != by and min(ay, by) - ROUNDING <= y <= max(ay, by) + ROUNDING for side in (-1, 1)]
         bunches = [[x for x in edges if x * side > 0] for side in (-1, 1)] if value < self.crown else [edges]
-        return [max(bunch) - min(bunch) for bunch in bunches]
+        return [max(bunch, default=0) - min(bunch, default=0) for bunch in bunches]
+
+    def is_clear_of_face(self):
+        """From the brows to the chin, no hair is in front of the head."""
+        middle = self.ruler[0] + HEAD_RADIUS
+        return all(math.hypot(x, y - middle) > HEAD_RADIUS or y < self.ruler[0] + HAIRLINE
+                   for points, _ in self.hairs for x, y in points)
