@@ -8,10 +8,10 @@ None.
    None is lost, and none is counted twice.
 2. Every tip is at the true height of its value, on one scale for all the heads, however far it was
    shoved sideways. That height is its value minus the crown, which is zero unless I choose another.
-3. No hair leaves its frame, and a hairdo is widest where its values crowd together. Its width is judged
-   on each side of the crown separately: above it, and below it. Where one side's readings pile up at values
-   a twelfth of the scale or more apart, a fuller pile is never narrower, between its outermost tips, to within
-   one unit, whatever is on the other side.
+3. No hair leaves its frame, and the hair that I see bulges where its values crowd together. Its width is
+   judged on each side of the crown separately: above it, and below it. Where one side's readings pile up at
+   values a twelfth of the scale or more apart, a fuller pile is never narrower, between its outermost tips, to
+   within one unit, whatever is on the other side.
 4. A card never says anything that my table doesn't show. A tie is never called a win.
 5. Whatever is in my table, I get a well-formed picture, and nothing in a cell can run as markup. It opens
    if it has at most 200,000 hairs and at most 2,000 heads.
@@ -71,7 +71,8 @@ None.
   even if `auto` chose it or no row is readable.
 - The legend and the droop card write the crown as the ruler does, or as "zero". If it isn't zero, a placard
   counts any drooping hairs, as in "6 hairs, 3 below 500", before any "from line".
-- Drooping hair is parted to clear the face, so its bulge shows in how thick the two bunches are.
+- Drooping hair is parted to clear the face, so its bulge shows in how thick the two bunches are. Each
+  bulges at each tier, with a waist between.
 - A busier head is wider, but not in proportion, so that a small group still shows its shape. The same goes
   for the two sides of one head's crown. A reading on the crown counts with those above it.
 - Each kind of finding gets at most one card, just before the child who shows it best. That's the

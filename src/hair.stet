@@ -3,7 +3,7 @@ import markup
 import random
 import vectors { Vec2, vec2 }
 import ./cast { Child, Reading }
-import ./hairdo { Tip, is_true_to }
+import ./hairdo { Tip, is_true_to, parting }
 import ./ink { black, cream, exact, point }
 import ./scale { Scale, pixel }
 import ./sparks
@@ -79,6 +79,9 @@ fn width_for(charge: F64) -> F64 { max(1.1 * (32.0 / max(charge, 32.0)).pow(0.6)
 
 expect width_for(0.0) == 1.1 and width_for(1000.0) < 0.2 and width_for(1e9) > 0.0
 
+// A crowd climbs in a tighter stalk and flares later, so that it hides no thinner tier below it.
+fn slack_for(charge: F64) -> F64 { max((10.0 / max(charge, 10.0)).sqrt(), 0.4) }
+
 // Returns a place on the scalp, `angle` radians clockwise from the crown.
 fn root(angle: F64, crown: F64, edit rng: random.Rng) -> (F64, F64) {
   radius = head_radius - 1.0 - 11.0 * rng.float()
@@ -92,14 +95,15 @@ fn rising(tip: Tip, crown: F64, edit rng: random.Rng) -> Text {
   (x, y) = tip.in_pixels()
   (root_x, root_y) = root(x.atan2(crown - y + 90.0) * 0.7 + x / 330.0, crown, edit rng)
   climb = root_y - y
-  flare = min(climb * 0.7, 22.0 + x.abs() * 0.3)
-  (waist_x, waist_y) = (root_x * 0.8 + x * 0.14 + wobble(4.0, edit rng), y + flare)
+  slack = slack_for(tip.charge)
+  flare = min(climb * 0.7, (22.0 + x.abs() * 0.3) * slack)
+  (waist_x, waist_y) = ((root_x * 0.8 + x * 0.14 + wobble(4.0, edit rng)) * slack, y + flare)
   stalk = root_y - waist_y
-  sway = wobble(min(stalk * 0.12, 13.0), edit rng)
+  sway = wobble(min(stalk * 0.12, 13.0), edit rng) * slack
   [
     "M{point(root_x, root_y)}",
-    "C{point(root_x * 1.1 + sway, root_y - stalk * 0.35)}",
-    point(waist_x - x * 0.08 - sway, waist_y + stalk * 0.4),
+    "C{point(root_x * 1.1 * slack + sway, root_y - stalk * 0.35)}",
+    point(waist_x - x * 0.08 * slack - sway, waist_y + stalk * 0.4),
     point(waist_x, waist_y),
     "Q{point(waist_x + (x - waist_x) * 0.22, y + flare * 0.3)}",
   ].join(" ")
@@ -149,14 +153,24 @@ fn along_arc(start: Point, bend: Point, end: Point, t: F64) -> (Point, Point) {
   (behind.mix(ahead, t), (ahead - behind).normalize_or_zero())
 }
 
-// Returns a path that lacks only its last point. The hair slips off the side of the head and falls.
+// Returns a path that lacks only its last point. The hair slips off the side of the head, falls
+// with the others in a thin lock, and flicks out near its own height. So a long hair hides no
+// shorter tier, and the bunch has a waist wherever values are scarce.
 fn drooping(tip: Tip, crown: F64, edit rng: random.Rng) -> Text {
   (x, y) = tip.in_pixels()
   side = if x < 0.0 { -1.0 } else { 1.0 }
   (root_x, root_y) = root(side * (0.1 + 0.7 * rng.float()), crown, edit rng)
-  drop = y - crown
-  bend_x = x * 0.62 + side * 26.0
-  "M{point(root_x, root_y)} C{point(bend_x, crown - min(drop * 0.2, 12.0))} {point(x * 0.86, crown + drop * 0.45)}"
+  out = x - side * F64(parting)
+  flare = min((y - crown) * 0.5, 10.0 + out.abs() * 0.2)
+  (waist_x, waist_y) = (x - out * 0.91, y - flare)
+  fall = waist_y - crown
+  [
+    "M{point(root_x, root_y)}",
+    "C{point(waist_x * 0.75, crown - min(fall * 0.2, 12.0))}",
+    point(waist_x, crown + min(fall * 0.45, 50.0)),
+    point(waist_x, waist_y),
+    "Q{point(waist_x + (x - waist_x) * 0.1, y - flare * 0.3)}",
+  ].join(" ")
 }
 
 fn wobble(most: F64, edit rng: random.Rng) -> F64 { (rng.float() * 2.0 - 1.0) * most }

@@ -3,10 +3,10 @@
 import ./cast { Child }
 import ./scale { Scale, floor_y, pixel }
 
-const reach = 178  // How far, in pixels, a tip can be from the middle of the head.
-const parting = 84  // How far out drooping hair starts, so that it clears the face and the collar.
-const lone_sway = 12.0  // How far a hair with no neighbors may lean.
-const charge_range = 22  // How far up and down a tip's charge is felt.
+const reach = 178         // How far, in pixels, a tip can be from the middle of the head.
+pub const parting = 84    // How far out drooping hair falls, to clear the face and the collar.
+const lone_sway = 12.0    // How far a hair with no neighbors may lean.
+const charge_range = 22   // How far up and down a tip's charge is felt.
 const full_charge = 16.0  // A table needs this much charge at some height to use all of `reach`.
 
 // The position is in hundredths of a pixel, and x is measured from the middle of the head. `charge`

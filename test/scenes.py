@@ -197,8 +197,9 @@ def check_hairs(scene, rows, ruler, crown):
             root, *bends, tip = (y if height < 0 else -y for _, y in points)
             assert max(bends) < max(root, tip) + 0.1, "a hair overshoots its tip"
 
-            # Drooping hair is one curve, and standing hair is two, even if its tip is on the crown's line.
-            assert (len(bends) == 2) == (height < 0), ("a hair droops or stands wrongly", tooltip)
+            # Standing hair climbs to its tip, and drooping hair doesn't, even if the tip is on the crown's line.
+            (_, waist_y), _, (_, tip_y) = points[-3:]
+            assert (waist_y > tip_y + 0.1) == (height >= 0), ("a hair droops or stands wrongly", tooltip)
 
 
 def check_ink(scene):
@@ -228,8 +229,9 @@ def flattened(path):
     for command in re.findall("[CQ]", path.element.get("d")):
         degree = 3 if command == "C" else 2
         curve, knots = knots[:degree + 1], knots[degree:]
-        for weights in bezier_weights(degree):
-            points.append(tuple(sum(map(operator.mul, weights, axis)) for axis in zip(*curve)))
+        xs, ys = zip(*curve)
+        points += [(sum(map(operator.mul, weights, xs)), sum(map(operator.mul, weights, ys)))
+                   for weights in bezier_weights(degree)]
     return points
 
 
@@ -245,15 +247,16 @@ class Hairdo:
     def __init__(self, scene, crown=0):
         [head] = part(scene, "head", "circle")
         self.ruler, self.crown = read_ruler(scene, crown)[0], crown
-        self.hairs = [([(x - head.anchor()[0], y) for x, y in flattened(hair)], hair.stroke_width)
-                      for *_, hair in hairs_of(scene).values()]
+        self.pieces = []  # Each is a short, straight run of a hair: its top, its bottom and its width.
+        for *_, hair in hairs_of(scene).values():
+            points, width = [(y, x - head.anchor()[0]) for x, y in flattened(hair)], hair.stroke_width
+            self.pieces += [(*min(ends), *max(ends), width) for ends in zip(points, points[1:])]
 
     def thicknesses(self, value):
         """Returns how thick the hair is at that value: in one bunch above the crown, or two below it."""
         y = true_y(self.ruler, Fraction(value) - self.crown)
-        edges = [ax + (bx - ax) * (y - ay) / (by - ay) + side * width / 2
-                 for points, width in self.hairs for (ax, ay), (bx, by) in zip(points, points[1:])
-                 if ay != by and min(ay, by) - ROUNDING <= y <= max(ay, by) + ROUNDING for side in (-1, 1)]
+        edges = [ax + (bx - ax) * (y - ay) / (by - ay) + side * width / 2 for ay, ax, by, bx, width in self.pieces
+                 if ay - ROUNDING <= y <= by + ROUNDING and ay < by for side in (-1, 1)]
         bunches = [[x for x in edges if x * side > 0] for side in (-1, 1)] if value < self.crown else [edges]
         return [max(bunch, default=0) - min(bunch, default=0) for bunch in bunches]
 
@@ -261,4 +264,4 @@ class Hairdo:
         """From the brows to the chin, no hair is in front of the head."""
         middle = self.ruler[0] + HEAD_RADIUS
         return all(math.hypot(x, y - middle) > HEAD_RADIUS or y < self.ruler[0] + HAIRLINE
-                   for points, _ in self.hairs for x, y in points)
+                   for y, x, *_ in self.pieces)

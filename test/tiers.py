@@ -45,5 +45,11 @@ for sign in -1, 1:
     for seed in range(60):
         check_any_tiers(random.Random(seed), sign)
 
+# Beside a tall head, both tiers are still level with the face.
+for near_size in 100, 400:
+    for near, far in (-2, -42), (-25, -65), (-50, -90):
+        hairdo = hairdo_of([near] * near_size + [far] * (500 - near_size), others=[300])
+        check_waist(hairdo, [[near], [far]], (near + far) / 2)
+
 for copies in 1, 20:
     assert hairdo_of(list(range(-100, 0)) * copies).is_clear_of_face(), "drooping hair hangs over the face"
