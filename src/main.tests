@@ -403,6 +403,21 @@ test "neither the crown nor an exponent is rounded" with scenarios {
   })
 }
 
+test "a large number isn't rounded away because its digits come after the point" with scenarios {
+  with_tool(() => {
+    for (cell, quote) in [("0.4321E+03", "0.4E+03"), ("0.9600E+03", "1.0E+03")] {
+      expect findings_with("--decimals 0", ["A {cell}", "B 0.1250E+03"]) == [
+        "And then came A! Its only reading is about {quote}. That reading beats every other group’s median.",
+      ]
+    }
+
+    expect findings_with("--decimals 2", ["A 0.004321e5", "B -0.0125e4"]) == [
+      "And then came A! Its only reading is about 0.00432e5. That reading beats every other group’s median.",
+      "Oh, what a droop, B! Its only reading is below zero, at -0.0125e4.",
+    ]
+  })
+}
+
 test "--decimals takes just a whole number from 0 to 9" with scenarios {
   with_tool(() => {
     plain = run_command("in.csv -v volts -g day")
