@@ -167,3 +167,16 @@ test "rounding agrees with whole-number arithmetic" (count: i32, decimals: Decim
     }
   }
 }
+
+// However a number with an exponent is written, it keeps a first digit and that many more.
+test "rounding moves a cell with an exponent by only a small part of its size" (
+  count: i32,
+  places: decimal.Places,
+  exponent: i8,
+  decimals: Decimals,
+) {
+  cell = number("{decimal.text(count, places)}e{exponent}")
+  shown = cell.rounded(decimals, :nearest)
+  moved = shown.minus(cell).level(Int(exponent) - places)
+  expect moved.abs() * 2 * 10.pow(decimals) <= Int(count).abs()
+}

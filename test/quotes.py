@@ -17,6 +17,9 @@ def nearest(number):
 
 def rounded(cell, decimals, to_whole=nearest):
     front, exponent = re.fullmatch("([^eE]*)(.*)", cell).groups()
+    size = abs(Fraction(front))
+    while exponent and 0 < size < 1:  # The decimals are counted from after the first nonzero digit.
+        size, decimals = size * 10, decimals + 1
     if len(front.partition(".")[2]) <= decimals:
         return cell
     units = to_whole(Fraction(front) * 10 ** decimals)

@@ -187,7 +187,7 @@ def computed_table(rng):
     """Makes a table of fractions, which often round alike, onto the crown or from just a half."""
     rows, divisor = [], rng.choice([3, 7, 8, 200, 3000])
     for name in "abcd"[:rng.randint(1, 4)]:
-        form = rng.choice(["{}"] * 4 + ["{:.1f}", "{:+09.4f}", "{:.3e}", "{:.12E}"])
+        form = rng.choice(["{}"] * 4 + ["{:.1f}", "{:+09.4f}", "{:.3e}", "{:.12E}", "{:.6f}E+00", "{:.4f}e2"])
         rows += [(name, form.format(value / divisor)) for value in made_up_values(rng)]
     return rows
 
