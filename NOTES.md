@@ -103,8 +103,10 @@ None.
 - With `--decimals N`, a finding's card quotes a cell of N decimals or fewer as it's written. It rounds any
   other to the nearest, with a half going away from zero. An exponent stays as written, and only the part
   before it is counted and rounded. The ruler, tooltips, placards and the crown are never rounded by it.
-- A rounded number has just N decimals, and no point if N is 0. It has a digit before its point, and no plus
-  sign or needless leading zero. If it's zero, it has no minus sign.
+- If the part before an exponent is smaller than 1 in size but isn't zero, its N decimals are counted from after
+  its first nonzero digit. So with N of 0, `0.4321E+03` is "about 0.4E+03", and `0.9600E+03` is "about 1.0E+03".
+- A rounded number has just the decimals that were kept, and no point if there are none. It has a digit before
+  its point, and no plus sign or needless leading zero. If it's zero, it has no minus sign.
 - If rounding changes a reading's value, the card says "about", and says which reading that is. Such a number
   is never called exact, and nothing is counted or compared against it, since that could break rule 4.
 - The one exception to both "nearest" and "about" is a droop's lowest reading, if the nearest isn't below the

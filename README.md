@@ -32,10 +32,11 @@ readings, it picks zero, so if they're all the same negative number, that hair d
     tmp/main samples/slide.csv -v kilovolts -g day --crown auto --out tmp/standing.svg
 
 If your column is computed, shorten the cards. With `--decimals 2`, a lone reading of 16.333333333333332
-"soars to about 16.33", 1.23456e-7 is "about 1.23e-7", and 12.9 stays 12.9. A half goes away from zero. A card
-is reworded so that it stays true, and says so if rounding hides the difference between its two readings. A
-droop is never rounded up to the crown: -0.004 is "below zero, but above -0.01". The same children get the
-same cards, and the hair, ruler, tooltips, placards and crown don't change.
+"soars to about 16.33", 1.23456e-7 is "about 1.23e-7", and 12.9 stays 12.9. If the part before an exponent is
+smaller than 1, its decimals count from after its first nonzero digit, so 0.004321e5 is "about 0.00432e5". A
+half goes away from zero. A card is reworded so that it stays true, and says so if rounding hides the
+difference between its two readings. A droop is never rounded up to the crown: -0.004 is "below zero, but above
+-0.01". The same children get the same cards, and the hair, ruler, tooltips, placards and crown don't change.
 
     tmp/main samples/slide.csv -v kilovolts -g day --decimals 0 --out tmp/rounded.svg
 

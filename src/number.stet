@@ -146,26 +146,29 @@ pub type Decimals = Int where 0 <= it <= 9
 pub type Rounding = nearest | floor
 
 // Rewrites a cell that has more decimals than that. Any exponent stays as it's written, and the
-// part before it is rounded.
+// part before it is rounded. If that part is smaller than 1, its decimals are counted from after
+// its first nonzero digit, since the exponent may make it large.
 pub fn Number.rounded(self, decimals: Decimals, rounding: Rounding) -> Number {
   parts = decimal.split(@written) else panic("only a cell is rounded")
-  if parts.fraction.size <= decimals { return self }
+  exponent = @written.trim_start_chars(before_exponent)
+  is_small = not exponent.is_empty() and @sign != 0 and parts.whole.trim_chars("0").is_empty()
+  places = decimals + if is_small { parts.fraction.skip(0, "0") + 1 } else { 0 }
+  if parts.fraction.size <= places { return self }
 
-  dropped = parts.fraction[decimals..]
+  dropped = parts.fraction[places..]
   is_away_from_zero = match rounding {
     :nearest => dropped[0] >= '5'
     :floor => parts.is_negative and dropped.bytes.any(digit => digit != '0')
   }
 
   // The zero in front takes any carry.
-  kept = "0{parts.whole}{parts.fraction[..decimals]}"
+  kept = "0{parts.whole}{parts.fraction[..places]}"
   digits = if is_away_from_zero { plus_one(kept) } else { kept }
   significant = digits.trim_start_chars("0")
-  var unsigned = significant.pad_start(decimals + 1, '0')
-  if decimals > 0 { unsigned.insert(unsigned.size - decimals, ".") }
+  var unsigned = significant.pad_start(places + 1, '0')
+  if places > 0 { unsigned.insert(unsigned.size - places, ".") }
 
   sign = if parts.is_negative and not significant.is_empty() { "-" } else { "" }
-  exponent = @written.trim_start_chars(before_exponent)
   Number.read("{sign}{unsigned}{exponent}") else panic("a rounded cell is a number")
 }
 

@@ -129,7 +129,7 @@ expect Number.read("1e99999999999999999999") is none
 expect Number.read("1e-99999999999999999999") is none
 
 test "a cell with few enough decimals is left as it's written" {
-  cell = each("7", "7.5", "+007.50", "-.5", "5.", "-0.0", "1.25E-09", "12345e-4")
+  cell = each("7", "7.5", "+007.50", "-.5", "5.", "-0.0", "1.25E-09", "12345e-4", "+.00125e4")
   expect number(cell).rounded(2, each(Rounding.all)).written == cell
 }
 
@@ -152,11 +152,17 @@ test "a longer cell is rounded to the nearest, and tidied" {
     ("1.23456e-7", 2, "1.23e-7"),
     ("-9.996E+03", 2, "-10.00E+03"),
     ("9.5e72057594037927935", 0, "10e72057594037927935"),
+    ("+00.0996e0", 1, "0.100e0"),
+    ("-.0450e-3", 0, "-0.05e-3"),
+    ("1.004e3", 2, "1.00e3"),
+    ("-0.000e5", 1, "0.0e5"),
   )
   expect number(cell).rounded(decimals, :nearest).written == rounded
 }
 
 expect number("{"9".repeat(400)}.95").rounded(1, :nearest).written == "1{"0".repeat(400)}.0"
+
+expect number("-0.0041e1").rounded(0, :floor).written == "-0.005e1"
 
 test "rounding agrees with whole-number arithmetic" (count: i32, decimals: Decimals) {
   for dropped in 1..=9 {

@@ -102,12 +102,12 @@ def check_shift(rng):
     assert tips(0) == tips(amount)
 
 
-def check_decimals(rng):
+def check_decimals(rng, forms):
     """--decimals changes nothing but the evidence on the findings' cards, which stays true."""
     def without_evidence(film):
         return re.sub(rb'(class="card"><title>[\w ,]* [a-d][!?]).*?\n</g>', rb"\1", film, flags=re.DOTALL)
 
-    rows, decimals = computed_table(rng), rng.choice([0, 0, 1, 1, 2, 3, 9])
+    rows, decimals = computed_table(rng, forms), rng.choice([0, 0, 1, 1, 2, 3, 9])
     crown = rng.choice([None, None, "0.25", "-.0401", "2.9"])
     plain, short = film_of(rows, crown=crown), film_of(rows, crown=crown, decimals=decimals)
     assert without_evidence(short) == without_evidence(plain), (rows, crown, decimals)
@@ -183,11 +183,11 @@ def made_up_table(rng):
     return rows
 
 
-def computed_table(rng):
+def computed_table(rng, forms):
     """Makes a table of fractions, which often round alike, onto the crown or from just a half."""
     rows, divisor = [], rng.choice([3, 7, 8, 200, 3000])
     for name in "abcd"[:rng.randint(1, 4)]:
-        form = rng.choice(["{}"] * 4 + ["{:.1f}", "{:+09.4f}", "{:.3e}", "{:.12E}", "{:.6f}E+00", "{:.4f}e2"])
+        form = rng.choice(forms)
         rows += [(name, form.format(value / divisor)) for value in made_up_values(rng)]
     return rows
 
@@ -266,7 +266,9 @@ for exponent in range(-14, 14):
     check([("a", str(10 ** (exponent + 14) + end)) for end in (-7, 24)], f"1e{exponent + 14}")
 
 for seed in range(300):
-    check_decimals(random.Random(seed))
+    check_decimals(random.Random(seed), ["{}"] * 4 + ["{:.1f}", "{:+09.4f}", "{:.3e}", "{:.12E}"])
+for seed in range(60):
+    check_decimals(random.Random(seed), ["{:.6f}E+00", "{:+.4f}e2", "{:.5f}e-1"])
 untried = {NOTE, *ROUNDED_SENTENCES} - set(heard_rounded)
 assert not untried, f"never tried: {untried}"
 
