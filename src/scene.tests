@@ -49,6 +49,14 @@ test "children who show the same name say where their first hairs came from" {
   ]
 }
 
+test "so do those whose names differ only by a kind of hyphen, a symbol or a ligature" {
+  names = ["A-1", "A\u{2011}1", "10 \u{b5}g", "10 \u{3bc}g", "office", "o\u{fb03}ce", "A-2"]
+  expect placards(names.map(name => "{name},1\n").join("")) == List.filled_by(7, at => {
+    count = if at < 6 { "1 hair, from line {at + 2}" } else { "1 hair" }
+    Placard { tooltip: names[at], name: names[at], count }
+  })
+}
+
 test "the first hair is the first readable row, whatever its value" {
   ends = "x".repeat(24)
   found = placards("{ends}a{ends},none\n{ends}b{ends},1\n{ends}a{ends},9\n{ends}a{ends},1\n")
