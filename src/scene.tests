@@ -1,3 +1,4 @@
+import unicode
 import ./film
 import ./number { Number }
 import ./sheet { Columns, Sheet }
@@ -90,6 +91,11 @@ table Piece   | text: Str                    | looks: Str {
   delete      | "\u{7f}"                     | ""
   bell        | "\u{7}"                      | "\u{fffd}"
   replacement | "\u{fffd}"                   | "\u{fffd}"
+  hyphen      | "-"                          | "-"
+  true_hyphen | "\u{2010}"                   | "-"
+  no_break    | "\u{2011}"                   | "-"
+  letters     | "ffi"                        | "ffi"
+  ligature    | "\u{fb03}"                   | "ffi"
   unnamed     | "(unnamed)"                  | "(unnamed)"
   long        | "abcdefghijklmnopqrstuvwxyz" | "abcdefghijklmnopqrstuvwxyz"
 }
@@ -114,10 +120,30 @@ test "no two placards read the same, and only namesakes give a line" (
   found = placards(input)
   expect Set.of(found.map(each => looks("{each.name} {each.count}"))).size == lines.size
   for at, own in lines.values() {
-    namesakes = found.count(other => looks(other.name) == looks(found[at].name))
+    namesakes = found.count(other => {
+      looks(other.name) == looks(found[at].name) or looks(other.tooltip) == looks(found[at].tooltip)
+    })
+
     from_line = if namesakes > 1 { ", from line {own[0]}" } else { "" }
     expect found[at].count == "{own.size.with_noun("hair", "hairs")}{from_line}"
   }
+}
+
+// A long name is cut by its width, so two that match may be cut in different places.
+test "every character is a namesake of its compatibility form, in a short name or a long one" {
+  ending = each("", "abcdefghijklmnopqrstuvwxyz".repeat(2))
+  var names = List<Text>()
+  for code in 0xa0..0x30000 {
+    c = Char.of(u32(code)) else continue
+    plain = unicode.nfkd("{c}")
+    if plain != unicode.nfd("{c}") {
+      names.append(["{code}:{c}{ending}.", "{code}:{plain}{ending}."])
+    }
+  }
+
+  found = placards(names.map(name => "\"{name.replace("\"", "\"\"")}\",1\n").join(""))
+  expect found.size == names.size and names.size > 7000
+  for at, placard in found { expect placard.count == "1 hair, from line {at + 2}" }
 }
 
 table Glyph | text: Str                    | columns: Int {
