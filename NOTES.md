@@ -22,8 +22,8 @@ None.
    pointing at them shows its own row.
 9. No line of my table vanishes into another row without the credits saying that rows ran over several
    lines.
-10. No two children's placards read the same. Look-alike letters of different alphabets are different
-    letters.
+10. No two children's placards read the same, unless their names are look-alikes that aren't namesakes, such
+    as letters of different alphabets, or right-to-left names that differ only in order.
 11. Adding one amount to every value and to the crown that I give moves no tip.
 12. A hair droops, and is counted as below the crown, exactly when its value is below it, however slightly.
 13. A crown of zero gives the same film as no `--crown`, byte for byte.
@@ -53,9 +53,10 @@ None.
 - Children appear in the order that their groups first do.
 - A group's or a column's name of over 48 columns keeps up to its first 24 and last 23, with "…" between.
   No character is split, and a placard's tooltip has the whole name.
-- If children show the same name, each one's placard adds the line of its first hair, as in "2 hairs, from
-  line 2". They're never merged. A run of whitespace shows as one space, and neither an invisible character
-  nor the way that an accent was typed makes a name look different.
+- Children are namesakes if their names match, whole or as shown, under Unicode's compatibility equivalence.
+  U+2010 and U+2011 count as plain hyphens, a run of whitespace shows as one space, and invisible characters
+  are ignored. Each namesake's placard adds the line of its first hair, as in "2 hairs, from line 2". They're
+  shown as written, and never merged.
 - `--crown` takes a number as a cell would write it, with any spaces around it, or just `auto`.
 - `auto` takes the largest power of ten that's at most half the distance from the lowest reading to the
   highest. The crown is its greatest multiple at or below the lowest reading. With no two different

@@ -59,8 +59,10 @@ file of some 140 MB.
 - **A film opens with up to 200,000 hairs and 2,000 heads,** which takes Chromium some 20 seconds. With more
   of either, every row is still drawn and the exit code is 0, but standard error warns that a browser may
   not open it.
-- **Look-alike letters of different alphabets are different letters.** Names that differ only by a Latin and
-  a Cyrillic "a" aren't namesakes, so neither placard adds its line, though the two may look the same.
+- **Not all look-alike names are namesakes.** Placards add their lines if the names match under Unicode's
+  compatibility equivalence, as the micro sign and Greek mu do, with U+2010 and U+2011 as plain hyphens. Other
+  look-alikes may read the same and add no line: a Latin and a Cyrillic "a", say, or right-to-left names that
+  differ only in order.
 
 ## What's proved
 The proofs begin with a row's cells, and end with the places of the tips and the choice of findings. They're

@@ -20,24 +20,30 @@ pub fn exact(hundredths: Int) -> Text { decimal.text(hundredths, 2).without_trai
 
 pub fn point(x: F64, y: F64) -> Text { "{x.round_to(1)} {y.round_to(1)}" }
 
-// Returns a group's or a column's name as it's shown, on one line.
+// Returns a group's or a column's name on one line.
+pub fn in_full(name: Str) -> Text {
+  if name.is_empty() { "(unnamed)" } else { unicode.words(name).join(" ") }
+}
+
+// Returns the name as it's shown.
 pub fn label(name: Str) -> Text {
-  if name.is_empty() { return "(unnamed)" }
-  whole = unicode.words(name).join(" ")
+  whole = in_full(name)
   if unicode.display_width(whole) <= name_start + 1 + name_end { return whole }
   "{unicode.truncate(whole, name_start, "")}…{unicode.truncate_start(whole, name_end, "")}"
 }
 
-// Returns a key that names share if their labels read the same. A viewer can't see an invisible
-// character, how an accent was typed, or which character was replaced because SVG forbids it.
-pub fn appearance(name: Str) -> Text {
+// Returns a key that texts share if they read the same. A viewer can't see an invisible character,
+// how an accent, a symbol, a ligature or a hyphen was typed, or which character was replaced
+// because SVG forbids it.
+pub fn appearance(text: Str) -> Text {
   var visible = ""
-  for c in label(name).chars {
+  for c in text.chars {
     is_invisible = unicode.is_default_ignorable(c) or c is '\u{7f}'..='\u{9f}'
     if not is_invisible { visible.push_char(c) }
   }
 
-  lettered: Html = "{unicode.nfc(unicode.words(visible).join(" "))}"
+  plain = unicode.nfkc(visible).replace("\u{2010}", "-")  // By then, U+2011 is U+2010 too.
+  lettered: Html = "{unicode.words(plain).join(" ")}"
   lettered.xml()
 }
 

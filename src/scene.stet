@@ -18,7 +18,7 @@ pub type Stage {
   pub readonly scale: Scale,
   pub readonly ruler: Ruler,
   peak_charge: F64,
-  shared_names: Set<Text>,  // the appearance of each name that several children show
+  namesakes: Set<Text>,  // each name that looks like another child's
 }
 
 pub fn Stage.of(cast: Cast) -> Stage {
@@ -29,18 +29,21 @@ pub fn Stage.of(cast: Cast) -> Stage {
   scale = Scale.fitting(cast.children)
   ruler = Ruler.of(scale, cast.crown, cast.power)
   peak_charge = hairdo.peak_charge(cast.children, scale)
-  shared_names = names_in_common(cast.children)
-  Stage { scale, ruler, peak_charge, shared_names }
+
+  // Shortening can make two names look alike, or cut two that do in different places.
+  namesakes = look_alikes(cast.children, ink.label).union(look_alikes(cast.children, ink.in_full))
+  Stage { scale, ruler, peak_charge, namesakes }
 }
 
-fn names_in_common(children: [Child]) -> Set<Text> {
-  var seen = Set<Text>(), repeated = Set<Text>()
-  for child in children {
-    name = ink.appearance(child.name)
-    if not seen.add(name) { repeated.add(name) }
+// Returns the names that look like another when they're written in that way.
+fn look_alikes(children: [Child], written: fn(Str) -> Text) -> Set<Text> {
+  var first_with = Map<Text, Size>(), found = Set<Text>()
+  for at, child in children {
+    first = first_with.get_or_insert(ink.appearance(written(child.name)), at)
+    if first != at { found.extend([children[first].name, child.name]) }
   }
 
-  repeated
+  found
 }
 
 // Returns the drawings that scenes refer to by id.
@@ -113,7 +116,7 @@ fn Stage.placard(self, child: Child) -> Html {
     count.add(", {drooping.with_commas()} below {crown}")
   }
 
-  if @shared_names.has(ink.appearance(child.name)) {
+  if @namesakes.has(child.name) {
     first = child.readings.min_by(reading => reading.line) else panic("every child has a hair")
     count.add(", from line {first.line}")
   }
