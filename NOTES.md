@@ -83,7 +83,8 @@ None.
   as `9.97e36`, ordinary readings on one side of the crown all tie, and a lead among them gets no card.
 - "And then came…" needs a median that leads all the others by over a quarter of its own group's
   interquartile range. Of two middle readings, the one that makes the lead smaller counts. If there's no
-  other card, the single highest reading gets one, unless another group ties with it.
+  other card, the single highest reading gets one, unless another group ties with it. A table's only group
+  gets no such record card.
 - An interquartile range is what's left when a quarter of the readings, rounded down, go from each end.
 - An outlier is one reading, of five or more, whose gap from the rest is over twice the interquartile
   range and at least a twelfth of the scale. Each end of a head is judged by itself, so it can have two.

@@ -122,9 +122,13 @@ any attribute that it doesn't know.
   head. That strand stands out from longer hair without hiding a tip.
 - Each sentence on the findings' cards is checked in exact fractions, as are the credits and who gets the
   droop card. On 300 of the tables, a plain model of NOTES.md says just which cards there should be.
-- Another 300 are only filmed with and without `--decimals`, and compared. Just the findings' cards may differ,
+- Another 360 are only filmed with and without `--decimals`, and compared. Just the findings' cards may differ,
   and not in their kind, child or place. Each has to quote the same readings, rightly rounded, and be true.
 - On a few more, it measures the bulges, rising and drooping, and tries names that look like markup.
+
+test/tiers.py measures the painted hair of some 130 divided groups of 60 to 5,000 readings, standing and
+drooping. Each tier has to be at least one and a half times as thick as the waist between them. It also checks
+that drooping hair clears the face.
 
 test/browser.py opens four films in Chromium, reads the pixels at their tips and halos, and points at the
 halos. It's skipped if there's no Chromium, and no other browser is tried. slow/opens.sh, which is run by
@@ -133,8 +137,9 @@ limit, and that films of up to a million hairs are well-formed.
 
 The other tests cover the hairdos' shapes, both sides of the thresholds, the lengths of film, damaged and
 huge tables, and that `--out` doesn't overwrite the table, whether it's named, linked, redirected, piped,
-filtered, or moved during the run. On drawn tables, the credits have to own up to every line that vanishes into a
-row, and no two placards may read the same. Overflow and indexes are checked at run time wherever they aren't proved.
+filtered, or moved during the run. On drawn tables, the credits have to own up to every line that vanishes into
+a row, a fuller pile may never be narrower, and namesakes' placards may not read the same. Overflow and indexes
+are checked at run time wherever they aren't proved.
 
 ## The code
 In src/, a table passes through `sheet` (rows), `cast` (levels), `scale` (heights) and `hairdo` (tips).
