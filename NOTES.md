@@ -73,7 +73,7 @@ None.
 - The legend and the droop card write the crown as the ruler does, or as "zero". If it isn't zero, a placard
   counts any drooping hairs, as in "6 hairs, 3 below 500", before any "from line".
 - Drooping hair is parted to clear the face, so its bulge shows in how thick the two bunches are. Each
-  bulges at each tier, with a waist between.
+  bulges at each tier, with a waist between, unless the tier has too few hairs to crowd.
 - A busier head is wider, but not in proportion, so that a small group still shows its shape. The same goes
   for the two sides of one head's crown. A reading on the crown counts with those above it.
 - Each kind of finding gets at most one card, just before the child who shows it best. That's the

@@ -59,6 +59,8 @@ file of some 140 MB.
 - **A film opens with up to 200,000 hairs and 2,000 heads,** which takes Chromium some 20 seconds. With more
   of either, every row is still drawn and the exit code is 0, but standard error warns that a browser may
   not open it.
+- **A tier of only a few hairs may not bulge** beyond the longer hair that passes it. Such hair is thin enough
+  to see through, so each tip's dot still shows.
 - **Not all look-alike names are namesakes.** Placards add their lines if the names match under Unicode's
   compatibility equivalence, as the micro sign and Greek mu do, with U+2010 and U+2011 as plain hyphens. Other
   look-alikes may read the same and add no line: a Latin and a Cyrillic "a", say, or right-to-left names that

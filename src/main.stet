@@ -145,7 +145,7 @@ fn threat_to_table(out: Path, source: Path?, outset: Outset) -> Threat? {
   target = try io.stat(out)
   if named is some(now) and now.is_same_file(target) { return :same_file }
 
-  // Another file can't have become the table unless both have changed.
+  // Another file can't have become the table unless it and the table's file have both changed.
   is_original = outset.source is some(original) and original.is_same_file(target)
   if outset.source is not none and not is_original {
     if named == outset.source or outset.out == target { return none }
