@@ -55,8 +55,8 @@ None.
   No character is split, and a placard's tooltip has the whole name.
 - Children are namesakes if their names match, whole or as shown, under Unicode's compatibility equivalence.
   U+2010 and U+2011 count as plain hyphens, a run of whitespace shows as one space, and invisible characters
-  are ignored. Each namesake's placard adds the line of its first hair, as in "2 hairs, from line 2". They're
-  shown as written, and never merged.
+  are ignored. An empty name counts as "(unnamed)". Each namesake's placard adds the line of its first hair, as
+  in "2 hairs, from line 2". They're shown as written, and never merged.
 - `--crown` takes a number as a cell would write it, with any spaces around it, or just `auto`.
 - `auto` takes the largest power of ten that's at most half the distance from the lowest reading to the
   highest. The crown is its greatest multiple at or below the lowest reading. With no two different

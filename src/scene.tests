@@ -106,6 +106,13 @@ fn looks(lettered: Str) -> Text {
   seen.words().list().join(" ")
 }
 
+fn Placard.whole(self) -> Text {
+  if @tooltip.is_empty() { "(unnamed)" } else { @tooltip }
+}
+
+// One of these placards says "(unnamed)", and the other looks blank.
+expect placards(",1\n\u{7f},2\n").map(each => each.count) == ["1 hair", "1 hair"]
+
 test "no two placards read the same, and only namesakes give a line" (
   around: Piece,
   rows: List<(Piece?, Piece?, i8)>,
@@ -121,7 +128,7 @@ test "no two placards read the same, and only namesakes give a line" (
   expect Set.of(found.map(each => looks("{each.name} {each.count}"))).size == lines.size
   for at, own in lines.values() {
     namesakes = found.count(other => {
-      looks(other.name) == looks(found[at].name) or looks(other.tooltip) == looks(found[at].tooltip)
+      looks(other.name) == looks(found[at].name) or looks(other.whole()) == looks(found[at].whole())
     })
 
     from_line = if namesakes > 1 { ", from line {own[0]}" } else { "" }
