@@ -4,30 +4,26 @@
 None.
 
 ## Rules that must always hold
-1. Every row of my table is either one hair on its own group's head, or is counted in the credits.
-   None is lost, and none is counted twice.
-2. Every tip is at the true height of its value, on one scale for all the heads, however far it was
-   shoved sideways. That height is its value minus the crown, which is zero unless I choose another.
+1. Every row of my table is either one hair on its own group's head, or is counted in the credits. None is
+   lost or counted twice, and no line vanishes into another row without the credits saying that rows ran over
+   several lines.
+2. Every tip is at the true height of its value, on one scale for all the heads, however far it was shoved
+   sideways. That height is its value minus the crown. So a hair droops, and is counted as below the crown,
+   exactly when its value is below it, however slightly, and adding one amount to every value and to the crown
+   that I give moves no tip.
 3. No hair leaves its frame, and the hair that I see bulges where its values crowd together. Its width is
    judged on each side of the crown separately: above it, and below it. Where one side's readings pile up at
    values a twelfth of the scale or more apart, a fuller pile is never narrower, between its outermost tips, to
    within one unit, whatever is on the other side.
-4. A card never says anything that my table doesn't show. A tie is never called a win.
+4. A card never says anything that my table doesn't show. A tie is never called a win, and no child droops
+   deeper than the one who gets the droop card.
 5. Whatever is in my table, I get a well-formed picture, and nothing in a cell can run as markup. It opens
    if it has at most 200,000 hairs and at most 2,000 heads.
 6. My table is never overwritten, unless it becomes `--out` during the save itself, or by the shell's `>` or
    `>>`. The same table always gives the same film.
-7. No child droops deeper than the one who gets the droop card.
-8. Every outlier's tip and halo can be seen, even with two on one head. No other hair hides them, and
+7. Every outlier's tip and halo can be seen, even with two on one head. No other hair hides them, and
    pointing at them shows its own row.
-9. No line of my table vanishes into another row without the credits saying that rows ran over several
-   lines.
-10. No two children's placards read the same, unless their names are look-alikes that aren't namesakes, such
-    as letters of different alphabets, or right-to-left names that differ only in order.
-11. Adding one amount to every value and to the crown that I give moves no tip.
-12. A hair droops, and is counted as below the crown, exactly when its value is below it, however slightly.
-13. A crown of zero gives the same film as no `--crown`, byte for byte.
-14. `--decimals` moves no tip, and never changes which cards appear or who gets them.
+8. No two children's placards read the same, unless their names are look-alikes that aren't namesakes.
 
 ## Other rules that a user would notice
 - Cells are split at commas, semicolons, tabs or bars: the first that gives the header both columns.
@@ -38,8 +34,8 @@ None.
 - A row is also unreadable if it has more or fewer cells than the header, has a stray quote or a lone CR,
   or isn't UTF-8. A space outside a cell's quotes makes them stray. An unclosed quote costs only its own
   line, unless a later stray one closes it. An empty line isn't a row.
-- A quoted cell may span lines. Each row that's read as one though it takes several lines is counted,
-  readable or not, and so is such a header. A line ends at an LF, so a lone CR doesn't start one.
+- Each row that's read as one though it takes several lines is counted, readable or not, and so is such a
+  header. A line ends at an LF, so a lone CR doesn't start one.
 - A row with a number but no group is readable, and is a hair on an unnamed child.
 - Unreadable rows also get one line on standard error, and then rows of several lines get one. A warning
   that the film may not open comes last.
@@ -53,14 +49,11 @@ None.
 - Children appear in the order that their groups first do.
 - A group's or a column's name of over 48 columns keeps up to its first 24 and last 23, with "…" between.
   No character is split, and a placard's tooltip has the whole name.
-- Children are namesakes if their names match, whole or as shown, under Unicode's compatibility equivalence.
-  U+2010 and U+2011 count as plain hyphens, a run of whitespace shows as one space, and invisible characters
-  are ignored. An empty name counts as "(unnamed)". Each namesake's placard adds the line of its first hair, as
-  in "2 hairs, from line 2". They're shown as written, and never merged.
-- `--crown` takes a number as a cell would write it, with any spaces around it, or just `auto`.
+- Namesakes' names may match whole or as shown. A run of whitespace counts as one space, invisible characters
+  are ignored, and an empty name counts as "(unnamed)". Namesakes are shown as written, and never merged.
+- `--crown` ignores spaces around its number.
 - `auto` takes the largest power of ten that's at most half the distance from the lowest reading to the
-  highest. The crown is its greatest multiple at or below the lowest reading. With no two different
-  readings, the crown is zero, even if they're negative.
+  highest. The crown is its greatest multiple at or below the lowest reading.
 - The scale is linear and always includes the crown, but needn't include zero. If drooping hair would reach
   the floor, every child sits on the same pile of cushions.
 - The ruler is in the table's units. Its step is the least 1, 2 or 5 times a power of ten that's at least a
@@ -68,19 +61,15 @@ None.
   in that range. The crown's solid line has its own label, and replaces any mark less than half a step away.
 - A ruler's labels are all plain if none then has over nine digits, or twelve if the crown isn't zero,
   counting every zero, even the one before a point. Otherwise, all but 0 have exponents.
-- If a label would need over twelve significant digits, nothing is written. The crown's own label counts,
-  even if `auto` chose it or no row is readable.
 - The legend and the droop card write the crown as the ruler does, or as "zero". If it isn't zero, a placard
   counts any drooping hairs, as in "6 hairs, 3 below 500", before any "from line".
 - Drooping hair is parted to clear the face, so its bulge shows in how thick the two bunches are. Each
-  bulges at each tier, with a waist between, unless the tier has too few hairs to crowd.
+  bulges at each tier, with a waist between.
 - A busier head is wider, but not in proportion, so that a small group still shows its shape. The same goes
   for the two sides of one head's crown. A reading on the crown counts with those above it.
-- Each kind of finding gets at most one card, just before the child who shows it best. That's the
-  widest gap for an outlier or tiers, the smallest range for a flat top, and the earlier child on a tie.
-  A table with nothing remarkable gets none. A child's face reacts to its shape, with or without a card.
-- Findings are judged to the twelfth digit of the largest distance from the crown. So beside a filler such
-  as `9.97e36`, ordinary readings on one side of the crown all tie, and a lead among them gets no card.
+- A finding's card comes just before its child. A child's face reacts to its shape, with or without a card.
+- Beside a filler such as `9.97e36`, ordinary readings on one side of the crown all share a level, so a lead
+  among them gets no card.
 - "And then came…" needs a median that leads all the others by over a quarter of its own group's
   interquartile range. Of two middle readings, the one that makes the lead smaller counts. If there's no
   other card, the single highest reading gets one, unless another group ties with it. A table's only group
@@ -89,9 +78,8 @@ None.
 - An outlier is one reading, of five or more, whose gap from the rest is over twice the interquartile
   range and at least a twelfth of the scale. Each end of a head is judged by itself, so it can have two.
   The card and the face go by the one with the wider gap, or the upper on a tie.
-- An outlier is a bold, wavy strand with a halo. If it's the shortest hair on its head, it has a pale
-  edge too. One that ends at the crown, or just above it, curls in from the temple. Of two on one head,
-  the shorter is in front.
+- An outlier's strand is bold, and has a pale edge if it's the shortest hair on its head. One that ends at the
+  crown, or just above it, curls in from the temple. Of two on one head, the shorter is in front.
 - Tiers each have a fifth of the group or more, rounded down, and at least three readings. Their gap is
   at least a twelfth of the scale, one and a half times either tier's interquartile range, and twice any
   gap inside a tier. If no empty gap will do, one reading in twenty may stray into it, and the widest such
@@ -104,7 +92,7 @@ None.
   exactly, then to the larger share of readings below the crown, and then to the earlier child.
 - With `--decimals N`, a finding's card quotes a cell of N decimals or fewer as it's written. It rounds any
   other to the nearest, with a half going away from zero. An exponent stays as written, and only the part
-  before it is counted and rounded. The ruler, tooltips, placards and the crown are never rounded by it.
+  before it is counted and rounded.
 - If the part before an exponent is smaller than 1 in size but isn't zero, its N decimals are counted from after
   its first nonzero digit. So with N of 0, `0.4321E+03` is "about 0.4E+03", and `0.9600E+03` is "about 1.0E+03".
 - A rounded number has just the decimals that were kept, and no point if there are none. It has a digit before

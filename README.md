@@ -1,16 +1,21 @@
 # The Data Stands on End
 
-Charts a CSV table as an SVG strip of silent film. Each group is a child who has just come off a
-plastic slide. Each row is one hair, and the height of its tip is its value. A steady group wears a
-flat top, a divided one gets two tiers, each outlier is a wavy strand with a halo, in front of all the
-rest, and values below the crown droop. The crown is zero unless you choose another. Title cards gasp at
-the findings, and the credits count the unreadable rows.
+This command charts a CSV table as a strip of silent film, in SVG, so that you can compare the shapes of its
+groups. Each group is a child who has just come off a plastic slide. Each row is one hair, and the height of
+its tip is its value. A steady group wears a flat top, and a divided one gets two tiers. Each outlier is a wavy
+strand with a halo, in front of all the other hair. The top of each head, its *crown*, stands for zero unless
+you choose another value, and any value below it droops. Title cards gasp at the findings, and the credits
+count the unreadable rows.
+
+## Charting a table
+Name the table, a column of numbers and a column to group by. From the top of this project, these commands
+build the program and chart the sample table:
 
     stet build
     tmp/main samples/slide.csv --value kilovolts --group day --out tmp/week.svg
 
-Open tmp/week.svg in a browser, and point at a hair to see its line and its value. The sample is made
-up, and four of its rows are unreadable on purpose.
+Open tmp/week.svg in a browser, and point at a hair to see its line and its value. The sample is made up, and
+four of its rows are unreadable on purpose, so the program mentions them on standard error.
 
 | Option | Meaning |
 |-|-|
@@ -22,8 +27,14 @@ up, and four of its rows are unreadable on purpose.
 | `--crown VALUE` | What the top of each head stands for, 0 by default. A number as a cell would write it, or `auto`. |
 | `--decimals N` | Rounds the readings that the findings' cards quote to N decimals, from 0 to 9. Without it, they're quoted as written. |
 
-    tmp/main - -v kilovolts -g trousers --across 99 < samples/slide.csv > tmp/trousers.svg
+| Exit code | Meaning |
+|-|-|
+| 0 | The film was made. |
+| 1 | The table has no usable header, or lacks a column. |
+| 2 | An option is wrong, the crown needs too many digits, a file can't be read, or `--out` could be the table. |
+| 3 | The film couldn't be written. |
 
+### Moving the crown
 If your readings are all far from zero, move the crown. With `--crown 500`, a bottle of 506 ml stands 6
 above it and one of 494 droops, while the ruler and the cards stay in your table's units. `--crown auto`
 picks a round number at or just below the lowest reading, so that all the hair stands. With no two different
@@ -31,26 +42,19 @@ readings, it picks zero, so if they're all the same negative number, that hair d
 
     tmp/main samples/slide.csv -v kilovolts -g day --crown auto --out tmp/standing.svg
 
-If your column is computed, shorten the cards. With `--decimals 2`, a lone reading of 16.333333333333332
-"soars to about 16.33", 1.23456e-7 is "about 1.23e-7", and 12.9 stays 12.9. If the part before an exponent is
-smaller than 1, its decimals count from after its first nonzero digit, so 0.004321e5 is "about 0.00432e5". A
-half goes away from zero. A card is reworded so that it stays true, and says so if rounding hides the
-difference between its two readings. A droop is never rounded up to the crown: -0.004 is "below zero, but above
--0.01". The same children get the same cards, and the hair, ruler, tooltips, placards and crown don't change.
+### Shortening the cards
+If your column is computed, round the readings that the cards quote. With `--decimals 2`, a lone reading of
+16.333333333333332 "soars to about 16.33". The same children get the same cards, and the hair, ruler, tooltips,
+placards and crown don't change. NOTES.md has the finer points of rounding.
 
     tmp/main samples/slide.csv -v kilovolts -g day --decimals 0 --out tmp/rounded.svg
-
-It exits with 0 if it made a film, 1 if the table has no usable header or lacks a column, 2 for a wrong
-option, a crown that needs too many digits, a file that can't be read or an `--out` that could be the
-table, and 3 if the film couldn't be written. A million rows take about 3 seconds and 550 MB, and make a
-file of some 140 MB.
 
 ## Limits
 - **`--out` is last checked just before the save.** A table that's moved or linked there during the save itself
   can still be overwritten. Nor does the check cover the shell's own `>` and `>>`.
-- **A ruler's labels have at most twelve significant digits,** the crown's included. With `--crown 1e7` or
-  `auto`, readings of 10000000.000001 and 10000000.000004 would need more, so nothing is written and the exit
-  code is 2. A crown of zero is never refused.
+- **A ruler's labels have at most twelve significant digits,** the crown's included, even if no row is
+  readable. With `--crown 1e7` or `auto`, readings of 10000000.000001 and 10000000.000004 would need more, so
+  nothing is written and the exit code is 2. A crown of zero is never refused.
 - **Stray quotes can pair up.** A quoted cell may span lines, so two stray quotes, such as ditto marks, make
   one row of all the lines from the first to the second. The credits count the rows that run over several
   lines, and give the first one's first and last lines. Standard error mentions them too.
@@ -58,13 +62,13 @@ file of some 140 MB.
   line is unreadable, and the others count as rows and can become hairs.
 - **A film opens with up to 200,000 hairs and 2,000 heads,** which takes Chromium some 20 seconds. With more
   of either, every row is still drawn and the exit code is 0, but standard error warns that a browser may
-  not open it.
+  not open it. A million rows take about 3 seconds and 550 MB to chart, and make a file of some 140 MB.
 - **A tier of only a few hairs may not bulge** beyond the longer hair that passes it. Such hair is thin enough
   to see through, so each tip's dot still shows.
-- **Not all look-alike names are namesakes.** Placards add their lines if the names match under Unicode's
-  compatibility equivalence, as the micro sign and Greek mu do, with U+2010 and U+2011 as plain hyphens. Other
-  look-alikes may read the same and add no line: a Latin and a Cyrillic "a", say, or right-to-left names that
-  differ only in order.
+- **Not all look-alike names are namesakes.** Children are namesakes if their names match under Unicode's
+  compatibility equivalence, as the micro sign and Greek mu do, with U+2010 and U+2011 as plain hyphens. Each
+  one's placard then adds the line of its first hair, as in "2 hairs, from line 2". Other look-alikes may read
+  the same and add no line: a Latin and a Cyrillic "a", say, or right-to-left names that differ only in order.
 
 ## What's proved
 The proofs begin with a row's cells, and end with the places of the tips and the choice of findings. They're
