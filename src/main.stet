@@ -1,11 +1,11 @@
 // stand-on-end FILE --value COLUMN --group COLUMN [--out FILE] [--across N] [--crown VALUE]
 //   [--decimals N]
 import cli
-import file_details
 import io
 import system
 import ./crown
 import ./film
+import ./guard { Guard }
 import ./ink
 import ./number { Decimals }
 import ./ruler
@@ -45,16 +45,6 @@ table Exit    | code: u8 {
 
 data Failure { exit: Exit, message: Text }
 
-// Why --out is refused.
-table Threat | message: Str {
-  same_file  | "--out would overwrite the table"
-  not_a_film | "--out isn't an earlier film, and may be where the table came from"
-}
-
-// The files as they were before the table was read. `source` is none if the table has no file of
-// its own.
-data Outset { source: io.Stat?, out: io.Stat? }
-
 // The film is all that's ever written, and never to a file that was found to be a threat.
 claim never uses files except [files.read, io.save_or_print]
 
@@ -62,17 +52,16 @@ claim never uses files except [files.read, io.save_or_print]
 claim before io.save_or_print(out, _) {
   if out is some(path) {
     film.shoot returned _
-      and after film.shoot returned _ { last threat_to_table(out: path) returned none }
+      and after film.shoot returned _ { last Guard.threat(out: path) returned none }
   }
 }
 
 fn run(options: Options) {
   columns = Columns { value: options.value, group: options.group }
-  (input, outset) = read_input(options) catch io.Error(e) {
-    fail Failure { exit: :bad_request, message: "{e}" }
-  }
-
-  protect_table(options, outset)  // This spares the wait for a film that couldn't be saved.
+  (table_path, out) = (options.file.path(), options.out?.path())
+  guard = Guard.watch(table_path, out) catch e { fail cannot_read(e) }
+  input = io.reader_or_stdin(table_path).read_all() catch e { fail cannot_read(e) }
+  protect_table(guard, out)  // This spares the wait for a film that couldn't be saved.
 
   sheet = Sheet.read(input, columns) catch problem {
     fail Failure { exit: :bad_table, message: explain(problem) }
@@ -86,8 +75,8 @@ fn run(options: Options) {
     fail Failure { exit: :bad_request, message }
   }
 
-  protect_table(options, outset)
-  io.save_or_print(options.out?.path(), add => add(picture)) catch e {
+  protect_table(guard, out)
+  io.save_or_print(out, add => add(picture)) catch e {
     fail Failure { exit: :lost_output, message: "the film wasn't written: {e}" }
   }
 
@@ -112,52 +101,14 @@ fn warnings(sheet: Sheet) -> List<Text> {
   found
 }
 
-fn read_input(options: Options) -> (List<u8>, Outset) {
-  source = options.file.path()
-  outset = Outset {
-    source: if source is some(path) { own_file(path) } else { none },
-    out: if options.out is some(file) { io.stat(file.path()) } else { none },
-  }
-
-  (io.reader_or_stdin(source).read_all(), outset)
-}
-
-// A file that's in no folder is only a copy, as a shell makes for a here-document.
-fn own_file(path: Path) -> io.Stat? {
-  named = try io.stat(path)
-  links = file_details.metadata(path, follow: true)?.links else 0
-  if named.kind is :file and links > 0 { named } else { none }
-}
-
 // Fails if --out could now overwrite the table.
-fn protect_table(options: Options, outset: Outset) {
-  file = options.out else return
-  threat = threat_to_table(file.path(), options.file.path(), outset) catch e {
-    fail Failure { exit: :bad_request, message: "{e}" }
-  }
-
+fn protect_table(guard: Guard, out: Path?) {
+  path = out else return
+  threat = guard.threat(path) catch e { fail cannot_read(e) }
   if threat is some(found) { fail Failure { exit: :bad_request, message: found.message } }
 }
 
-// `source` is the table's path, or none for standard input.
-fn threat_to_table(out: Path, source: Path?, outset: Outset) -> Threat? {
-  named = if source is some(path) { io.stat(path) } else { none }
-  target = try io.stat(out)
-  if named is some(now) and now.is_same_file(target) { return :same_file }
-
-  // Another file can't have become the table unless it and the table's file have both changed.
-  is_original = outset.source is some(original) and original.is_same_file(target)
-  if outset.source is not none and not is_original {
-    if named == outset.source or outset.out == target { return none }
-  }
-
-  // A table that was moved to another disk is a new file. And any file may have fed a pipe or
-  // standard input, and been changed on the way. Only a film or an empty file can't be the table.
-  if target.kind is not :file or target.size == 0 { return none }
-  start = io.open(out).read_exact(0, strip.film_start.size)
-  if start == strip.film_start.bytes { return none }
-  if is_original { :same_file } else { :not_a_film }
-}
+fn cannot_read(error: io.Error) -> Failure { Failure { exit: :bad_request, message: "{error}" } }
 
 fn explain(problem: Problem) -> Text {
   match problem {
