@@ -14,7 +14,8 @@ import shutil
 import subprocess
 import sys
 
-from viewer import film_of, frames, part
+from support.program import film_of
+from support.viewer import part, scenes_in
 
 # The film is in the page twice: to be pointed at, and as a picture whose pixels can be read.
 PAGE = """<!doctype html><meta charset="utf-8"><body style="margin: 0">%s
@@ -52,8 +53,7 @@ def check(groups, outliers=1):
     """Each group's values begin with that many outliers."""
     rows = [(name, value) for name, values in enumerate(groups) for value in values]
     svg = film_of(rows)
-    scenes = [frame for frame in frames(svg) if part(frame, "child")]
-    dots = [dot for scene in scenes for dot in part(scene, "tip")]
+    dots = [dot for scene in scenes_in(svg) for dot in part(scene, "tip")]
     bold_tips = [dot.anchor() for dot in dots if dot.number("r") * dot.zoom >= 1.5]
     assert len(bold_tips) > 20
 

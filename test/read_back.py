@@ -6,15 +6,16 @@ tip against the ruler behind it, and cards.py checks each sentence on the cards 
 """
 import random
 import re
-import subprocess
 from fractions import Fraction
 
-from cards import FLAWS, SENTENCES, cards_due, check_card, check_credits, deepest_droop, heard, read_card
-from crowns import crown_due, is_too_long, marks_due
-from quotes import NOTE, ROUNDED_SENTENCES, check_rounded_card, heard_rounded
-from scenes import (check_hairs, check_ink, check_outliers, check_placard, check_seat, outliers_seen,
-                    pairs_seen, read_ruler, thickness)
-from viewer import film_of, frames, part
+from support.cards import FLAWS, SENTENCES, cards_due, check_card, check_credits, deepest_droop, heard, read_card
+from support.crowns import crown_due, is_too_long, marks_due
+from support.program import film_of, run
+from support.quotes import NOTE, ROUNDED_SENTENCES, check_rounded_card, heard_rounded
+from support.scenes import (check_hairs, check_ink, check_outliers, check_placard, check_seat, outliers_seen,
+                            pairs_seen, read_ruler)
+from support.viewer import frames, part
+from support.widths import tip_spread
 
 UNREADABLE = [cell for cells in FLAWS.values() for cell in cells]
 HOSTILE_NAMES = ["</title><script>alert(1)</script>", '"&]]><!--', "\x00\x1b\uffff", "a\nb", "長" * 999,
@@ -22,17 +23,13 @@ HOSTILE_NAMES = ["</title><script>alert(1)</script>", '"&]]><!--', "\x00\x1b\uff
 TOO_MANY_DIGITS = b"stand-on-end: with this crown, the ruler would need more than 12 digits\n"
 
 
-def shoot(*table, crown=None):
-    return frames(film_of(*table, crown=crown))
+def shoot(rows, **options):
+    return frames(film_of(rows, **options))
 
 
 def check_refused(rows, option):
-    try:
-        film_of(rows, crown=option)
-    except subprocess.CalledProcessError as refusal:
-        assert (refusal.returncode, refusal.stdout, refusal.stderr) == (2, b"", TOO_MANY_DIGITS), refusal.stderr
-    else:
-        raise AssertionError(f"a ruler has too many digits: {option}, {rows}")
+    done = run(rows, crown_option=option)
+    assert (done.returncode, done.stdout, done.stderr) == (2, b"", TOO_MANY_DIGITS), (done.stderr, option, rows)
 
 
 def check(rows, option=None):
@@ -50,7 +47,7 @@ def check(rows, option=None):
         return check_refused(rows, option)
 
     names, cards, headings, scales = [], [], [], []
-    _opening, legend, *story, credits = shoot(rows, crown=option)
+    _opening, legend, *story, credits = shoot(rows, crown_option=option)
     for frame in story:
         if part(frame, "card"):
             cards.append(frame)
@@ -85,7 +82,7 @@ def check_choice_of_cards(rng, crown=0):
         starts = [low] * rng.choice([1, 2, 3, 4, 9]) + [low + gap] * rng.choice([1, 2, 3, 4, 9])
         rows += [(name, str(start + rng.randint(0, spread))) for start in starts]
     rng.shuffle(rows)
-    groups, headings = check([(name, str(int(cell) + crown)) for name, cell in rows], crown and str(crown))
+    groups, headings = check([(name, str(int(cell) + crown)) for name, cell in rows], str(crown) if crown else None)
     assert sorted(headings) == sorted(cards_due(groups, 48, crown)), (headings, groups)
 
 
@@ -95,7 +92,7 @@ def check_shift(rng):
     crown, amount, exponent = rng.choice([0, 20, -45]), rng.choice([-20, 7, 10 ** 9]), rng.choice([0, -3, 400])
 
     def tips(shift):
-        film = shoot([(name, f"{value + shift}e{exponent}") for name, value in rows], crown=f"{crown + shift}e{exponent}")
+        film = shoot([(name, f"{value + shift}e{exponent}") for name, value in rows], crown_option=f"{crown + shift}e{exponent}")
         return [(dot.tooltip.split(":")[0], round(x - dot.clip.left, 2), round(y - dot.clip.top, 2))
                 for frame in film for dot in part(frame, "tip") for x, y in [dot.anchor()]]
 
@@ -109,7 +106,7 @@ def check_decimals(rng, forms):
 
     rows, decimals = computed_table(rng, forms), rng.choice([0, 0, 1, 1, 2, 3, 9])
     crown = rng.choice([None, None, "0.25", "-.0401", "2.9"])
-    plain, short = film_of(rows, crown=crown), film_of(rows, crown=crown, decimals=decimals)
+    plain, short = film_of(rows, crown_option=crown), film_of(rows, crown_option=crown, decimals=decimals)
     assert without_evidence(short) == without_evidence(plain), (rows, crown, decimals)
     for card, in_full in list(zip(frames(short), frames(plain)))[2:-1]:
         if part(card, "card"):
@@ -122,7 +119,7 @@ def check_decimals(rng, forms):
 
 def check_clock():
     """A tip is true though its value differs from the crown only in the tenth digit."""
-    film = shoot([("A", "10000000.00125"), ("A", "10000000.0031"), ("B", "9999999.9984")], crown="1e7")
+    film = shoot([("A", "10000000.00125"), ("A", "10000000.0031"), ("B", "9999999.9984")], crown_option="1e7")
     scene = next(frame for frame in film if part(frame, "child"))
     ruler, _ = read_ruler(scene, 10 ** 7)
     low, high = ruler[Fraction("0.001")], ruler[Fraction("0.002")]
@@ -135,7 +132,7 @@ def check_bulge(sign, mode):
     rows = [("a", sign * value) for value in range(10, 101) for _ in range(max(12 - abs(value - mode), 1))]
     [scene] = [frame for frame in shoot(rows) if part(frame, "child")]
     for side in -1, 1:
-        bands = {middle: thickness(scene, range(sign * middle - 5, sign * middle + 6), side)
+        bands = {middle: tip_spread(scene, range(sign * middle - 5, sign * middle + 6), side)
                  for middle in (25, 55, 85)}
         assert bands.pop(mode) > 2 * max(bands.values()), "the hair doesn't bulge where values crowd"
 
@@ -152,7 +149,7 @@ def shortened(name):
 def check_hostile(name):
     """A group's or a column's name is only ever words. The viewer refuses any markup that could run."""
     column = name.replace("\x00", "")  # No argument can hold that.
-    film = shoot([(name, "-2"), ("other", "-1"), ("other", name)], "g" + column, "v" + column)
+    film = shoot([(name, "-2"), ("other", "-1"), ("other", name)], group="g" + column, value="v" + column)
     opening, legend, droop, scene, _towering, other, _credits = film
     assert part(scene, "child") and part(other, "child") and not any(part(frame, "halo") for frame in film)
     if name.isprintable():

@@ -2,13 +2,14 @@
 """Measures the hair that's painted, and not just its tips, to see that a divided group shows both tiers."""
 import random
 
-from scenes import Hairdo
-from viewer import film_of, frames, part
+from support.program import film_of
+from support.viewer import scenes_in
+from support.widths import PaintedHair
 
 
 def hairdo_of(cells, crown=0, others=()):
-    svg = film_of([("A", cell) for cell in cells] + [("B", cell) for cell in others], crown=str(crown))
-    return Hairdo(next(frame for frame in frames(svg) if part(frame, "child")), crown)
+    svg = film_of([("A", cell) for cell in cells] + [("B", cell) for cell in others], crown_option=str(crown))
+    return PaintedHair(scenes_in(svg)[0], crown)
 
 
 def check_waist(hairdo, tiers, waist):

@@ -1,4 +1,4 @@
-"""Works out a film's crown and its ruler's marks in exact fractions, for read_back.py."""
+"""Works out a film's crown and its ruler's marks in exact fractions."""
 import math
 from fractions import Fraction
 

@@ -3,13 +3,10 @@
 It follows references, transforms, inherited styles, markers and clips. It refuses any tag or
 attribute that it doesn't know, so that nothing can move or hide a shape behind its back.
 """
-import csv
 import functools
-import io
 import math
-import os
+import operator
 import re
-import subprocess
 import xml.etree.ElementTree as ET
 from typing import NamedTuple
 
@@ -78,6 +75,12 @@ def knots(curve):
     return list(zip(found[0::2], found[1::2]))
 
 
+@functools.cache
+def bezier_weights(degree, steps):
+    return [[math.comb(degree, at) * t ** at * (1 - t) ** (degree - at) for at in range(degree + 1)]
+            for t in (step / steps for step in range(steps + 1))]
+
+
 def lightness(color, opacity):
     """Returns 0 for black and 1 for white, or None for an ink that's mostly see-through."""
     if color in ("none", "url(#grain)", "url(#vignette)") or opacity < 0.5:
@@ -143,6 +146,18 @@ class Mark(NamedTuple):
     def points(self):
         return [self.place(*knot) for knot in knots(self.element.get("d"))]
 
+    def flattened(self, steps=16):
+        """Returns points all along a path, by cutting each of its curves into that many steps."""
+        rest, points = self.points(), []
+        for command in re.findall("[CQ]", self.element.get("d")):
+            degree = 3 if command == "C" else 2
+            curve, rest = rest[:degree + 1], rest[degree:]
+            xs, ys = zip(*curve)
+            points += [(sum(map(operator.mul, weights, xs)), sum(map(operator.mul, weights, ys)))
+                       for weights in bezier_weights(degree, steps)]
+        assert len(rest) == 1, "a path has more than curves"
+        return points
+
     def box(self):
         x, y, width, height = map(self.number, ("x", "y", "width", "height"))
         return Box(*self.place(x, y), *self.place(x + width, y + height))
@@ -185,15 +200,6 @@ def paint(element, outer, ids):
             yield from paint(inner, end, ids)
 
 
-def film_of(rows, group="g", value="v", crown=None, decimals=None):
-    """Returns the SVG that the built program makes of those names and cells."""
-    table = io.StringIO()
-    csv.writer(table).writerows([(group, value)] + rows)
-    command = [os.environ["PROGRAM"], "-", "--value", value, "--group", group] + (["--crown", crown] if crown else [])
-    command += [] if decimals is None else ["--decimals", str(decimals)]
-    return subprocess.run(command, input=table.getvalue().encode(), capture_output=True, check=True).stdout
-
-
 def frames(svg):
     """Returns each frame's marks, having checked that it's in view, and in the order of reading."""
     film = ET.fromstring(svg)
@@ -223,6 +229,11 @@ def frames(svg):
 
 def part(marks, name, tag=None):
     return [mark for mark in marks if name in mark.part_of and tag in (None, mark.tag)]
+
+
+def scenes_in(svg):
+    """Returns the frames that show a child."""
+    return [frame for frame in frames(svg) if part(frame, "child")]
 
 
 def painted_over(marks, mark):

@@ -1,11 +1,11 @@
-"""Holds the cards of a film with --decimals against its table, in exact fractions, for read_back.py."""
+"""Holds the cards of a film with --decimals against its table, in exact fractions."""
 import collections
 import math
 import re
 from fractions import Fraction
 from statistics import median, median_low
 
-from cards import SENTENCES, count, named
+from .cards import SENTENCES, count, named
 
 NOTE = " Rounding hides the difference."
 QUOTE = r"((?:about )?[-+.\d]\S*)"

@@ -1,9 +1,9 @@
-"""Holds a film's cards against its table, in exact fractions, for read_back.py."""
+"""Holds a film's cards against its table, in exact fractions."""
 import collections
 import re
 from fractions import Fraction
 
-from viewer import painted_over, part, read
+from .viewer import painted_over, part, read
 
 # Cells that make a row unreadable, under what the credits say of them.
 FLAWS = {

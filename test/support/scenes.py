@@ -1,18 +1,14 @@
-"""Holds a child's scene against its group's rows, for read_back.py."""
-import functools
+"""Holds a child's scene against its group's rows."""
 import math
-import operator
 import re
 from decimal import Decimal
 from fractions import Fraction
 
-from cards import counted
-from viewer import painted_over, part, read, stands_out
+from .cards import counted
+from .viewer import painted_over, part, read, stands_out
 
 SCALE_HEIGHT = 530  # From the bunting to the floor, in pixels.
 CHILD_HEIGHT = 182
-HEAD_RADIUS = 48
-HAIRLINE = 25  # How far the brows are below the crown.
 HALO_RADIUS = 24
 ROUNDING = 0.03  # A tip and the ruler's marks are each drawn to a hundredth of a pixel.
 outliers_seen = set()  # The sign of each one's height, and whether it's above the rest.
@@ -86,21 +82,14 @@ def check_seat(scene, crown):
     assert all(abs(top - bottom) < ROUNDING for top, bottom in zip(tops, bottoms)), "a child floats"
 
 
-def trace(path):
-    """Returns points all along a path that's made of quadratic curves."""
-    knots = path.points()
-    assert path.element.get("d").count("Q") * 2 + 1 == len(knots)
-    return [tuple((1 - t) ** 2 * a + 2 * t * (1 - t) * b + t * t * c for a, b, c in zip(*knots[at:at + 3]))
-            for at in range(0, len(knots) - 1, 2) for t in (step / 16 for step in range(17))]
-
-
 def check_strand(paths, other_tips, crown):
     """A strand shows beyond its halo. It has a pale edge among longer hair, and that hides no tip."""
     *edges, strand = paths
-    line = trace(strand)
+    line = strand.flattened()
     assert max(math.dist(each, line[-1]) for each in line) > 1.5 * HALO_RADIUS, "a strand is all halo"
 
     knots = strand.points()
+    assert strand.element.get("d").count("Q") * 2 + 1 == len(knots), "a wave isn't a quadratic curve"
     swings = [((bx - ax) * (cy - ay) - (by - ay) * (cx - ax)) / math.hypot(cx - ax, cy - ay)
               for (ax, ay), (bx, by), (cx, cy) in zip(knots[0::2], knots[1::2], knots[2::2])]
     assert len(swings) < 4 or min(swings) < -5 < 5 < max(swings), "a strand has no waves"
@@ -170,7 +159,7 @@ def check_halo(scene, halo, strand, outliers):
         if {"halo", "tip"} & set(mark.part_of):
             points, radius = [mark.anchor()], HALO_RADIUS
         else:
-            points, radius = trace(mark), mark.stroke_width / 2
+            points, radius = mark.flattened(), mark.stroke_width / 2
         assert all(math.dist(each, halo.anchor()) > HALO_RADIUS + radius for each in points), \
             "one outlier is painted over the other's halo"
 
@@ -214,54 +203,3 @@ def check_ink(scene):
         assert radius > 1.5 * hair.stroke_width and math.dist(dot.anchor(), hair.points()[-1]) < 0.001
         assert dot.clip.holds(dot.anchor(), margin=max(radius, HALO_RADIUS))
     assert all("hairdo" in mark.part_of for mark in painted_over(scene, part(scene, "hairdo")[0]))
-
-
-def thickness(scene, values, side):
-    """Returns how far apart those values' tips are, on the head's left (-1) or its right (1)."""
-    [head] = part(scene, "head", "circle")
-    xs = [dot.anchor()[0] - head.anchor()[0] for dot in part(scene, "tip") if value_of(dot.tooltip) in values]
-    return max(x for x in xs if x * side > 0) - min(x for x in xs if x * side > 0)
-
-
-def flattened(path):
-    """Returns points all along a path that's made of curves of any degree."""
-    knots, points = path.points(), []
-    for command in re.findall("[CQ]", path.element.get("d")):
-        degree = 3 if command == "C" else 2
-        curve, knots = knots[:degree + 1], knots[degree:]
-        xs, ys = zip(*curve)
-        points += [(sum(map(operator.mul, weights, xs)), sum(map(operator.mul, weights, ys)))
-                   for weights in bezier_weights(degree)]
-    return points
-
-
-@functools.cache
-def bezier_weights(degree, steps=12):
-    return [[math.comb(degree, at) * t ** at * (1 - t) ** (degree - at) for at in range(degree + 1)]
-            for t in (step / steps for step in range(steps + 1))]
-
-
-class Hairdo:
-    """The hair that's painted in a scene, from root to tip. x is measured from the middle of the head."""
-
-    def __init__(self, scene, crown=0):
-        [head] = part(scene, "head", "circle")
-        self.ruler, self.crown = read_ruler(scene, crown)[0], crown
-        self.pieces = []  # Each is a short, straight run of a hair: its top, its bottom and its width.
-        for *_, hair in hairs_of(scene).values():
-            points, width = [(y, x - head.anchor()[0]) for x, y in flattened(hair)], hair.stroke_width
-            self.pieces += [(*min(ends), *max(ends), width) for ends in zip(points, points[1:])]
-
-    def thicknesses(self, value):
-        """Returns how thick the hair is at that value: in one bunch above the crown, or two below it."""
-        y = true_y(self.ruler, Fraction(value) - self.crown)
-        edges = [ax + (bx - ax) * (y - ay) / (by - ay) + side * width / 2 for ay, ax, by, bx, width in self.pieces
-                 if ay - ROUNDING <= y <= by + ROUNDING and ay < by for side in (-1, 1)]
-        bunches = [[x for x in edges if x * side > 0] for side in (-1, 1)] if value < self.crown else [edges]
-        return [max(bunch, default=0) - min(bunch, default=0) for bunch in bunches]
-
-    def is_clear_of_face(self):
-        """From the brows to the chin, no hair is in front of the head."""
-        middle = self.ruler[0] + HEAD_RADIUS
-        return all(math.hypot(x, y - middle) > HEAD_RADIUS or y < self.ruler[0] + HAIRLINE
-                   for y, x, *_ in self.pieces)
