@@ -1,8 +1,7 @@
 #!/usr/bin/env python3
 """Measures the hair that's painted, and not just its tips, to see that a divided group shows both tiers."""
-import random
-
 from support.program import film_of
+from support.tables import seeded
 from support.viewer import scenes_in
 from support.widths import PaintedHair
 
@@ -40,17 +39,31 @@ def check_any_tiers(rng, sign):
     check_waist(hairdo, [tier[::len(tier) // 12] for tier in tiers], sign * (far - gap / 2))
 
 
-check_waist(hairdo_of(lopsided(5000, 0)), [[-30], [-65]], -47.5)
-check_waist(hairdo_of(lopsided(1000, 500), 500), [[470], [435]], 452.5)
-for sign in -1, 1:
-    for seed in range(60):
-        check_any_tiers(random.Random(seed), sign)
+def check_lopsided_tiers():
+    check_waist(hairdo_of(lopsided(5000, 0)), [[-30], [-65]], -47.5)
+    check_waist(hairdo_of(lopsided(1000, 500), 500), [[470], [435]], 452.5)
 
-# Beside a tall head, both tiers are still level with the face.
-for near_size in 100, 400:
-    for near, far in (-2, -42), (-25, -65), (-50, -90):
-        hairdo = hairdo_of([near] * near_size + [far] * (500 - near_size), others=[300])
-        check_waist(hairdo, [[near], [far]], (near + far) / 2)
 
-for copies in 1, 20:
-    assert hairdo_of(list(range(-100, 0)) * copies).is_clear_of_face(), "drooping hair hangs over the face"
+def check_made_up_tiers():
+    for sign in -1, 1:
+        for rng in seeded(60):
+            check_any_tiers(rng, sign)
+
+
+def check_tiers_beside_a_tall_head():
+    """Both tiers are then level with the face."""
+    for near_size in 100, 400:
+        for near, far in (-2, -42), (-25, -65), (-50, -90):
+            hairdo = hairdo_of([near] * near_size + [far] * (500 - near_size), others=[300])
+            check_waist(hairdo, [[near], [far]], (near + far) / 2)
+
+
+def check_face_is_clear():
+    for copies in 1, 20:
+        assert hairdo_of(list(range(-100, 0)) * copies).is_clear_of_face(), "drooping hair hangs over the face"
+
+
+check_lopsided_tiers()
+check_made_up_tiers()
+check_tiers_beside_a_tall_head()
+check_face_is_clear()

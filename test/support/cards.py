@@ -1,7 +1,7 @@
 """Holds a film's cards against its table, in exact fractions."""
-import collections
 import re
 from fractions import Fraction
+from typing import NamedTuple
 
 from .viewer import painted_over, part, read
 
@@ -10,14 +10,15 @@ FLAWS = {
     "with no value": [""],
     "with no number to be read": ["n/a", "NaN", "inf", "1,5", "12 volts"],
 }
+UNREADABLE = [cell for cells in FLAWS.values() for cell in cells]
 
 
 def count(text):
     return int(text.replace(",", ""))
 
 
-def named(crown):
-    return 0 if crown == "zero" else Fraction(crown.replace(",", ""))
+def named(crown_name):
+    return 0 if crown_name == "zero" else Fraction(crown_name.replace(",", ""))
 
 
 def counted(size, noun):
@@ -72,23 +73,28 @@ SENTENCES = {
         lambda own, _, n, low, high:
         (len(own), min(own), max(own)) == (count(n), Fraction(low), Fraction(high)),
     r"(\S+) of its (\S+) readings (?:is|are) below (\S+)\. The lowest is (\S+)\.":
-        lambda own, _, below, n, crown, low: (sum(value < named(crown) for value in own), len(own), min(own))
+        lambda own, _, below, n, crown_name, low:
+        (sum(value < named(crown_name) for value in own), len(own), min(own))
         == (count(below), count(n), Fraction(low)),
     r"Its only reading is below (\S+), at (\S+)\.":
-        lambda own, _, crown, value: own == [Fraction(value)] and own[0] < named(crown),
+        lambda own, _, crown_name, value: own == [Fraction(value)] and own[0] < named(crown_name),
 }
-heard = collections.Counter()
+
+
+class Card(NamedTuple):
+    heading: str  # As in "And then came a".
+    sentence: str  # Which of SENTENCES follows that.
 
 
 def check_card(card, name, groups, crown_name):
+    """A finding's card names that child, and is true of it. Returns what kind of card it is."""
     own, others = groups[name], [values for other, values in groups.items() if other != name]
     said = read_card(card)
     assert not said.startswith("Oh, what a droop") or re.search(rf" below {re.escape(crown_name)}[.,] ", said)
     for pattern, is_true in SENTENCES.items():
         if match := re.fullmatch(r".* (\S+)[!?] " + pattern, said):
             assert match[1] == name and is_true(own, others, *match.groups()[1:]), (said, groups)
-            heard[pattern] += 1
-            return said
+            return Card(re.split("[!?]", said)[0], pattern)
     raise AssertionError(f"a card says something unknown: {said}")
 
 
@@ -98,7 +104,7 @@ def deepest_droop(groups, crown):
         return Fraction(sum(map(is_counted, groups[name])), len(groups[name]))
 
     def depth(name):
-        return min(bar for bar in groups[name] if share(name, lambda value: value <= bar) >= 0.25)
+        return next(bar for bar in sorted(set(groups[name])) if share(name, lambda value: value <= bar) >= 0.25)
 
     below = {name: share(name, lambda value: value < crown) for name in groups}
     drooping = [name for name in groups if below[name] >= 0.25]

@@ -9,9 +9,9 @@ def power_at_most(number):
     return guess if guess <= number else guess / 10
 
 
-def crown_due(option, values):
-    if option != "auto":
-        return Fraction(option or 0)
+def crown_due(crown_option, values):
+    if crown_option != "auto":
+        return Fraction(crown_option or 0)
     if len(set(values)) < 2:
         return Fraction(0)
     unit = power_at_most((max(values) - min(values)) / 2)

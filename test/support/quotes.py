@@ -1,5 +1,4 @@
 """Holds the cards of a film with --decimals against its table, in exact fractions."""
-import collections
 import math
 import re
 from fractions import Fraction
@@ -70,16 +69,16 @@ ROUNDED_SENTENCES = {
         lambda own, _, means, n, low, high:
         len(own) == count(n) and means(low, own[0]) and means(high, own[-1]) and own[0] < own[-1],
     rf"(?:Its only reading|(\S+) of its (\S+) readings) (?:is|are) below (\S+)(?:, at|\. The lowest is) {QUOTE}\.":
-        lambda own, _, means, below, n, crown, low:
-        droops(own, below, n, crown) and means(low, own[0]) and face_value(low) < named(crown),
+        lambda own, _, means, below, n, crown_name, low:
+        droops(own, below, n, crown_name) and means(low, own[0]) and face_value(low) < named(crown_name),
     r"(?:Its only reading|(\S+) of its (\S+) readings) (?:is|are) below (\S+)(?:, but|\. The lowest is) above (\S+)\.":
-        lambda own, _, __, below, n, crown, bound: droops(own, below, n, crown) and own[0] > Fraction(bound),
+        lambda own, _, __, below, n, crown_name, bound:
+        droops(own, below, n, crown_name) and own[0] > Fraction(bound),
 }
-heard_rounded = collections.Counter()
 
 
-def droops(own, below, n, crown):
-    return (sum(value < named(crown) for value in own), len(own)) == (count(below or "1"), count(n or "1"))
+def droops(own, below, n, crown_name):
+    return (sum(value < named(crown_name) for value in own), len(own)) == (count(below or "1"), count(n or "1"))
 
 
 def quotes_in(said):
@@ -89,7 +88,10 @@ def quotes_in(said):
 
 
 def check_rounded_card(said, in_full, cells, others, crown, decimals):
-    """`in_full` is what the card says without --decimals, and `cells` are those of its own group."""
+    """`in_full` is what the card says without --decimals, and `cells` are those of its own group.
+
+    Returns the sentences that the card used, with NOTE if it's there.
+    """
     def means(quote, value):
         return any(Fraction(cell) == value and quoted(cell, decimals) == quote for cell in cells)
 
@@ -108,6 +110,5 @@ def check_rounded_card(said, in_full, cells, others, crown, decimals):
         for pattern, is_true in sentences.items():
             if match := re.fullmatch(pattern, evidence):
                 assert is_true(*facts, *match.groups()), (said, cells, others)
-                heard_rounded.update([pattern] + [NOTE] * said.endswith(NOTE))
-                return
+                return {pattern, NOTE} if said.endswith(NOTE) else {pattern}
     raise AssertionError(f"a card says something unknown: {said}")

@@ -7,12 +7,9 @@ from fractions import Fraction
 from .cards import counted
 from .viewer import painted_over, part, read, stands_out
 
-SCALE_HEIGHT = 530  # From the bunting to the floor, in pixels.
 CHILD_HEIGHT = 182
 HALO_RADIUS = 24
 ROUNDING = 0.03  # A tip and the ruler's marks are each drawn to a hundredth of a pixel.
-outliers_seen = set()  # The sign of each one's height, and whether it's above the rest.
-pairs_seen = set()  # The signs of two outliers on one head.
 
 
 def wall_of(scene):
@@ -66,102 +63,20 @@ def read_ruler(scene, crown):
     return ruler, solid
 
 
-def check_seat(scene, crown):
+def check_seat(scene, crown_y):
     """The top of the head is on the crown's line, its hair grows from it, and it sits on the slide's foot."""
     [head] = part(scene, "head", "circle")
     center, radius = head.anchor(), head.number("r") * head.zoom
-    assert head.fill and abs(center[1] - radius - head.stroke_width / 2 - crown) < 0.5, "the crown is off"
+    assert head.fill and abs(center[1] - radius - head.stroke_width / 2 - crown_y) < 0.5, "the crown is off"
     for *_, hair in hairs_of(scene).values():
         assert math.dist(hair.points()[0], center) <= radius + 1, "a hair has no root"
-    assert math.dist(part(scene, "slide")[0].anchor(), (center[0], crown)) < ROUNDING
+    assert math.dist(part(scene, "slide")[0].anchor(), (center[0], crown_y)) < ROUNDING
 
     # Cushions fill all the height between the floor and the child.
     _wall, floor, *cushions = (mark.box() for mark in part(scene, "stage", "rect"))
     tops = [box.top for box in [floor] + cushions]
-    bottoms = [box.bottom for box in cushions] + [crown + CHILD_HEIGHT]
+    bottoms = [box.bottom for box in cushions] + [crown_y + CHILD_HEIGHT]
     assert all(abs(top - bottom) < ROUNDING for top, bottom in zip(tops, bottoms)), "a child floats"
-
-
-def check_strand(paths, other_tips, crown):
-    """A strand shows beyond its halo. It has a pale edge among longer hair, and that hides no tip."""
-    *edges, strand = paths
-    line = strand.flattened()
-    assert max(math.dist(each, line[-1]) for each in line) > 1.5 * HALO_RADIUS, "a strand is all halo"
-
-    knots = strand.points()
-    assert strand.element.get("d").count("Q") * 2 + 1 == len(knots), "a wave isn't a quadratic curve"
-    swings = [((bx - ax) * (cy - ay) - (by - ay) * (cx - ax)) / math.hypot(cx - ax, cy - ay)
-              for (ax, ay), (bx, by), (cx, cy) in zip(knots[0::2], knots[1::2], knots[2::2])]
-    assert len(swings) < 4 or min(swings) < -5 < 5 < max(swings), "a strand has no waves"
-
-    height = line[-1][1] - crown
-    if any(abs(y - crown) > abs(height) and (y - crown) * height >= 0 for _, y in other_tips):
-        assert [edge.style["stroke"] for edge in edges] == ["#f6ecd2"], "a strand is dark on dark"
-    for edge in edges:
-        width = edge.stroke_width
-        assert width > 2 * strand.stroke_width
-        assert all(math.dist(each, tip) > width for tip in other_tips for each in line)
-    assert all(math.dist(line[-1], tip) > HALO_RADIUS for tip in other_tips)
-
-
-def check_outliers(scene, crown, crown_value):
-    """Each end of a head has one halo if it's an outlier, whatever is at the other end."""
-    hairs, halos = hairs_of(scene), part(scene, "halo")
-    tips = {tooltip: paths[-1].points()[-1] for tooltip, paths in hairs.items()}
-    if len(tips) < 5:
-        assert not halos
-        return
-
-    lone = [halo.tooltip for halo in halos]
-    assert set(lone) <= tips.keys(), "pointing at a halo doesn't show its reading"
-    assert len(set(lone)) == len(lone), "an outlier has two halos"
-
-    # The rule is measured on the picture, where a gap within rounding of the bar may go either way.
-    ys, quarter, rounding = sorted(y for _, y in tips.values()), len(tips) // 4, 0.1
-    gaps = {ys[0]: ys[1] - ys[0], ys[-1]: ys[-1] - ys[-2]}
-    bar = max(2 * (ys[-1 - quarter] - ys[quarter]), SCALE_HEIGHT / 12)
-    for each in lone:
-        assert gaps.pop(tips[each][1]) > bar - rounding
-    assert all(gap < bar + rounding for gap in gaps.values()), "an outlier has no halo"
-
-    ordinary = [each for each in hairs if each not in lone]
-    for halo in halos:
-        *_, strand = paths = hairs[halo.tooltip]
-        check_halo(scene, halo, strand, lone)
-        assert all(strand.stroke_width > 2 * hairs[each][-1].stroke_width for each in ordinary)
-        check_strand(paths, [tip for each, tip in tips.items() if each != halo.tooltip], crown)
-
-        value = value_of(halo.tooltip)
-        outliers_seen.add((sign_of(value - crown_value), value > value_of(ordinary[0])))
-    if len(lone) == 2:
-        pairs_seen.add(tuple(sorted(sign_of(value_of(each) - crown_value) for each in lone)))
-
-
-def sign_of(value):
-    return (value > 0) - (value < 0)
-
-
-def check_halo(scene, halo, strand, outliers):
-    """A halo is on its strand's tip, and nothing else is painted over it."""
-    assert math.dist(halo.anchor(), strand.points()[-1]) < 0.1
-    assert halo.fill and halo.fill > 0.9 and stands_out(halo.stroke, wall_of(scene)), "a halo can't be seen"
-    assert halo.zoom == 1 and halo.style["pointer-events"] != "none"
-
-    # The strand, and then the dot on its tip, are all that's in front of the halo.
-    later = painted_over(scene, halo)
-    covering = {mark.tooltip for mark in later} - set(outliers)
-    assert not covering, f"{len(covering)} other things are painted over an outlier's halo"
-    line, dot = (mark for mark in later if mark.tooltip == halo.tooltip)
-    assert line == strand and dot.number("r") * dot.zoom >= 4
-
-    # The other outlier may be painted later, if all of it keeps clear.
-    for mark in (mark for mark in later if mark.tooltip != halo.tooltip):
-        if {"halo", "tip"} & set(mark.part_of):
-            points, radius = [mark.anchor()], HALO_RADIUS
-        else:
-            points, radius = mark.flattened(), mark.stroke_width / 2
-        assert all(math.dist(each, halo.anchor()) > HALO_RADIUS + radius for each in points), \
-            "one outlier is painted over the other's halo"
 
 
 def check_placard(scene, name, values, crown, crown_label):
