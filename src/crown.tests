@@ -1,9 +1,6 @@
-import ./helpers { table_of }
-import ./sheet { Columns }
+import ./helpers { sheet_of, table_of }
 
-fn auto_for(groups: [Text]) -> Number {
-  Choice.auto.settle(Sheet.read(table_of(groups), Columns { value: "v", group: "g" }))
-}
+fn auto_for(groups: [Text]) -> Number { Choice.auto.settle(sheet_of(table_of(groups))) }
 
 fn auto_label(values: Str) -> Text { "{Choice.given(auto_for([values]))}" }
 

@@ -1,16 +1,9 @@
-import ./helpers { table_of }
-import ./number
-
-const columns = Columns { value: "v", group: "g" }
-
-fn film_of(input: [u8], most_across: Across = 5) -> Text {
-  shoot(Sheet.read(input, columns), columns, number.zero, most_across)
-}
+import ./helpers { film_of, sheet_of, table_of }
 
 test "frames are cut into even lengths, or left in one" {
   input = table_of(["1", "1", "1"])  // Three scenes and three cards.
   expect film_of(input).contains("viewBox=\"0 0 1540 1628\"")
-  expect film_of(input, Int.max_value()).contains("viewBox=\"0 0 3040 824\"")
+  expect film_of(input, most_across: Int.max_value()).contains("viewBox=\"0 0 3040 824\"")
 }
 
 test "the last length isn't a stub" {
@@ -45,7 +38,7 @@ test "any name can be lettered" (name: Text) {
 test "after any damage, each row is still a hair or is counted" (damage: List<(u8, u8)>) {
   var rows = copy "a,1\r\n\"b,\"\"c\",-2.5e1\n\n\"d\ne\",3\né,\n".bytes
   for (at, byte) in damage { rows[Int(at) % rows.size] = byte }
-  sheet = Sheet.read(concat(["g,v\n", rows]), columns)
-  expect shoot(sheet, columns, number.zero, 5).count("<title>line ") + sheet.unreadable.size
-    == sheet.row_count
+  input = concat(["g,v\n", rows])
+  sheet = sheet_of(input)
+  expect film_of(input).count("<title>line ") + sheet.unreadable.size == sheet.row_count
 }

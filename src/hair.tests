@@ -1,8 +1,6 @@
-import ./film
-import ./helpers { cast_of, table_of }
-import ./number
+import ./helpers { cast_of, film_of, table_of }
 import ./scene { Stage }
-import ./sheet { Columns, Sheet }
+import ./scrape { between, first_tooltip }
 
 // Returns a group's scene from its halo on, which is all that's painted over the halo.
 fn over_the_halo(values: Str) -> Text {
@@ -22,26 +20,20 @@ test "no other hair is painted over an outlier near the crown" {
   expect over.count("<title>line ") - over.count("<title>line 2: {lone}<") == 0
 }
 
-fn film_of(groups: [Text]) -> Text {
-  columns = Columns { value: "v", group: "g" }
-  film.shoot(Sheet.read(table_of(groups), columns), columns, number.zero, 5)
-}
-
 // Returns the tooltips of a film's strands, in the order of their lines.
 fn strands_in(picture: Str) -> List<Text> {
-  strands = picture.split_text("class=\"strand\"").list()[1..]
-  strands.map(each => Text(each.split_in(ascii_set("<>")).get(3) else panic("no tooltip"))).sorted()
+  between(picture, "class=\"strand\"", "</g>").map(each => first_tooltip(each)).sorted()
 }
 
 test "a lone reading at each end gets a strand, and the wider gap gets the one card" {
-  both = film_of(["30 140 {crowd("", 10)}"])
+  both = film_of(table_of(["30 140 {crowd("", 10)}"]))
   expect strands_in(both) == ["line 2: 30", "line 3: 140"] and both.count("\"#halo\"") == 2
   expect both.count("<title>Good heavens") == 1
   expect both.contains("a! One lone reading soars to 140. None of its other 211 is above 90.")
 }
 
 test "each end of each head is judged by itself" {
-  ends = film_of(["10 130 {crowd("", 3)}", "30 95 {crowd("", 3)}"])
+  ends = film_of(table_of(["10 130 {crowd("", 3)}", "30 95 {crowd("", 3)}"]))
   expect strands_in(ends) == ["line 2: 10", "line 3: 130", "line 67: 30"]
   expect ends.count("<title>Good heavens") == 1
   expect ends.contains("a! One lone reading sinks to 10. None of its other 64 is below 70.")

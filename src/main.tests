@@ -2,6 +2,8 @@
 import file_details
 import sim
 import server/scenarios { CommandResult, main_host, read_file, run_command, write_file }
+import ./helpers { table_of }
+import ./scrape { between, findings_in, ruler_labels }
 
 const small_table = "day,volts\nMon,1\nMon,2\nTue,-3\n"
 
@@ -12,6 +14,8 @@ fn with_tool(scene: fn()) {
 fn refusal(exit_code: Int, message: Str) -> CommandResult {
   CommandResult { exit_code, stderr: "stand-on-end: {message}\n" }
 }
+
+fn warned(message: Str) -> CommandResult { CommandResult { stderr: "stand-on-end: {message}\n" } }
 
 test "the same film is printed or saved, from a file or from standard input" with scenarios {
   with_tool(() => {
@@ -34,7 +38,7 @@ test "unreadable rows are mentioned, and the film is still made" with scenarios 
   with_tool(() => {
     write_file("bad.csv", "day,volts\nMon,1\nMon,lots\n")
     expect run_command("bad.csv -v volts -g day -o film.svg")
-      == refusal(0, "1 of 2 rows couldn't be read, starting at line 3")
+      == warned("1 of 2 rows couldn't be read, starting at line 3")
   })
 }
 
@@ -45,7 +49,7 @@ test "rows that vanish between two ditto marks are mentioned" with scenarios {
       "day,kv,note\nMon,1,dry\nMon,2,\"\nTue,3,wet\nTue,9,wet\nWed,4,\"\nWed,5,dry\n",
     )
     expect run_command("ditto.csv --value kv --group day --out ditto.svg")
-      == refusal(0, "1 row runs over several lines, starting at line 3")
+      == warned("1 row runs over several lines, starting at line 3")
     film = read_file("ditto.svg") else panic("there's no film")
     expect film.contains("Starring 3 hairs on 2 heads. No row was unreadable.")
     expect film.contains("1 row runs over several lines, from line 3 to line 6.")
@@ -59,7 +63,7 @@ test "grouping by an ID column draws every row, with a warning" with scenarios {
       "id,v\n{List.filled_by(2001, i => "{i + 1},{(i + 1) % 9 + 1}\n").join("")}",
     )
     expect run_command("ids.csv --value v --group id --out ids.svg")
-      == refusal(0, "a browser may not open a film of 2,001 hairs on 2,001 heads")
+      == warned("a browser may not open a film of 2,001 hairs on 2,001 heads")
     expect read_file("ids.svg")?.count("<title>line ") == 2001
   })
 }
@@ -235,43 +239,17 @@ test "a table that moves anywhere else during a run still gets its film" with sc
   })
 }
 
-// Writes a table from each group's name and values, such as "A 1 2 3".
-fn save_table(groups: [Text]) {
-  var text = "g,v\n"
-  for group in groups {
-    words = group.words().list()
-    for value in words[1..] { text.add("{words[0]},{value}\n") }
-  }
-
-  write_file("t.csv", text)
-}
-
 const fills: List<Text> = [
-  "A 499.6 499.9 500 500.2 500.4",
-  "B 493.5 494 494.5 505.5 506 506.5",
-  "C 478.2 499 500.0 500.5 501 501.5",
+  "A: 499.6 499.9 500 500.2 500.4",
+  "B: 493.5 494 494.5 505.5 506 506.5",
+  "C: 478.2 499 500.0 500.5 501 501.5",
 ]
 
-fn film_with(crown: Str, groups: [Text]) -> Text {
-  save_table(groups)
-  expect run_command("t.csv -v v -g g --crown {crown} -o film.svg") == CommandResult {}
+// Runs the command on a table of those groups, and returns the film that it saves.
+fn chart(options: Str, groups: [Text]) -> Text {
+  write_file("t.csv", table_of(groups))
+  expect run_command("t.csv -v v -g g {options} -o film.svg") == CommandResult {}
   read_file("film.svg") else panic("there's no film")
-}
-
-// Returns what's between each `start` and the next `end`.
-fn pieces(picture: Str, start: Str, end: Str) -> List<Text> {
-  picture.split_text(start).list()[1..].map(rest => Text(rest.cut_text(end).0))
-}
-
-fn marks(picture: Str) -> Text {
-  labels = pieces(picture, "<text x=\"16\"", "<").map(label => Text(label.cut('>').1 else ""))
-  labels.join(" ")
-}
-
-// Returns the cards between the legend and the credits.
-fn findings_in(picture: Str) -> List<Text> {
-  cards = pieces(picture, "class=\"card\"><title>", "</title>")
-  copy cards[2..cards.size - 1]
 }
 
 const fills_shapes: List<Text> = [
@@ -282,11 +260,12 @@ const fills_shapes: List<Text> = [
 
 test "with the crown at 500, each line of bottles shows its shape" with scenarios {
   with_tool(() => {
-    picture = film_with("500", fills)
-    expect marks(picture) == "480 485 490 495 500 505" and picture.contains("The crown is 500. ")
+    picture = chart("--crown 500", fills)
+    expect ruler_labels(picture) == "480 485 490 495 500 505"
+      and picture.contains("The crown is 500. ")
     droop = "Oh, what a droop, B! 3 of its 6 readings are below 500. The lowest is 493.5."
     expect findings_in(picture) == [fills_shapes[0], fills_shapes[1], droop, fills_shapes[2]]
-    expect pieces(picture, "href=\"#face-", "\"") == ["smug", "torn", "startled"]
+    expect between(picture, "href=\"#face-", "\"") == ["smug", "torn", "startled"]
     expect picture.contains(">5 hairs, 2 below 500<") and picture.contains(">6 hairs, 3 below 500<")
     expect picture.contains("<title>line 15: 500.0</title>")
   })
@@ -294,29 +273,32 @@ test "with the crown at 500, each line of bottles shows its shape" with scenario
 
 test "a crown may be between marks, negative, or have an exponent" with scenarios {
   with_tool(() => {
-    expect marks(film_with("37.2", ["East 36.1 36.8 37.2", "West 37.9 39.4"]))
+    expect ruler_labels(chart("--crown 37.2", ["East: 36.1 36.8 37.2", "West: 37.9 39.4"]))
       == "36.5 37.2 37.5 38 38.5 39"
 
-    signal = film_with("-40", ["Kitchen -45 -46 -44", "Shed -80 -88 -75"])
-    expect marks(signal) == "-80 -70 -60 -50 -40" and signal.count(">3 hairs, 3 below -40<") == 2
+    signal = chart("--crown -40", ["Kitchen: -45 -46 -44", "Shed: -80 -88 -75"])
+    expect ruler_labels(signal) == "-80 -70 -60 -50 -40"
+      and signal.count(">3 hairs, 3 below -40<") == 2
     expect findings_in(signal)
       .has("Oh, what a droop, Shed! 3 of its 3 readings are below -40. The lowest is -88.")
 
-    expect marks(film_with("1e7", ["A 10000000.00125 10000000.0031", "B 9999999.9984"]))
-      == "9,999,999.999 10,000,000 10,000,000.001 10,000,000.002 10,000,000.003"
+    expect ruler_labels(chart("--crown 1e7", [
+      "A: 10000000.00125 10000000.0031",
+      "B: 9999999.9984",
+    ])) == "9,999,999.999 10,000,000 10,000,000.001 10,000,000.002 10,000,000.003"
   })
 }
 
 test "auto makes all the bottles' hair stand, and still shows their shapes" with scenarios {
   with_tool(() => {
-    picture = film_with("auto", fills)
-    expect picture == film_with("470", fills) and findings_in(picture) == fills_shapes
+    picture = chart("--crown auto", fills)
+    expect picture == chart("--crown 470", fills) and findings_in(picture) == fills_shapes
   })
 }
 
 test "with no two different readings, auto changes nothing" with scenarios {
   with_tool(() => {
-    save_table(["A 7", "B 7.0 n/a"])
+    write_file("t.csv", table_of(["A: 7", "B: 7.0 n/a"]))
     made = run_command("t.csv -v v -g g --crown auto")
     expect made == run_command("t.csv -v v -g g") and made.stdout.contains("The crown is zero.")
   })
@@ -324,8 +306,8 @@ test "with no two different readings, auto changes nothing" with scenarios {
 
 test "if every reading is the same negative number, auto leaves the hair drooping" with scenarios {
   with_tool(() => {
-    picture = film_with("auto", ["A -7 -7.0"])
-    expect picture == film_with("0", ["A -7 -7.0"])
+    picture = chart("--crown auto", ["A: -7 -7.0"])
+    expect picture == chart("--crown 0", ["A: -7 -7.0"])
     expect findings_in(picture)
       == ["Oh, what a droop, A! 2 of its 2 readings are below zero. The lowest is -7."]
   })
@@ -348,7 +330,7 @@ test "a crown that no cell could write is a wrong option" with scenarios {
 
 test "nothing is written if the ruler would need too many digits" with scenarios {
   with_tool(() => {
-    save_table(["A 10000000.000001", "B 10000000.000004 n/a"])
+    write_file("t.csv", table_of(["A: 10000000.000001", "B: 10000000.000004 n/a"]))
     write_file("old.svg", "kept")
     (crown, out) = (each("1e7", "1.000000000001", "auto"), each("", "-o old.svg", "-o new.svg"))
     expect run_command("t.csv -v v -g g --crown {crown} {out}")
@@ -357,19 +339,13 @@ test "nothing is written if the ruler would need too many digits" with scenarios
   })
 }
 
-fn findings_with(options: Str, groups: [Text]) -> List<Text> {
-  save_table(groups)
-  expect run_command("t.csv -v v -g g {options} -o film.svg") == CommandResult {}
-  findings_in(read_file("film.svg") else panic("there's no film"))
-}
-
 test "computed lap times are quoted to two decimals" with scenarios {
   with_tool(() => {
     laps: List<Text> = [
-      "Mon 10.104166666666666 10.4 10.7 11.2 11.497916666666667 16.333333333333332",
-      "Tue 12.9 13.2 13.541666666666666 13.8 14.1",
+      "Mon: 10.104166666666666 10.4 10.7 11.2 11.497916666666667 16.333333333333332",
+      "Tue: 12.9 13.2 13.541666666666666 13.8 14.1",
     ]
-    expect findings_with("--decimals 2", laps) == [
+    expect findings_in(chart("--decimals 2", laps)) == [
       "Good heavens, Mon! One lone reading soars to about 16.33. The highest of its other 5 is about 11.50.",
       "And then came Tue! Of its 5 readings, the middle one is about 13.54. That reading beats every other group’s median.",
       "Not a hair out of place, Tue! All 5 of its readings lie from 12.9 to 14.1.",
@@ -379,16 +355,16 @@ test "computed lap times are quoted to two decimals" with scenarios {
 
 test "rounding may drop the point, meet a half or carry" with scenarios {
   with_tool(() => {
-    expect findings_with("--decimals 0", [
-      "A 20.2 20.4 20.666666666666668 40.333333333333336 40.6 40.9",
-    ])
+    expect findings_in(chart("--decimals 0", [
+      "A: 20.2 20.4 20.666666666666668 40.333333333333336 40.6 40.9",
+    ]))
       == [
         "In two minds, are we, A? Its lowest 3 readings end at about 21, and its highest 3 begin at about 40. Not one lies between the two tiers.",
       ]
-    expect findings_with("--decimals 2", ["A 7.5 7.51 7.52 7.53 7.545"]) == [
+    expect findings_in(chart("--decimals 2", ["A: 7.5 7.51 7.52 7.53 7.545"])) == [
       "Not a hair out of place, A! The lowest of its 5 readings is 7.5, and the highest is about 7.55.",
     ]
-    expect findings_with("--decimals 2", ["A 9.9500 9.96 9.97 9.98 9.996"]) == [
+    expect findings_in(chart("--decimals 2", ["A: 9.9500 9.96 9.97 9.98 9.996"])) == [
       "Not a hair out of place, A! The lowest of its 5 readings is 9.95, and the highest is about 10.00.",
     ]
   })
@@ -396,9 +372,9 @@ test "rounding may drop the point, meet a half or carry" with scenarios {
 
 test "neither the crown nor an exponent is rounded" with scenarios {
   with_tool(() => {
-    expect findings_with("--decimals 1 --crown 0.25", ["Field -3.25 -2.5 -1 1.5"])
+    expect findings_in(chart("--decimals 1 --crown 0.25", ["Field: -3.25 -2.5 -1 1.5"]))
       == ["Oh, what a droop, Field! 3 of its 4 readings are below 0.25. The lowest is about -3.3."]
-    expect findings_with("--decimals 2", ["A 1.23456e-7", "B 1.1e-7"]) == [
+    expect findings_in(chart("--decimals 2", ["A: 1.23456e-7", "B: 1.1e-7"])) == [
       "And then came A! Its only reading is about 1.23e-7. That reading beats every other group’s median.",
     ]
   })
@@ -407,12 +383,12 @@ test "neither the crown nor an exponent is rounded" with scenarios {
 test "a large number isn't rounded away because its digits come after the point" with scenarios {
   with_tool(() => {
     for (cell, quote) in [("0.4321E+03", "0.4E+03"), ("0.9600E+03", "1.0E+03")] {
-      expect findings_with("--decimals 0", ["A {cell}", "B 0.1250E+03"]) == [
+      expect findings_in(chart("--decimals 0", ["A: {cell}", "B: 0.1250E+03"])) == [
         "And then came A! Its only reading is about {quote}. That reading beats every other group’s median.",
       ]
     }
 
-    expect findings_with("--decimals 2", ["A 0.004321e5", "B -0.0125e4"]) == [
+    expect findings_in(chart("--decimals 2", ["A: 0.004321e5", "B: -0.0125e4"])) == [
       "And then came A! Its only reading is about 0.00432e5. That reading beats every other group’s median.",
       "Oh, what a droop, B! Its only reading is below zero, at -0.0125e4.",
     ]

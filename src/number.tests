@@ -1,6 +1,5 @@
 import big { Integer }
-
-fn number(text: Str) -> Number { Number.read(text) else panic("that's a number") }
+import ./helpers { number_of }
 
 test "what isn't plainly a number is refused" {
   expect Number.read(each("", "n/a", "NaN", "inf", "1,5", "$5", "5%", "1e", "--1", "0x10")) is none
@@ -12,16 +11,16 @@ test "numbers are ordered exactly" {
     "9007199254740992", "9007199254740993", "1e400",
   ]
   (i, j) = (each(0..rising.size), each(0..rising.size))
-  expect number(rising[i]).is_below(number(rising[j])) == (i < j)
+  expect number_of(rising[i]).is_below(number_of(rising[j])) == (i < j)
 }
 
 test "spellings of one number tie" {
   (a, b) = each(("1.50", "+15e-1"), ("-0", "0.0"), ("0e9", "0e-9"), ("007", "7."))
-  expect not number(a).is_below(number(b)) and not number(b).is_below(number(a))
+  expect not number_of(a).is_below(number_of(b)) and not number_of(b).is_below(number_of(a))
 }
 
 test "order and levels agree with whole hundredths" (a: i32, b: i32) {
-  (first, second) = (number(decimal.text(a, 2)), number(decimal.text(b, 2)))
+  (first, second) = (number_of(decimal.text(a, 2)), number_of(decimal.text(b, 2)))
   expect first.is_below(second) == (a < b)
   expect first.level(-2) == a
   expect first.floor(-2) == a and first.floor(1) == Int(a).floor_div(1000)
@@ -37,7 +36,7 @@ test "order and levels agree with exact arithmetic" (
   a_places: Places,
   b_places: Places,
 ) {
-  (first, second) = (number("{a}e-{a_places}"), number(decimal.text(b, b_places)))
+  (first, second) = (number_of("{a}e-{a_places}"), number_of(decimal.text(b, b_places)))
   (exact_a, exact_b) = (i128(a) * 10.pow(18 - a_places), i128(b) * 10.pow(18 - b_places))
   expect first.is_below(second) == (exact_a < exact_b)
 
@@ -59,13 +58,13 @@ test "a difference is exact, however many digits cancel" {
     ("-7", "0", "-7"),
     ("0.{"9".repeat(400)}", "1", "-1e-400"),
   )
-  found = number(a).minus(number(b))
-  expect not found.is_below(number(difference)) and not number(difference).is_below(found)
+  found = number_of(a).minus(number_of(b))
+  expect not found.is_below(number_of(difference)) and not number_of(difference).is_below(found)
 }
 
 test "the tiniest number still counts beside the largest" {
-  (huge, tiny) = (number("1e72057594037927935"), "1e-72057594037927935")
-  (less, more) = (huge.minus(number(tiny)), huge.minus(number("-{tiny}")))
+  (huge, tiny) = (number_of("1e72057594037927935"), "1e-72057594037927935")
+  (less, more) = (huge.minus(number_of(tiny)), huge.minus(number_of("-{tiny}")))
   expect less.magnitude == huge.magnitude - 1 and more.magnitude == huge.magnitude
   expect less.level(less.magnitude - level_digits) == max_level
   expect more.level(more.magnitude - level_digits) == max_level / 10 + 1
@@ -91,8 +90,8 @@ fn Sample.text(self) -> Text {
 fn Sample.exact(self) -> Integer { Integer.parse_decimal(@text()) else panic("that's whole") }
 
 test "a difference rounds as the exact one does" (a: Sample, b: Sample, exponent: i8) {
-  found = number("{a.text()}e{exponent}").minus(number("{b.text()}e{exponent}"))
-  exact = number("{a.exact().sub(b.exact())}e{exponent}")
+  found = number_of("{a.text()}e{exponent}").minus(number_of("{b.text()}e{exponent}"))
+  exact = number_of("{a.exact().sub(b.exact())}e{exponent}")
   expect found.sign == exact.sign
   if exact.sign == 0 { return }
   expect found.magnitude == exact.magnitude
@@ -101,17 +100,17 @@ test "a difference rounds as the exact one does" (a: Sample, b: Sample, exponent
   }
 }
 
-expect number("1e-400").level(0) == 1
-expect number("-1e-400").level(0) == -1
-expect number("999999999999.9").level(0) == max_level
-expect number("0").level(-400) == 0
+expect number_of("1e-400").level(0) == 1
+expect number_of("-1e-400").level(0) == -1
+expect number_of("999999999999.9").level(0) == max_level
+expect number_of("0").level(-400) == 0
 
 fn level_texts(counts: [Int], power: Int) -> List<Text> {
   labels(counts.map(count => Number.of(count, power)), 9)
 }
 
-expect labels([number("9999999.9990"), number("1e7")], 12) == ["9,999,999.999", "10,000,000"]
-expect labels([number("-1234.5678")], 12) == ["-1,234.5678"]
+expect labels([number_of("9999999.9990"), number_of("1e7")], 12) == ["9,999,999.999", "10,000,000"]
+expect labels([number_of("-1234.5678")], 12) == ["-1,234.5678"]
 expect level_texts([0], 5) == ["0"]
 expect level_texts([2500], 1) == ["25,000"]
 expect level_texts([-2500], -4) == ["-0.25"]
@@ -130,7 +129,7 @@ expect Number.read("1e-99999999999999999999") is none
 
 test "a cell with few enough decimals is left as it's written" {
   cell = each("7", "7.5", "+007.50", "-.5", "5.", "-0.0", "1.25E-09", "12345e-4", "+.00125e4")
-  expect number(cell).rounded(2, each(Rounding.all)).written == cell
+  expect number_of(cell).rounded(2, each(Rounding.all)).written == cell
 }
 
 test "a longer cell is rounded to the nearest, and tidied" {
@@ -157,16 +156,16 @@ test "a longer cell is rounded to the nearest, and tidied" {
     ("1.004e3", 2, "1.00e3"),
     ("-0.000e5", 1, "0.0e5"),
   )
-  expect number(cell).rounded(decimals, :nearest).written == rounded
+  expect number_of(cell).rounded(decimals, :nearest).written == rounded
 }
 
-expect number("{"9".repeat(400)}.95").rounded(1, :nearest).written == "1{"0".repeat(400)}.0"
+expect number_of("{"9".repeat(400)}.95").rounded(1, :nearest).written == "1{"0".repeat(400)}.0"
 
-expect number("-0.0041e1").rounded(0, :floor).written == "-0.005e1"
+expect number_of("-0.0041e1").rounded(0, :floor).written == "-0.005e1"
 
 test "rounding agrees with whole-number arithmetic" (count: i32, decimals: Decimals) {
   for dropped in 1..=9 {
-    cell = number(decimal.text(count, decimals + dropped))
+    cell = number_of(decimal.text(count, decimals + dropped))
     for (rounding, mode) in [(Rounding.nearest, Round.half_up), (Rounding.floor, Round.floor)] {
       due = Int(count).mul_div(1, 10.pow(dropped), mode) else panic("it fits")
       expect cell.rounded(decimals, rounding).written == decimal.text(due, decimals)
@@ -181,7 +180,7 @@ test "rounding moves a cell with an exponent by only a small part of its size" (
   exponent: i8,
   decimals: Decimals,
 ) {
-  cell = number("{decimal.text(count, places)}e{exponent}")
+  cell = number_of("{decimal.text(count, places)}e{exponent}")
   shown = cell.rounded(decimals, :nearest)
   moved = shown.minus(cell).level(Int(exponent) - places)
   expect moved.abs() * 2 * 10.pow(decimals) <= Int(count).abs()

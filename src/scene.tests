@@ -1,27 +1,15 @@
 import unicode
-import ./film
-import ./number { Number }
-import ./sheet { Columns, Sheet }
+import ./helpers { film_of, table_of }
+import ./scrape { between, first_tooltip, lettering, ruler_labels }
 
 data Placard { tooltip: Text, name: Text, count: Text }
 
-fn film_of(input: Str, crown: Str = "0") -> Text {
-  chosen = Number.read(crown) else panic("the crown is a number")
-  columns = Columns { value: "v", group: "g" }
-  film.shoot(Sheet.read("g,v\n{input}", columns), columns, chosen, 5)
-}
-
-// Reads the placards off the film of a table.
-fn placards(input: Str, crown: Str = "0") -> List<Placard> {
-  film_of(input, crown).split_text("class=\"placard\"").list()[1..].map(drawn => {
-    [name, count, ..] = contents(drawn, "text") else panic("a placard has two lines")
-    Placard { tooltip: contents(drawn, "title")[0], name, count }
+// Reads the placards off the film of a table that has those rows.
+fn placards(rows: Str, crown_option: Str = "0") -> List<Placard> {
+  between(film_of("g,v\n{rows}", crown_option), "class=\"placard\"", "</g>").map(drawn => {
+    [name, count] = lettering(drawn) else panic("a placard has two lines")
+    Placard { tooltip: first_tooltip(drawn), name, count }
   })
-}
-
-// Returns the words in each element that has that tag.
-fn contents(drawn: Str, tag: Str) -> List<Text> {
-  drawn.split_text("</{tag}>").map(before => Text(before.cut_last('>').1 else ""))
 }
 
 test "long names that differ at the end are told apart, and their tooltips are whole" {
@@ -75,10 +63,10 @@ test "with a crown other than zero, a placard counts its drooping hairs before i
 }
 
 test "the legend and the droop card write the crown as the ruler does" {
-  (reading, crown) = each(("400", "500"), ("-1e15", "5e2"))
-  picture = film_of("a,{reading}\n", "+500.0")
-  expect picture.contains(">{crown}</text>") and picture.contains("The crown is {crown}. ")
-  expect picture.contains("Its only reading is below {crown}, at {reading}.")
+  (reading, label) = each(("400", "500"), ("-1e15", "5e2"))
+  picture = film_of(table_of([reading]), "+500.0")
+  expect picture.contains(">{label}</text>") and picture.contains("The crown is {label}. ")
+  expect picture.contains("Its only reading is below {label}, at {reading}.")
 }
 
 // Pieces of names. `looks` is what a viewer makes of the piece.
@@ -179,14 +167,9 @@ test "a name is whole, or keeps as many whole characters as fit at each end" (
   expect placards("{name},1") == [Placard { tooltip: name, name: shown, count: "1 hair" }]
 }
 
-// Reads the ruler's labels off the film of a table, from the lowest up.
-fn labels(input: Str) -> Text {
-  picture = film_of(input)
-  drawn = picture.cut_text("class=\"ruler\"").1 else panic("there's no ruler")
-  contents(drawn.cut_text("</g>").0, "text").join(" ").trim()
-}
-
 test "a ruler's labels are all written in one style" {
-  expect labels("North,24000000\nSouth,3000000\n") == "0 5,000,000 10,000,000 15,000,000 20,000,000"
-  expect labels("A,0.0000024\nB,0.0000003\n") == "0 0.0000005 0.000001 0.0000015 0.000002"
+  expect ruler_labels(film_of(table_of(["North: 24000000", "South: 3000000"])))
+    == "0 5,000,000 10,000,000 15,000,000 20,000,000"
+  expect ruler_labels(film_of(table_of(["A: 0.0000024", "B: 0.0000003"])))
+    == "0 0.0000005 0.000001 0.0000015 0.000002"
 }

@@ -1,8 +1,8 @@
-fn read(input: [u8]) -> Sheet { Sheet.read(input, Columns { value: "v", group: "g" }) }
+import ./helpers { sheet_of }
 
 // Lists the groups as in "a=1,2 b=3", and then the unreadable rows as in "no_value@4".
 fn summary(input: [u8]) -> Text {
-  sheet = read(input)
+  sheet = sheet_of(input)
   groups =
     sheet.groups.map((name, rows) => "{name}={rows.map(row => row.number.written).join(",")}")
   (groups + sheet.unreadable.map(row => "{row.flaw.name}@{row.line}")).join(" ")
@@ -30,12 +30,12 @@ test "the header decides the separator, however late it ends" {
 }
 
 test "an unclosed quote costs only its own line, however much of the table follows it" {
-  sheet = read("g,v\n\"a,1\n{"{"b".repeat(1000)},2\n".repeat(2000)}")
+  sheet = sheet_of("g,v\n\"a,1\n{"{"b".repeat(1000)},2\n".repeat(2000)}")
   expect sheet.row_count == 2001 and sheet.unreadable == [Unreadable { flaw: :bad_csv, line: 2 }]
 }
 
 fn multiline_rows(input: [u8]) -> List<(Int, Int)> {
-  read(input).multiline_rows.map(lines => (lines.first, lines.last))
+  sheet_of(input).multiline_rows.map(lines => (lines.first, lines.last))
 }
 
 expect multiline_rows("\u{feff}\n\ng,v,\"my\r\nnote\"\r\n\r\na,1,\"\n\n\"") == [(3, 4), (6, 8)]
@@ -50,10 +50,10 @@ expect summary("g;v;|g|v\na;1;|b|2\n") == "a=1"
 expect summary("g|v\na|1\n") == "a=1"
 expect summary("g,v\na,1\nA,2\n") == "a=1 A=2"
 
-expect read("\n\n") fails Problem.empty
-expect read("g,x\n") fails Problem.no_column("v", ["g", "x"])
-expect read("g,v,v\n") fails Problem.repeated_column("v")
-expect read("g,\"v\n") fails Problem.bad_header(:unclosed_quote)
+expect sheet_of("\n\n") fails Problem.empty
+expect sheet_of("g,x\n") fails Problem.no_column("v", ["g", "x"])
+expect sheet_of("g,v,v\n") fails Problem.repeated_column("v")
+expect sheet_of("g,\"v\n") fails Problem.bad_header(:unclosed_quote)
 
 table Line | text: Str   | is_readable: Bool {
   plain    | "a,1"       | true
@@ -67,7 +67,7 @@ table Line | text: Str   | is_readable: Bool {
 }
 
 test "each line is kept or counted, whatever its neighbors are" (lines: List<Line>) {
-  sheet = read("g,v\n{lines.map(line => line.text).join("\n")}")
+  sheet = sheet_of("g,v\n{lines.map(line => line.text).join("\n")}")
   expect sheet.row_count == lines.size
   kept = sheet.groups.values().flat_map(rows => rows.map(row => row.line))
   for at, line in lines {

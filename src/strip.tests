@@ -1,9 +1,11 @@
+import ./scrape { between }
+
 // Returns the x and y of each frame of a film that has `count` of them.
 fn places(count: Int, most_across: Across) -> List<(Int, Int)> {
   blank: Html = ""
   film = print("", blank, List.filled(count, blank), most_across)
-  film.split_text("class=\"frame\" transform=\"translate(").list()[1..].map(rest => {
-    [x, y] = rest.cut(')').0.words().filter_map(word => word.to_int()) else panic("that's a point")
+  between(film, "class=\"frame\" transform=\"translate(", ")").map(place => {
+    [x, y] = place.words().filter_map(word => word.to_int()) else panic("that's a point")
     (x, y)
   })
 }

@@ -1,5 +1,5 @@
 import ./card
-import ./helpers { cast_of }
+import ./helpers { cast_of, sheet_of }
 import ./scale { Scale }
 
 fn cards(groups: [Text], decimals: Decimals? = none, crown: Str? = none) -> List<Text> {
@@ -143,9 +143,7 @@ test "the opening cards say which column is which, and how to read a hair" {
     ].join(" ")
 }
 
-fn credits_for(rows: Str) -> Text {
-  card.transcript(credits(Sheet.read("g,v\n{rows}", Columns { value: "v", group: "g" })))
-}
+fn credits_for(rows: Str) -> Text { card.transcript(credits(sheet_of("g,v\n{rows}"))) }
 
 expect credits_for("a,1")
   == "The End 1 row auditioned. Starring 1 hair on 1 head. No row was unreadable."
@@ -185,7 +183,7 @@ test "the credits own up to every line that vanishes into a row" (
 ) {
   var text = "g,v,{if has_long_header { "\"my\nnote\"" } else { "note" }}"
   for (line, is_crlf) in body { text.add("{if is_crlf { "\r\n" } else { "\n" }}{line.text}") }
-  sheet = Sheet.read(text.bytes.replace("?", [0xff]), Columns { value: "v", group: "g" })
+  sheet = sheet_of(text.bytes.replace("?", [0xff]))
   hairs = sheet.groups.values().flat_map(rows => rows.map(row => row.line))
   starts = Set.of(hairs + sheet.unreadable.map(row => row.line) + [1])
 
