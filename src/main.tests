@@ -1,5 +1,6 @@
 import server/scenarios { CommandResult, read_file, run_command, write_file }
 import ./command { refusal, small_table, warned, with_tool }
+import ./scrape { between, findings_in }
 
 test "the same film is printed or saved, from a file or from standard input" with scenarios {
   with_tool(() => {
@@ -8,6 +9,20 @@ test "the same film is printed or saved, from a file or from standard input" wit
     expect run_command("- -v volts -g day", input: small_table) == printed
     expect run_command("in.csv -v volts -g day -o film.svg") == CommandResult {}
     expect read_file("film.svg") == printed.stdout
+  })
+}
+
+test "six frames, at most four across, are cut into two lengths of three" with scenarios {
+  with_tool(() => {
+    week = "Day;Volts\r\nMon;1\r\nMon;2\r\nTue;7\r\nTue;8\r\nTue;9\r\n"
+    expect run_command("- --value volts --group day --across 4 --out week.svg", input: week)
+      == CommandResult {}
+    picture = read_file("week.svg") else panic("there's no film")
+    expect between(picture, "class=\"frame\" transform=\"translate(", ")")
+      == ["30 72", "530 72", "1030 72", "30 876", "530 876", "1030 876"]
+    expect findings_in(picture) == [
+      "And then came Tue! Most of its 3 readings are 8 or more. No other group can say the same.",
+    ]
   })
 }
 
@@ -23,6 +38,23 @@ test "unreadable rows are mentioned, and the film is still made" with scenarios 
     write_file("bad.csv", "day,volts\nMon,1\nMon,lots\n")
     expect run_command("bad.csv -v volts -g day -o film.svg")
       == warned("1 of 2 rows couldn't be read, starting at line 3")
+  })
+}
+
+test "a table with no readable row gets just its titles and credits" with scenarios {
+  with_tool(() => {
+    write_file("none.tsv", "day\tvolts\nMon\t\nMon\t1,200\nTue\t1\t2\n")
+    expect run_command("none.tsv --value volts --group day --out none.svg")
+      == warned("3 of 3 rows couldn't be read, starting at line 2")
+    picture = read_file("none.svg") else panic("there's no film")
+    expect picture.count("class=\"frame\"") == 3 and picture.count("class=\"card\"") == 3
+    credits = [
+      "Starring 0 hairs on 0 heads. Left on the cutting-room floor, 3 unreadable rows:",
+      "1 with no value (line 2)",
+      "1 with no number to be read (line 3)",
+      "1 with too many or too few cells (line 4)",
+    ]
+    expect picture.contains(credits.join(" "))
   })
 }
 
@@ -83,5 +115,23 @@ test "each refusal says why" with scenarios {
     expect run_command("in.csv -v volts").exit_code == 2
     expect run_command("in.csv -v volts -g day --across 0").exit_code == 2
     expect run_command("in.csv -v volts -g day -o nowhere/film.svg").exit_code == 3
+  })
+}
+
+test "a run that fails prints no film, and leaves its files as they were" with scenarios {
+  with_tool(() => {
+    week = "day,volts\nMon,1\nTue,2\n"
+    (saved, arguments, exit_code, word) = each(
+      ("\n\n", "file -v volts", 1, "table"),
+      (week, "file -v amps", 1, "amps"),
+      ("day,Volts,VOLTS\nMon,1,2\n", "file -v volts", 1, "more"),
+      (week, "file -v volts -o ./file", 2, "overwrite"),
+      ("Not a film.\n", "- -v volts -o file", 2, "earlier"),
+      (week, "file -v volts -o missing/week.svg", 3, "written"),
+    )
+    write_file("file", saved)
+    made = run_command("{arguments} -g day", input: week)
+    expect made.exit_code == exit_code and made.stdout == "" and made.stderr.contains(word)
+    expect read_file("file") == saved and read_file("missing/week.svg") is none
   })
 }
