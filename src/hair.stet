@@ -13,6 +13,27 @@ const strand_width = 2.4
 const edge_width = 8.0  // of the strand together with its pale edge
 const shortest_upright = 44.0
 
+// A hair keeps with the others, in a stalk if it stands or a lock if it droops, and flares out only
+// near its own height. So it hides no shorter tier, and the hairdo has a waist wherever values are
+// scarce. These numbers and `Flare` make that waist, which test/tiers.py measures.
+const stalk_root_share = 0.8  // In the stalk, a hair is out by this much of its root's x,
+const stalk_tip_share = 0.14  // and this much of its tip's,
+const stalk_wobble = 4.0      // give or take this many pixels.
+const crowd_charge = 10.0     // A hair with more charge has less slack, which tightens the stalk,
+const least_slack = 0.4       // but it never has less than this.
+const lock_pull = 0.91        // The lock is this much of the way in from a tip to the parting.
+
+// How much height a hair takes to flare out: `least` pixels, and more the further out it has to go,
+// but no more than a share of its whole length.
+table Flare | least: F64 | per_pixel_out: F64 | share_of_length: F64 {
+  standing  | 22.0       | 0.3                | 0.7
+  drooping  | 10.0       | 0.2                | 0.5
+}
+
+fn Flare.height(self, length: F64, out: F64, slack: F64 = 1.0) -> F64 {
+  min(length * @share_of_length, (@least + out.abs() * @per_pixel_out) * slack)
+}
+
 type Point = Vec2<F64>
 
 // `outliers` has the positions of the hairs that are drawn as magnificent strands.
@@ -27,7 +48,7 @@ pub fn draw(child: Child, tips: [Tip], outliers: [Size], scale: Scale) -> Html {
     curve = if reading.level < 0 {
       drooping(tip, crown, edit rng)
     } else {
-      rising(tip, crown, edit rng)
+      standing(tip, crown, edit rng)
     }
 
     hairs.add("""
@@ -79,34 +100,61 @@ fn width_for(charge: F64) -> F64 { max(1.1 * (32.0 / max(charge, 32.0)).pow(0.6)
 
 expect width_for(0.0) == 1.1 and width_for(1000.0) < 0.2 and width_for(1e9) > 0.0
 
-// A crowd climbs in a tighter stalk and flares later, so that it hides no thinner tier below it.
-fn slack_for(charge: F64) -> F64 { max((10.0 / max(charge, 10.0)).sqrt(), 0.4) }
-
 // Returns a place on the scalp, `angle` radians clockwise from the crown.
 fn root(angle: F64, crown: F64, edit rng: random.Rng) -> (F64, F64) {
   radius = head_radius - 1.0 - 11.0 * rng.float()
   (radius * angle.sin(), crown + head_radius - radius * angle.cos())
 }
 
-// Returns a path that lacks only its last point. The hair climbs with the others and flares out
-// near its own height, so that the hairdo has a waist wherever values are scarce. No control point
-// is above the tip, so the hair isn't either.
-fn rising(tip: Tip, crown: F64, edit rng: random.Rng) -> Text {
+// Returns a path that lacks only its last point. The hair climbs in the stalk as far as its waist,
+// and then flares out. No control point is above the tip, so the hair isn't either.
+fn standing(tip: Tip, crown: F64, edit rng: random.Rng) -> Text {
   (x, y) = tip.in_pixels()
-  (root_x, root_y) = root(x.atan2(crown - y + 90.0) * 0.7 + x / 330.0, crown, edit rng)
-  climb = root_y - y
+  (root_x, root_y) = root(angle_toward(x, crown - y), crown, edit rng)
   slack = slack_for(tip.charge)
-  flare = min(climb * 0.7, (22.0 + x.abs() * 0.3) * slack)
-  (waist_x, waist_y) = ((root_x * 0.8 + x * 0.14 + wobble(4.0, edit rng)) * slack, y + flare)
+  flare = Flare.standing.height(root_y - y, x, slack)
+  loose_x = root_x * stalk_root_share + x * stalk_tip_share + wobble(stalk_wobble, edit rng)
+  (waist_x, waist_y) = (loose_x * slack, y + flare)
+
+  // The other factors only place the control points, which bend the hair between those places.
   stalk = root_y - waist_y
-  sway = wobble(min(stalk * 0.12, 13.0), edit rng) * slack
-  [
-    "M{point(root_x, root_y)}",
-    "C{point(root_x * 1.1 * slack + sway, root_y - stalk * 0.35)}",
-    point(waist_x - x * 0.08 * slack - sway, waist_y + stalk * 0.4),
-    point(waist_x, waist_y),
-    "Q{point(waist_x + (x - waist_x) * 0.22, y + flare * 0.3)}",
-  ].join(" ")
+  sway = wobble(min(stalk * 0.12, 13.0), edit rng) * slack  // A long stalk snakes a little.
+  leaving_root = point(root_x * 1.1 * slack + sway, root_y - stalk * 0.35)
+  nearing_waist = point(waist_x - x * 0.08 * slack - sway, waist_y + stalk * 0.4)
+  turning_out = point(waist_x + (x - waist_x) * 0.22, y + flare * 0.3)
+  "M{point(root_x, root_y)} C{leaving_root} {nearing_waist} {point(waist_x, waist_y)} Q{turning_out}"
+}
+
+// Returns where on the scalp a standing hair grows, so that it sets out toward its tip.
+fn angle_toward(x: F64, height: F64) -> F64 {
+  depth = 90.0               // The tip's bearing is taken from this far below the crown,
+  share_of_bearing = 0.7     // and the root turns only part of the way to it.
+  pixels_per_radian = 330.0  // Tall hair has narrow bearings, so x also spreads the roots.
+  x.atan2(height + depth) * share_of_bearing + x / pixels_per_radian
+}
+
+// A crowd climbs in a tighter stalk and flares later, so that it hides no thinner tier below it.
+fn slack_for(charge: F64) -> F64 {
+  max((crowd_charge / max(charge, crowd_charge)).sqrt(), least_slack)
+}
+
+// Returns a path that lacks only its last point. The hair slips off the side of the head, falls in
+// the lock as far as its waist, and then flares out.
+fn drooping(tip: Tip, crown: F64, edit rng: random.Rng) -> Text {
+  (x, y) = tip.in_pixels()
+  side = if x < 0.0 { -1.0 } else { 1.0 }
+  radians_from_crown = 0.1 + 0.7 * rng.float()
+  (root_x, root_y) = root(side * radians_from_crown, crown, edit rng)
+  out = x - side * F64(parting)
+  flare = Flare.drooping.height(y - crown, out)
+  (waist_x, waist_y) = (x - out * lock_pull, y - flare)
+
+  // The other factors only place the control points. The first two keep the hair off the face.
+  fall = waist_y - crown
+  over_the_temple = point(waist_x * 0.75, crown - min(fall * 0.2, 12.0))
+  beside_the_ear = point(waist_x, crown + min(fall * 0.45, 50.0))
+  turning_out = point(waist_x + (x - waist_x) * 0.1, y - flare * 0.3)
+  "M{point(root_x, root_y)} C{over_the_temple} {beside_the_ear} {point(waist_x, waist_y)} Q{turning_out}"
 }
 
 // Returns a path that lacks only its last point. The hair snakes along an arc, in waves that swell
@@ -151,26 +199,6 @@ fn strand_arc(tip: Point, crown: F64, is_drooping: Bool) -> (Point, Point) {
 fn along_arc(start: Point, bend: Point, end: Point, t: F64) -> (Point, Point) {
   (behind, ahead) = (start.mix(bend, t), bend.mix(end, t))
   (behind.mix(ahead, t), (ahead - behind).normalize_or_zero())
-}
-
-// Returns a path that lacks only its last point. The hair slips off the side of the head, falls
-// with the others in a thin lock, and flicks out near its own height. So a long hair hides no
-// shorter tier, and the bunch has a waist wherever values are scarce.
-fn drooping(tip: Tip, crown: F64, edit rng: random.Rng) -> Text {
-  (x, y) = tip.in_pixels()
-  side = if x < 0.0 { -1.0 } else { 1.0 }
-  (root_x, root_y) = root(side * (0.1 + 0.7 * rng.float()), crown, edit rng)
-  out = x - side * F64(parting)
-  flare = min((y - crown) * 0.5, 10.0 + out.abs() * 0.2)
-  (waist_x, waist_y) = (x - out * 0.91, y - flare)
-  fall = waist_y - crown
-  [
-    "M{point(root_x, root_y)}",
-    "C{point(waist_x * 0.75, crown - min(fall * 0.2, 12.0))}",
-    point(waist_x, crown + min(fall * 0.45, 50.0)),
-    point(waist_x, waist_y),
-    "Q{point(waist_x + (x - waist_x) * 0.1, y - flare * 0.3)}",
-  ].join(" ")
 }
 
 fn wobble(most: F64, edit rng: random.Rng) -> F64 { (rng.float() * 2.0 - 1.0) * most }

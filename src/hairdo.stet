@@ -1,13 +1,21 @@
 // Decides where each hair ends. The scale alone sets a tip's height, and charge only moves it
 // sideways.
 import ./cast { Child }
-import ./scale { Scale, floor_y, pixel }
+import ./scale { Scale, bunting_y, floor_y, pixel, resting_crown_y }
+import ./shape
 
 const reach = 178         // How far, in pixels, a tip can be from the middle of the head.
 pub const parting = 84    // How far out drooping hair falls, to clear the face and the collar.
 const lone_sway = 12.0    // How far a hair with no neighbors may lean.
-const charge_range = 22   // How far up and down a tip's charge is felt.
 const full_charge = 16.0  // A table needs this much charge at some height to use all of `reach`.
+
+// A fuller pile is never narrower, if the piles are a twelfth of the scale apart (NOTES.md, rule
+// 3). That's only so while such piles neither feel each other's charge nor share a band, so both of
+// these have to fit in a twelfth of the least height that a table's readings can take up.
+const charge_range = 22  // How far up and down, in pixels, a tip's charge is felt.
+const band_height = 22   // How tall a band of tips is that `jostle` spaces out together.
+
+expect max(charge_range, band_height) * pixel <= (resting_crown_y - bunting_y) / 12
 
 // The position is in hundredths of a pixel, and x is measured from the middle of the head. `charge`
 // is about how many other tips are at the same height, on the same side of the crown.
@@ -25,7 +33,7 @@ pub spec fn is_true_to(tips: [Tip], child: Child, scale: Scale) -> Bool {
 pub fn peak_charge(children: [Child], scale: Scale) -> F64 {
   var peak = full_charge
   for child in children {
-    (drooping, standing) = heights_of(child, scale)
+    (drooping, standing) = heights_by_side(child, scale)
     for charge in charges(drooping) + charges(standing) { peak = max(peak, charge) }
   }
 
@@ -36,8 +44,10 @@ pub fn peak_charge(children: [Child], scale: Scale) -> F64 {
 pub fn tips(child: Child, scale: Scale, peak: F64) -> List<Tip> {
   claim is_true_to(result, child, scale)
 
-  (drooping, standing) = heights_of(child, scale)
+  (drooping, standing) = heights_by_side(child, scale)
   (felt_below, felt_above) = (charges(drooping), charges(standing))
+
+  // The drooping readings are the first ones, so joining the two sides restores the child's order.
   xs = fan_out(drooping, felt_below, peak).map(parted) + fan_out(standing, felt_above, peak)
   felt = felt_below + felt_above
   List.filled_by(child.readings.size, i => {
@@ -49,9 +59,13 @@ pub fn tips(child: Child, scale: Scale, peak: F64) -> List<Tip> {
 
 // Returns the heights of the drooping tips, and then of the standing ones. Each side of the crown
 // is shaped by itself.
-fn heights_of(child: Child, scale: Scale) -> (List<Int>, List<Int>) {
+fn heights_by_side(child: Child, scale: Scale) -> (List<Int>, List<Int>) {
+  // End to end, they're in the order of the readings, and they're split just at the crown.
+  claim result.0 + result.1 == child.readings.map(reading => scale.y(reading.level))
+  claim every i, reading in child.readings { (reading.level < 0) == (i < result.0.size) }
+
   heights = child.readings.map(reading => scale.y(reading.level))
-  drooping = child.readings.count(reading => reading.level < 0)
+  drooping = shape.count_below(child, 0)
   (heights[..drooping], heights[drooping..])
 }
 
@@ -89,7 +103,7 @@ fn fan_out(heights: [Int], felt: [F64], peak: F64) -> List<F64> {
 // charge and never by chance.
 fn jostle(heights: [Int]) -> List<F64> {
   var shares = List<F64>()
-  for band in heights.chunks_by(y => y / (charge_range * pixel)) {
+  for band in heights.chunks_by(y => y / (band_height * pixel)) {
     var places = List.filled_by(band.size, at => scattered(shares.size + at))
     if band.size > 1 {
       left_to_right = List.filled_by(band.size, at => at).sorted_by(at => places[at])

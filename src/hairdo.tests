@@ -62,13 +62,13 @@ test "drooping hair hangs clear of the face, on both sides" {
 
 // How far apart the tips on one side of the head are. `side` is -1 for the left, and 1 for the
 // right.
-fn thickness(part: [Tip], side: Int) -> Int { width(part.filter(tip => tip.x * side > 0)) }
+fn tip_spread(part: [Tip], side: Int) -> Int { width(part.filter(tip => tip.x * side > 0)) }
 
 test "drooping hair bulges in two thick bunches where its values crowd" {
   hairdo = hairdos(["-90 -89 -88 -87 {"-50 ".repeat(40)} -13 -12 -11 -10"])[0]
   side = each(-1, 1)
-  expect thickness(hairdo[4..44], side) > 80
-  expect thickness(hairdo[..4], side) < 25 and thickness(hairdo[44..], side) < 25
+  expect tip_spread(hairdo[4..44], side) > 80
+  expect tip_spread(hairdo[..4], side) < 25 and tip_spread(hairdo[44..], side) < 25
 }
 
 type Height = Int where 1 <= it <= 9
@@ -93,7 +93,7 @@ test "a hairdo is thickest at its larger crowd" (
     (hairdo[few..], hairdo[..few])
   }
 
-  for side in [-1, 1] { expect thickness(crowd, side) > 2 * thickness(rest, side) }
+  for side in [-1, 1] { expect tip_spread(crowd, side) > 2 * tip_spread(rest, side) }
 }
 
 type Start = Int where 1 <= it <= 248

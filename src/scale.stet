@@ -23,7 +23,7 @@ pub type Scale {
   claim @low <= 0 <= @high and @span >= 1
   claim bunting_y <= @crown_y - rise(@high, @span) and @crown_y - rise(@low, @span) <= floor_y
 
-  // No room is wasted. With one level less, the whole range, the rising hair or the drooping hair
+  // No room is wasted. With one level less, the whole range, the standing hair or the drooping hair
   // wouldn't fit.
   claim @span == max(@high - @low, 1)
     or @high * full_height > (@span - 1) * (resting_crown_y - bunting_y)
@@ -52,9 +52,9 @@ fn Scale.between(low: Level, high: Level) -> Scale {
   require low <= 0 <= high
   claim result.low == low and result.high == high
 
-  span_for_rising = (high * full_height).ceil_div(resting_crown_y - bunting_y)
+  span_for_standing = (high * full_height).ceil_div(resting_crown_y - bunting_y)
   span_for_drooping = (-low * full_height).ceil_div(floor_y - highest_crown_y)
-  span = max(max(span_for_rising, span_for_drooping), max(high - low, 1))
+  span = max(max(span_for_standing, span_for_drooping), max(high - low, 1))
 
   // Long drooping hair lifts every child alike, so that it clears the floor.
   Scale { low, high, span, crown_y: min(resting_crown_y, floor_y + rise(low, span)) }
