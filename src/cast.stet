@@ -1,11 +1,12 @@
 // The film's children: one for each group, with its readings in order and on one grid of levels.
 // Levels are counted from the crown.
+import ./cell { Cell }
 import ./number { Level, Number, level_digits }
 import ./sheet { Row, Sheet }
 
 // `from_zero` is the number's own size, in levels. It stops at `max_level`, which is already ample
 // for any flat top.
-pub data Reading { level: Level, from_zero: Level, number: Number, line: Int }
+pub data Reading { level: Level, from_zero: Level, cell: Cell, line: Int }
 
 pub type Child { pub readonly name: Text, pub readonly readings: List<Reading> }
   where readings.size > 0
@@ -27,18 +28,18 @@ pub fn Cast.of(sheet: Sheet, crown: Number) -> Cast {
   // All the levels are on one grid, and the crown is subtracted before they're rounded to it.
   claim result.crown == crown and every child in result.children {
     every each in child.readings {
-      height = each.number.minus(crown)
+      height = each.cell.number.minus(crown)
       is_within(height, result.power + 12)
         and each.level == height.level(result.power)
-        and each.from_zero == each.number.size_in_levels(result.power)
+        and each.from_zero == each.cell.number.size_in_levels(result.power)
     }
   }
 
   // Rounding never carries a reading onto the crown, or across it.
   claim every child in result.children {
     every each in child.readings {
-      (each.level < 0) == each.number.is_below(crown)
-        and (each.level > 0) == crown.is_below(each.number)
+      (each.level < 0) == each.cell.number.is_below(crown)
+        and (each.level > 0) == crown.is_below(each.cell.number)
     }
   }
 
@@ -51,7 +52,7 @@ spec fn is_made_of(child: Child, name: Str, rows: [Row]) -> Bool {
   child.name == name and is_permutation(child.readings.map(row_of), rows)
 }
 
-spec fn row_of(reading: Reading) -> Row { Row { number: reading.number, line: reading.line } }
+spec fn row_of(reading: Reading) -> Row { Row { cell: reading.cell, line: reading.line } }
 
 // Picks the finest grid that holds the largest distance from the crown, or with none, the crown.
 fn level_power(sheet: Sheet, crown: Number) -> Int {
@@ -68,7 +69,7 @@ fn level_power(sheet: Sheet, crown: Number) -> Int {
       invariant are_within(rows[..at], crown, largest)
       invariant if before is some(earlier) { largest is some(now) and now >= earlier }
 
-      height = row.number.minus(crown)
+      height = row.cell.number.minus(crown)
       if height.sign == 0 { continue }
       largest = max(largest else height.magnitude, height.magnitude)
     }
@@ -78,7 +79,7 @@ fn level_power(sheet: Sheet, crown: Number) -> Int {
 }
 
 spec fn are_within(rows: [Row], crown: Number, magnitude: Int?) -> Bool {
-  every row in rows { is_within(row.number.minus(crown), magnitude) }
+  every row in rows { is_within(row.cell.number.minus(crown), magnitude) }
 }
 
 spec fn is_within(value: Number, magnitude: Int?) -> Bool {
@@ -88,18 +89,18 @@ spec fn is_within(value: Number, magnitude: Int?) -> Bool {
 fn Child.of(name: Str, rows: [Row], crown: Number, power: Int) -> Child {
   claim result.readings.size == rows.size and is_made_of(result, name, rows)
   claim every each in result.readings {
-    height = each.number.minus(crown)
+    height = each.cell.number.minus(crown)
     is_within(height, power + 12)
       and each.level == height.level(power)
-      and each.from_zero == each.number.size_in_levels(power)
+      and each.from_zero == each.cell.number.size_in_levels(power)
   }
 
   var readings = rows.map(row => {
-    level = row.number.minus(crown).level(power)
+    level = row.cell.number.minus(crown).level(power)
     Reading {
       level,
-      from_zero: row.number.size_in_levels(power),
-      number: row.number,
+      from_zero: row.cell.number.size_in_levels(power),
+      cell: row.cell,
       line: row.line,
     }
   })
@@ -108,7 +109,7 @@ fn Child.of(name: Str, rows: [Row], crown: Number, power: Int) -> Child {
   prove unsorted.map(row_of) == rows
 
   // The second sort is stable, so numbers that share a level stay in their exact order.
-  readings.sort_with((a, b) => a.number.is_below(b.number))
+  readings.sort_with((a, b) => a.cell.number.is_below(b.cell.number))
   readings.sort_by(reading => reading.level)
   proof permutation_map(readings, unsorted, row_of)
   Child { name, readings }

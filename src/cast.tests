@@ -16,7 +16,7 @@ test "a zero doesn't coarsen the grid of tiny numbers" {
 test "numbers that share a level are still in their exact order" {
   child = cast_of(["3 1 2", "1e40"]).children[0]
   expect child.readings.map(reading => reading.level) == [1, 1, 1]
-  expect child.readings.map(reading => reading.number.written) == ["1", "2", "3"]
+  expect child.readings.map(reading => reading.cell.written) == ["1", "2", "3"]
   expect child.readings.map(reading => reading.line) == [3, 4, 2]
 }
 

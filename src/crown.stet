@@ -48,11 +48,12 @@ fn extremes(sheet: Sheet) -> (Number, Number)? {
   var found: (Number, Number)? = none
   for _, rows in sheet.groups {
     for row in rows {
+      value = row.cell.number
       if edit found is some((lowest, highest)) {
-        if row.number.is_below(lowest) { lowest = row.number }
-        if highest.is_below(row.number) { highest = row.number }
+        if value.is_below(lowest) { lowest = value }
+        if highest.is_below(value) { highest = value }
       } else {
-        found = (row.number, row.number)
+        found = (value, value)
       }
     }
   }

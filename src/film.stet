@@ -2,8 +2,9 @@
 import markup
 import ./card
 import ./cast { Cast }
+import ./cell { Decimals }
 import ./findings
-import ./number { Decimals, Number }
+import ./number { Number }
 import ./scene { Stage }
 import ./sheet { Columns, Sheet }
 import ./strip { Across }

@@ -275,8 +275,8 @@ fn droops_more(child: Child, other: Child) -> Bool {
   if own.level != others.level { return own.level < others.level }
 
   // Beside a far larger number, different depths can round to one level.
-  if own.number.is_below(others.number) { return true }
-  if others.number.is_below(own.number) { return false }
+  if own.cell.number.is_below(others.cell.number) { return true }
+  if others.cell.number.is_below(own.cell.number) { return false }
   shape.count_below(child, 0) * other.readings.size
     > shape.count_below(other, 0) * child.readings.size
 }

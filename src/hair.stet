@@ -89,7 +89,7 @@ fn strand(reading: Reading, tip: Tip, tips: [Tip], crown_y: Int) -> Html {
 }
 
 fn tooltip(reading: Reading) -> Html {
-  "<title>line {reading.line}: {reading.number.written}</title>"
+  "<title>line {reading.line}: {reading.cell.written}</title>"
 }
 
 // The tip is written from its exact position, so no curve can move it.

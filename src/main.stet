@@ -3,11 +3,11 @@
 import cli
 import io
 import system
+import ./cell { Decimals }
 import ./crown
 import ./film
 import ./guard { Guard }
 import ./ink
-import ./number { Decimals }
 import ./ruler
 import ./sheet { Columns, Problem, Sheet }
 import ./strip { Across }

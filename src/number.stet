@@ -1,5 +1,5 @@
-// Numbers as a table's cells write them. They're kept exactly, so that a card can quote one, and so
-// that two long numbers which would be the same float still have their true order.
+// Exact decimal numbers, so that two long ones which would be the same float still have their true
+// order.
 import decimal
 
 // How many digits of a table's largest number are kept when its numbers become levels.
@@ -17,7 +17,6 @@ const saturated_exponent = 1 << 56
 
 // The value is sign × 0.digits × 10^magnitude.
 pub type Number {
-  pub readonly written: Text = "",  // the cell, if it was read from one
   pub readonly sign: Int,
   pub readonly magnitude: Int,
   digits: Text,  // with no zero at either end
@@ -27,13 +26,11 @@ pub const zero = Number { sign: 0, magnitude: 0, digits: "" }
 
 // Reads text such as "12", "-.5" or "1.2e-7".
 pub fn Number.read(text: Str) -> Number? {
-  claim if result is some(number) { number.written == text }
-
   parts = try decimal.split(text)
   if parts.exponent.abs() == saturated_exponent { return none }
   (digits, last_power) = parts.significant()
   sign = if digits.is_empty() { 0 } else if parts.is_negative { -1 } else { 1 }
-  Number { written: text, sign, magnitude: last_power + digits.size, digits }
+  Number { sign, magnitude: last_power + digits.size, digits }
 }
 
 // Returns count × 10^power.
@@ -138,46 +135,6 @@ fn Number.whole_count(self, power: Int) -> Int {
 // Returns how many levels the number is from zero, or `max_level` if it's any more.
 pub fn Number.size_in_levels(self, power: Int) -> Level {
   if @sign != 0 and @magnitude - power > level_digits { max_level } else { @level(power).abs() }
-}
-
-pub type Decimals = Int where 0 <= it <= 9
-
-// `nearest` takes a half away from zero, and `floor` never gives a higher number.
-pub type Rounding = nearest | floor
-
-// Rewrites a cell that has more decimals than that. Any exponent stays as it's written, and the
-// part before it is rounded. If that part is smaller than 1, its decimals are counted from after
-// its first nonzero digit, since the exponent may make it large.
-pub fn Number.rounded(self, decimals: Decimals, rounding: Rounding) -> Number {
-  parts = decimal.split(@written) else panic("only a cell is rounded")
-  exponent = @written.trim_start_chars(before_exponent)
-  is_small = not exponent.is_empty() and @sign != 0 and parts.whole.trim_chars("0").is_empty()
-  places = decimals + if is_small { parts.fraction.skip(0, "0") + 1 } else { 0 }
-  if parts.fraction.size <= places { return self }
-
-  dropped = parts.fraction[places..]
-  is_away_from_zero = match rounding {
-    :nearest => dropped[0] >= '5'
-    :floor => parts.is_negative and dropped.bytes.any(digit => digit != '0')
-  }
-
-  // The zero in front takes any carry.
-  kept = "0{parts.whole}{parts.fraction[..places]}"
-  digits = if is_away_from_zero { plus_one(kept) } else { kept }
-  significant = digits.trim_start_chars("0")
-  var unsigned = significant.pad_start(places + 1, '0')
-  if places > 0 { unsigned.insert(unsigned.size - places, ".") }
-
-  sign = if parts.is_negative and not significant.is_empty() { "-" } else { "" }
-  Number.read("{sign}{unsigned}{exponent}") else panic("a rounded cell is a number")
-}
-
-const before_exponent = ascii_set("+-.0123456789")
-
-// The digits mustn't all be nines.
-fn plus_one(digits: Str) -> Text {
-  at = digits.trim_end_chars("9").size - 1
-  "{digits[..at]}{Char(digits[at] + 1)}".pad_end(digits.size, '0')
 }
 
 // Writes the numbers in one style. They're all plain, or if one would then have too many digits,

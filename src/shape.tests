@@ -7,7 +7,7 @@ fn shapes(groups: [Text], crown: Str = "0") -> Text {
   (child, span) = (children[0], Scale.fitting(children).span)
   var names = List<Text>()
   for found in outliers(child, span) {
-    names.push("strand {child.readings[found.lone].number.written}")
+    names.push("strand {child.readings[found.lone].cell.written}")
   }
 
   if tiers(child, span) is some(found) { names.push("tiers {found.lower}+{found.upper}") }

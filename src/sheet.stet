@@ -1,12 +1,12 @@
 // Reads a CSV table, and sorts each of its rows into a group or into the unreadable ones.
 import csv
 import unicode
-import ./number { Number }
+import ./cell { Cell }
 
 // The names of the two columns that are charted.
 pub data Columns { value: Text, group: Text }
 
-pub data Row { number: Number, line: Int }
+pub data Row { cell: Cell, line: Int }
 
 // Why a row is unreadable.
 pub table Flaw | credit: Str {
@@ -141,11 +141,11 @@ fn Sheet.add(edit self, cells: [Text], layout: Layout, line: Int) {
   claim @row_count == old @row_count + 1
 
   // A row with a number joins its own group and no other, and any other row is set aside.
-  spec cell = if cells.size == layout.width { unicode.trim(cells[layout.value]) } else { "" }
-  claim if not cell.is_empty() and Number.read(cell) is some(value) {
+  spec written = if cells.size == layout.width { unicode.trim(cells[layout.value]) } else { "" }
+  claim if not written.is_empty() and Cell.read(written) is some(value) {
     name = unicode.trim(cells[layout.group])
     @unreadable == old @unreadable
-      and @groups.get(name) == ((old @groups).get(name) else []) + [Row { number: value, line }]
+      and @groups.get(name) == ((old @groups).get(name) else []) + [Row { cell: value, line }]
       and every other: Text {
         other == name or @groups.get(other) == (old @groups).get(other)
       }
@@ -158,8 +158,8 @@ fn Sheet.add(edit self, cells: [Text], layout: Layout, line: Int) {
   if cells.size != layout.width { return @set_aside(:cell_count, line) }
   text = unicode.trim(cells[layout.value])
   if text.is_empty() { return @set_aside(:no_value, line) }
-  number = Number.read(text) else return @set_aside(:not_a_number, line)
-  @groups.get_or_insert(unicode.trim(cells[layout.group]), []).push(Row { number, line })
+  cell = Cell.read(text) else return @set_aside(:not_a_number, line)
+  @groups.get_or_insert(unicode.trim(cells[layout.group]), []).push(Row { cell, line })
   @row_count += 1
 }
 

@@ -3,8 +3,7 @@ import ./helpers { sheet_of }
 // Lists the groups as in "a=1,2 b=3", and then the unreadable rows as in "no_value@4".
 fn summary(input: [u8]) -> Text {
   sheet = sheet_of(input)
-  groups =
-    sheet.groups.map((name, rows) => "{name}={rows.map(row => row.number.written).join(",")}")
+  groups = sheet.groups.map((name, rows) => "{name}={rows.map(row => row.cell.written).join(",")}")
   (groups + sheet.unreadable.map(row => "{row.flaw.name}@{row.line}")).join(" ")
 }
 

@@ -5,9 +5,10 @@
 // but both are above 1. So where a quote isn't exact, the sentence says which reading it means.
 import ./card { Passage }
 import ./cast { Child }
+import ./cell { Decimals }
 import ./findings { Gasp }
 import ./ink { label }
-import ./number { Decimals, Number }
+import ./number { Number }
 import ./quote { Quote }
 import ./shape { Strand, Tiers }
 import ./sheet { Columns, Flaw, Sheet }
@@ -109,7 +110,7 @@ pub fn gasp(
 }
 
 fn towering(child: Child, decimals: Decimals?) -> List<Text> {
-  bar = Quote.of(findings.low_median(child).number, decimals)
+  bar = Quote.of(findings.low_median(child).cell, decimals)
   if not bar.is_exact {
     return ["{low_median_name(child)} is {bar}.", "That reading beats every other group’s median."]
   }
@@ -128,7 +129,7 @@ fn low_median_name(child: Child) -> Text {
 }
 
 fn record(child: Child, decimals: Decimals?) -> List<Text> {
-  highest = Quote.of(child.highest().number, decimals)
+  highest = Quote.of(child.highest().cell, decimals)
   boast = if highest.is_exact {
     "No other group gets that high."
   } else {
@@ -182,9 +183,9 @@ fn tiers(child: Child, found: Tiers, decimals: Decimals?) -> List<Text> {
 }
 
 fn flat_top(child: Child, decimals: Decimals?) -> List<Text> {
-  (lowest, highest) = (child.lowest().number, child.highest().number)
+  (lowest, highest) = (child.lowest().cell, child.highest().cell)
   (low, high) = (Quote.of(lowest, decimals), Quote.of(highest, decimals))
-  if not lowest.is_below(highest) {
+  if not lowest.number.is_below(highest.number) {
     how = if low.is_exact { "exactly" } else { "equal, at" }
     return ["All {size(child)} of its readings are {how} {low}."]
   }
@@ -204,11 +205,11 @@ fn droop(
   crown_name: Str,
   decimals: Decimals?,
 ) -> List<Text> {
-  lowest = Quote.of(child.lowest().number, decimals)
+  lowest = Quote.of(child.lowest().cell, decimals)
 
   // "Below zero, at about 0.00" would contradict itself, so that reading is rounded down instead.
-  (link, place) = if decimals is some(most) and not lowest.shown.is_below(crown) {
-    ("but", "above {child.lowest().number.rounded(most, :floor).written}")
+  (link, place) = if decimals is some(most) and not lowest.shown.number.is_below(crown) {
+    ("but", "above {child.lowest().cell.rounded(most, :floor).written}")
   } else {
     ("at", "{lowest}")
   }
@@ -226,11 +227,11 @@ fn droop(
 
 // The reading behind `low` is below the one behind `high`, but their quotes may not show it.
 fn note_if_blurred(low: Quote, high: Quote) -> List<Text> {
-  if low.shown.is_below(high.shown) { [] } else { ["Rounding hides the difference."] }
+  if low.shown.number.is_below(high.shown.number) { [] } else { ["Rounding hides the difference."] }
 }
 
 fn size(child: Child) -> Text { child.readings.size.with_commas() }
 
 fn quote_at(child: Child, at: Size, decimals: Decimals?) -> Quote {
-  Quote.of(child.readings[at].number, decimals)
+  Quote.of(child.readings[at].cell, decimals)
 }
