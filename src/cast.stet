@@ -1,7 +1,8 @@
 // The film's children: one for each group, with its readings in order and on one grid of levels.
 // Levels are counted from the crown.
 import ./cell { Cell }
-import ./number { Level, Number, level_digits }
+import ./levels { Level, level_digits, level_of, size_in_levels }
+import ./number { Number }
 import ./sheet { Row, Sheet }
 
 // `from_zero` is the number's own size, in levels. It stops at `max_level`, which is already ample
@@ -30,8 +31,8 @@ pub fn Cast.of(sheet: Sheet, crown: Number) -> Cast {
     every each in child.readings {
       height = each.cell.number.minus(crown)
       is_within(height, result.power + 12)
-        and each.level == height.level(result.power)
-        and each.from_zero == each.cell.number.size_in_levels(result.power)
+        and each.level == level_of(height, result.power)
+        and each.from_zero == size_in_levels(each.cell.number, result.power)
     }
   }
 
@@ -91,15 +92,15 @@ fn Child.of(name: Str, rows: [Row], crown: Number, power: Int) -> Child {
   claim every each in result.readings {
     height = each.cell.number.minus(crown)
     is_within(height, power + 12)
-      and each.level == height.level(power)
-      and each.from_zero == each.cell.number.size_in_levels(power)
+      and each.level == level_of(height, power)
+      and each.from_zero == size_in_levels(each.cell.number, power)
   }
 
   var readings = rows.map(row => {
-    level = row.cell.number.minus(crown).level(power)
+    level = level_of(row.cell.number.minus(crown), power)
     Reading {
       level,
-      from_zero: row.cell.number.size_in_levels(power),
+      from_zero: size_in_levels(row.cell.number, power),
       cell: row.cell,
       line: row.line,
     }

@@ -1,5 +1,5 @@
 import ./helpers { cast_of }
-import ./number { max_level }
+import ./levels { max_level }
 
 test "all the children share the grid of the largest number" {
   cast = cast_of(["2 -0.5 0", "-300"])
@@ -20,19 +20,19 @@ test "numbers that share a level are still in their exact order" {
   expect child.readings.map(reading => reading.line) == [3, 4, 2]
 }
 
-fn levels(values: Str, crown: Str) -> List<Level> {
+fn levels_of(values: Str, crown: Str) -> List<Level> {
   cast_of([values], crown).children[0].readings.map(reading => reading.level)
 }
 
 test "the crown is subtracted before rounding" {
-  expect levels("10000000.00125 10000000.0031 9999999.9984", "1e7")
+  expect levels_of("10000000.00125 10000000.0031 9999999.9984", "1e7")
     == [-160_000_000_000, 125_000_000_000, 310_000_000_000]
-  expect levels("1000000000000000000001 1000000000000000000002", "1e21")
+  expect levels_of("1000000000000000000001 1000000000000000000002", "1e21")
     == [100_000_000_000, 200_000_000_000]
 }
 
 test "a reading is below the crown, however slightly, and an equal one isn't" {
-  expect levels("499.{"9".repeat(99)} 500.0 500.{"0".repeat(99)}1 600", "500")
+  expect levels_of("499.{"9".repeat(99)} 500.0 500.{"0".repeat(99)}1 600", "500")
     == [-1, 0, 1, 100_000_000_000]
-  expect levels("0 1e-999999 1", "1e-999999") == [-1, 0, max_level]
+  expect levels_of("0 1e-999999 1", "1e-999999") == [-1, 0, max_level]
 }

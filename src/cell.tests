@@ -1,3 +1,5 @@
+import ./levels { level_of }
+
 fn cell_of(text: Str) -> Cell { Cell.read(text) else panic("that's a number") }
 
 test "a cell with few enough decimals is left as it's written" {
@@ -55,6 +57,6 @@ test "rounding moves a cell with an exponent by only a small part of its size" (
 ) {
   cell = cell_of("{decimal.text(count, places)}e{exponent}")
   shown = cell.rounded(decimals, :nearest)
-  moved = shown.number.minus(cell.number).level(Int(exponent) - places)
+  moved = level_of(shown.number.minus(cell.number), Int(exponent) - places)
   expect moved.abs() * 2 * 10.pow(decimals) <= Int(count).abs()
 }

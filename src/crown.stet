@@ -1,5 +1,6 @@
 // What the crown stands for.
 import unicode
+import ./notation
 import ./number { Number }
 import ./ruler { TooManyDigits, most_digits }
 import ./sheet { Sheet }
@@ -11,7 +12,7 @@ pub const at_zero = Choice.given(number.zero)
 
 pub Choice is Shown {
   fn text(self) -> Text {
-    if self is :given(value) { number.labels([value], most_digits)[0] } else { "auto" }
+    if self is :given(value) { notation.labels([value], most_digits)[0] } else { "auto" }
   }
 }
 
@@ -26,7 +27,7 @@ pub Choice is FromText {
 // A crown that's too long for its own label is refused here, before it's taken from every row.
 pub fn Choice.settle(self, sheet: Sheet) -> Number {
   crown = if self is :given(value) { value } else { below_all(sheet) }
-  if crown.significant_digits() > most_digits { fail TooManyDigits {} }
+  if crown.digits.size > most_digits { fail TooManyDigits {} }
   crown
 }
 

@@ -9,9 +9,9 @@ pub const parting = 84    // How far out drooping hair falls, to clear the face 
 const lone_sway = 12.0    // How far a hair with no neighbors may lean.
 const full_charge = 16.0  // A table needs this much charge at some height to use all of `reach`.
 
-// A fuller pile is never narrower, if the piles are a twelfth of the scale apart (NOTES.md, rule
-// 3). That's only so while such piles neither feel each other's charge nor share a band, so both of
-// these have to fit in a twelfth of the least height that a table's readings can take up.
+// By rule 3 in NOTES.md, a fuller pile is never narrower than one a twelfth of the scale away. That
+// only holds while such piles neither feel each other's charge nor share a band. So both of these
+// have to fit in a twelfth of the least height that the scale gives to a table's readings.
 const charge_range = 22  // How far up and down, in pixels, a tip's charge is felt.
 const band_height = 22   // How tall a band of tips is that `jostle` spaces out together.
 

@@ -2,13 +2,8 @@
 // order.
 import decimal
 
-// How many digits of a table's largest number are kept when its numbers become levels.
-pub const level_digits = 12
-pub const max_level = 1_000_000_000_000
-
-// A number as a whole count of some power of ten, which all of a table's numbers share. Arithmetic
-// is done on levels.
-pub type Level = Int where -max_level <= it <= max_level
+// However unlike two numbers are in size, this many digits of their difference are true.
+pub const true_digits = 12
 
 const int_digits = 18  // An Int holds any number of this many digits.
 
@@ -19,7 +14,7 @@ const saturated_exponent = 1 << 56
 pub type Number {
   pub readonly sign: Int,
   pub readonly magnitude: Int,
-  digits: Text,  // with no zero at either end
+  pub readonly digits: Text,  // with no zero at either end
 } where sign == 0 or (sign.abs() == 1 and digits.size > 0 and digits[0] != '0')
 
 pub const zero = Number { sign: 0, magnitude: 0, digits: "" }
@@ -55,7 +50,7 @@ fn Number.is_nearer_zero(self, other: Number) -> Bool {
 }
 
 // Returns the difference. If the two are so unlike in size that it could be endless, as for
-// 1e999999 and 1, only its first twelve digits are true. More digits still follow, so it rounds
+// 1e999999 and 1, only its first `true_digits` are true. More digits still follow, so it rounds
 // truly.
 pub fn Number.minus(self, other: Number) -> Number {
   claim (result.sign < 0) == @is_below(other) and (result.sign > 0) == other.is_below(self)
@@ -73,7 +68,7 @@ pub fn Number.minus(self, other: Number) -> Number {
   (large, small) = if @is_nearer_zero(other) { (other, self) } else { (self, other) }
 
   // A borrow may cost the first digit. Below this power, any small number has the same effect.
-  finest = min(large.last_power(), large.magnitude - 1 - level_digits)
+  finest = min(large.last_power(), large.magnitude - 1 - true_digits)
   if small.magnitude <= finest {
     return large.combine(direction, Number.of(1, finest - 1), sign)
   }
@@ -95,19 +90,17 @@ fn Number.combine(self, direction: Int, small: Number, sign: Int) -> Number {
   Number.of_digits(sign, digits.utf8() else panic("digits are ASCII"), last_power)
 }
 
-pub fn Number.significant_digits(self) -> Size { @digits.size }
-
-fn Number.last_power(self) -> Int { @magnitude - @digits.size }
+// Returns the power of ten that the last significant digit stands for.
+pub fn Number.last_power(self) -> Int { @magnitude - @digits.size }
 
 // Returns the digit that stands for 10^power.
-fn Number.digit(self, power: Int) -> Int {
+pub fn Number.digit(self, power: Int) -> Int {
   if @last_power() <= power < @magnitude { Int(@digits[@magnitude - 1 - power] - '0') } else { 0 }
 }
 
-// Returns the number as a count of 10^power. It rounds away from zero, so that even the tiniest
-// number keeps its sign, and a higher level always means a higher number.
-pub fn Number.level(self, power: Int) -> Level {
-  require @sign == 0 or @magnitude - power <= level_digits
+// Returns the number as a count of 10^power, rounded away from zero.
+pub fn Number.count_away_from_zero(self, power: Int) -> Int {
+  require @sign == 0 or @magnitude - power <= int_digits
   claim result.sign() == @sign
 
   if @sign == 0 { return 0 }
@@ -130,36 +123,4 @@ fn Number.whole_count(self, power: Int) -> Int {
   }
 
   count
-}
-
-// Returns how many levels the number is from zero, or `max_level` if it's any more.
-pub fn Number.size_in_levels(self, power: Int) -> Level {
-  if @sign != 0 and @magnitude - power > level_digits { max_level } else { @level(power).abs() }
-}
-
-// Writes the numbers in one style. They're all plain, or if one would then have too many digits,
-// all have exponents. A zero before the point counts too.
-pub fn labels(numbers: [Number], most_plain_digits: Int) -> List<Text> {
-  are_short = numbers.all(each => each.plain_digits() <= most_plain_digits)
-  numbers.map(each => if are_short { each.plain() } else { each.with_exponent() })
-}
-
-// The exponent may be far too large to write the digits out and count them.
-fn Number.plain_digits(self) -> Int { max(@magnitude, 1) + max(-@last_power(), 0) }
-
-fn Number.plain(self) -> Text {
-  var text = if @sign < 0 { "-" } else { "" }
-  for power in reverse min(@last_power(), 0)..max(@magnitude, 1) {
-    if power == -1 { text.add(".") }
-    text.add_int(@digit(power))
-  }
-
-  text.with_commas()
-}
-
-fn Number.with_exponent(self) -> Text {
-  if @sign == 0 { return "0" }
-  sign = if @sign < 0 { "-" } else { "" }
-  point = if @digits.size > 1 { "." } else { "" }
-  "{sign}{@digits[..1]}{point}{@digits[1..]}e{@magnitude - 1}"
 }

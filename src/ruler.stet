@@ -1,5 +1,7 @@
 // Chooses the ruler's marks and their labels, which are in the table's own units.
-import ./number { Level, Number }
+import ./levels { Level, level_of }
+import ./notation
+import ./number { Number }
 import ./scale { Scale }
 
 pub const most_digits = 12  // significant ones, in any label
@@ -19,9 +21,9 @@ pub fn Ruler.of(scale: Scale, crown: Number, power: Int) -> Ruler {
   crown_at = values.count(((level, _)) => level < 0)
   values.insert(crown_at, (0, crown))
   numbers = values.map(((_, value)) => value)
-  if numbers.any(each => each.significant_digits() > most_digits) { fail TooManyDigits {} }
+  if numbers.any(each => each.digits.size > most_digits) { fail TooManyDigits {} }
 
-  labels = number.labels(numbers, if crown.sign == 0 { 9 } else { most_digits })
+  labels = notation.labels(numbers, if crown.sign == 0 { 9 } else { most_digits })
   Ruler {
     marks: List.filled_by(values.size, at => Mark { level: values[at].0, label: labels[at] }),
     crown_label: if crown.sign == 0 { none } else { labels[crown_at] },
@@ -37,7 +39,7 @@ fn round_values(scale: Scale, crown: Number, power: Int) -> List<(Level, Number)
   // Marks are counted from the last one at or below the crown, since zero may be too far away.
   crown_decades = crown.floor(decade) else fail TooManyDigits {}
   base = crown_decades - crown_decades.floor_mod(step / decade_levels)
-  drop = crown.minus(Number.of(base, decade)).level(power)
+  drop = level_of(crown.minus(Number.of(base, decade)), power)
 
   (half_down, half_up) = (Number.of(-5 * step, power - 1), Number.of(5 * step, power - 1))
   scale.gridlines(drop).filter_map(level => {

@@ -1,7 +1,7 @@
 // The one scale that all the heads share. Lengths are in hundredths of a pixel, and y grows
 // downward from the top of a frame.
 import ./cast { Child }
-import ./number { Level }
+import ./levels { Level }
 
 pub const pixel = 100
 
