@@ -11,7 +11,6 @@ pub const resting_crown_y = 422 * pixel  // The crown of a child who needs no cu
 const highest_crown_y = 182 * pixel      // This leaves room above the child for the slide.
 
 pub const full_height = floor_y - bunting_y
-const most_gridlines = 9
 
 // `span` levels take up `full_height`. The crown is at level zero.
 pub type Scale {
@@ -82,30 +81,4 @@ pub fn Scale.y(self, level: Level) -> Int {
 pub proof fn greater_is_never_lower(scale: Scale, lesser: Level, greater: Level) {
   require lesser <= greater
   claim scale.y(greater) <= scale.y(lesser)
-}
-
-// Returns how many levels apart the ruler's round values are.
-pub fn Scale.step(self) -> Int { round_step((@high - @low).ceil_div(most_gridlines)) }
-
-// Returns their levels from the lowest up, given that one of them is `drop` levels below the crown.
-pub fn Scale.gridlines(self, drop: Level) -> List<Level> {
-  step = @step()
-  var levels = List<Level>()
-  for count in (@low + drop).ceil_div(step)..=(@high + drop).floor_div(step) {
-    levels.push(count * step - drop)
-  }
-
-  levels
-}
-
-// Returns the first of 1, 2, 5, 10, 20, 50 and so on that isn't below `least`.
-fn round_step(least: Int) -> Int {
-  var decade = 1
-  loop {
-    for multiple in [1, 2, 5] {
-      if multiple * decade >= least { return multiple * decade }
-    }
-
-    decade *= 10
-  }
 }

@@ -1,4 +1,11 @@
 import ./helpers { cast_of }
+import ./number
+import ./ruler { Ruler }
+
+// Returns the levels that the ruler marks on that scale, if the crown is zero.
+fn gridlines(scale: Scale) -> List<Level> {
+  Ruler.of(scale, number.zero, 0).marks.map(mark => mark.level)
+}
 
 test "the highest tip of all reaches the bunting, and the rest are in proportion" {
   cast = cast_of(["1 2", "4"])
@@ -15,14 +22,14 @@ test "long drooping hair lifts the child" {
 
 test "a table of zeros has a scale too" {
   scale = Scale.fitting(cast_of(["0 0"]).children)
-  expect scale.y(0) == resting_crown_y and scale.gridlines(0) == [0]
+  expect scale.y(0) == resting_crown_y and gridlines(scale) == [0]
 }
 
-expect Scale.between(-25, 97).gridlines(0) == [-20, 0, 20, 40, 60, 80]
+expect gridlines(Scale.between(-25, 97)) == [-20, 0, 20, 40, 60, 80]
 
 test "gridlines are in view, and far enough apart to label" (below: Level, above: Level) {
   scale = Scale.between(-below.abs(), above.abs())
-  lines = scale.gridlines(0).map(level => scale.y(level))
+  lines = gridlines(scale).map(level => scale.y(level))
   expect lines.has(scale.crown_y) and lines.all(y => bunting_y <= y <= floor_y)
   if scale.span >= 10 { expect lines.size >= 3 }
   for at in 1..lines.size { expect lines[at - 1] - lines[at] >= 30 * pixel }
