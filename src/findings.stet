@@ -1,8 +1,8 @@
 // Compares the children, and chooses the findings that get a title card.
 import ./cast { Child, Reading }
-import ./shape { Strand, Tiers }
+import ./shape { Outlier, Tiers }
 
-pub type Finding = towering | record | strand(Strand) | tiers(Tiers) | flat_top | droop(Size)
+pub type Finding = towering | record | outlier(Outlier) | tiers(Tiers) | flat_top | droop(Size)
 
 // `child` is a position in the cast.
 pub data Gasp { child: Size, finding: Finding }
@@ -14,7 +14,7 @@ pub spec fn is_true(children: [Child], gasp: Gasp) -> Bool {
     match gasp.finding {
       :towering => towers_alone(children, gasp.child)
       :record => holds_the_record(children, gasp.child)
-      :strand(found) => shape.stands_alone(readings, found)
+      :outlier(found) => shape.stands_alone(readings, found)
       :tiers(found) => shape.is_divided(readings, found)
       :flat_top => shape.is_steady(readings)
       :droop(count) =>
@@ -34,7 +34,8 @@ pub fn gasps(children: [Child], span: Int) -> List<Gasp> {
   }
 
   claim has_card(result, :towering) == any at in 0..children.size { leads_clearly(children, at) }
-  claim has_card(result, :strand) == any each in children { shape.has_outlier(each.readings, span) }
+  claim has_card(result, :outlier)
+    == any each in children { shape.has_outlier(each.readings, span) }
   claim has_card(result, :tiers) == any each in children { shape.tiers(each, span) is not none }
   claim has_card(result, :flat_top)
     == any each in children { shape.has_flat_top(each.readings, span) }
@@ -47,7 +48,7 @@ pub fn gasps(children: [Child], span: Int) -> List<Gasp> {
   var found = List<Gasp>()
   if towering(children) is some(child) { found.push(Gasp { child, finding: :towering }) }
   candidates = [
-    loneliest_strand(children, span),
+    loneliest_outlier(children, span),
     widest_tiers(children, span),
     flattest_top(children, span),
     deepest_droop(children),
@@ -65,7 +66,7 @@ spec fn is_best_of_its_kind(children: [Child], span: Int, gasp: Gasp) -> Bool {
     :towering => leads_clearly(children, gasp.child)
     :record => holds_the_record(children, gasp.child)
     :droop(_) => droops_deepest(children, gasp.child)
-    :strand(_) | :tiers(_) | :flat_top =>
+    :outlier(_) | :tiers(_) | :flat_top =>
       scores_best(children, span, kind_of(gasp.finding), gasp.child)
   }
 }
@@ -84,20 +85,20 @@ spec fn scores_best(children: [Child], span: Int, kind: Kind, winner: Int) -> Bo
 // An outlier or tiers score by the width of the gap, and a flat top by how thin it is.
 spec fn score_of(child: Child, span: Int, kind: Kind) -> Int? {
   match kind {
-    :strand if shape.has_outlier(child.readings, span) => shape.end_gap(child.readings)
+    :outlier if shape.has_outlier(child.readings, span) => shape.end_gap(child.readings)
     :tiers if shape.tiers(child, span) is some(found) => found.gap
     :flat_top if shape.has_flat_top(child.readings, span) => -shape.full_range(child.readings)
     else => none
   }
 }
 
-spec type Kind = towering | record | strand | tiers | flat_top | droop
+spec type Kind = towering | record | outlier | tiers | flat_top | droop
 
 spec fn kind_of(finding: Finding) -> Kind {
   match finding {
     :towering => :towering
     :record => :record
-    :strand(_) => :strand
+    :outlier(_) => :outlier
     :tiers(_) => :tiers
     :flat_top => :flat_top
     :droop(_) => :droop
@@ -108,15 +109,18 @@ spec fn has_card(found: [Gasp], kind: Kind) -> Bool {
   any gasp in found { kind_of(gasp.finding) == kind }
 }
 
-fn loneliest_strand(children: [Child], span: Int) -> Gasp? {
+fn loneliest_outlier(children: [Child], span: Int) -> Gasp? {
   claim (result is not none) == any each in children { shape.has_outlier(each.readings, span) }
   claim if result is some(gasp) {
-    kind_of(gasp.finding) == :strand
+    kind_of(gasp.finding) == :outlier
       and is_true(children, gasp)
-      and scores_best(children, span, :strand, gasp.child)
+      and scores_best(children, span, :outlier, gasp.child)
   }
 
-  best(children, child => shape.strand(child, span).map(each => (each.gap, Finding.strand(each))))
+  best(
+    children,
+    child => shape.furthest_outlier(child, span).map(each => (each.gap, Finding.outlier(each))),
+  )
 }
 
 fn widest_tiers(children: [Child], span: Int) -> Gasp? {

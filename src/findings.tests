@@ -27,7 +27,8 @@ test "a median has to lead by over a quarter of its own group's interquartile ra
 }
 
 test "a kind of finding goes to the child who shows it best" {
-  expect found(["1 2 3 4 50", "1 2 3 4 99"]) is [(1, :strand(Strand { lone: 4, nearest: 3, .. }))]
+  expect found(["1 2 3 4 50", "1 2 3 4 99"])
+    is [(1, :outlier(Outlier { end: :high, lone: 4, nearest: 3, .. }))]
   expect found(["-1 5 9", "-2 -1 5 6 7"]) == [(1, :droop(2))]
   expect found(["49 50 50 50 51", "50 50 50 50 50"]) == [(1, :flat_top)]
 }

@@ -36,19 +36,19 @@ fn Flare.height(self, length: F64, out: F64, slack: F64 = 1.0) -> F64 {
 
 type Point = Vec2<F64>
 
-// `outliers` has the positions of the hairs that are drawn as magnificent strands.
-pub fn draw(child: Child, tips: [Tip], outliers: [Size], scale: Scale) -> Html {
+// An outlier's hair is a magnificent strand, and `strands` has the positions of those.
+pub fn draw(child: Child, tips: [Tip], strands: [Size], scale: Scale) -> Html {
   proved require is_true_to(tips, child, scale)
 
   var rng = random.new(tips.size), hairs: Html = ""
   crown = F64(scale.crown_y) / F64(pixel)
   for i, tip in tips {
-    if outliers.has(i) { continue }
+    if strands.has(i) { continue }
     reading = child.readings[i]
     curve = if reading.level < 0 {
-      drooping(tip, crown, edit rng)
+      drooping_curve(tip, crown, edit rng)
     } else {
-      standing(tip, crown, edit rng)
+      standing_curve(tip, crown, edit rng)
     }
 
     hairs.add("""
@@ -58,8 +58,8 @@ pub fn draw(child: Child, tips: [Tip], outliers: [Size], scale: Scale) -> Html {
 
   // Strands come last, so that no other hair can cover them. The longer of two may pass the other's
   // tip on its way, so it goes behind.
-  for at in outliers.sorted_by(each => -(tips[each].y - scale.crown_y).abs()) {
-    hairs.add(strand(child.readings[at], tips[at], tips, scale.crown_y))
+  for at in strands.sorted_by(each => -(tips[each].y - scale.crown_y).abs()) {
+    hairs.add(draw_strand(child.readings[at], tips[at], tips, scale.crown_y))
   }
 
   """
@@ -69,8 +69,8 @@ pub fn draw(child: Child, tips: [Tip], outliers: [Size], scale: Scale) -> Html {
 }
 
 // The halo shares the strand's tooltip, since the pointer can't find the dot on a tip.
-fn strand(reading: Reading, tip: Tip, tips: [Tip], crown_y: Int) -> Html {
-  path = ended(magnificent(tip, F64(crown_y) / F64(pixel), reading.level < 0), tip)
+fn draw_strand(reading: Reading, tip: Tip, tips: [Tip], crown_y: Int) -> Html {
+  path = ended(strand_curve(tip, F64(crown_y) / F64(pixel), reading.level < 0), tip)
 
   // The shortest hair has only dark hair behind it, and needs a pale edge to be seen. A longer one
   // gets clear by itself, and its edge would hide the tips that it passes.
@@ -108,7 +108,7 @@ fn root(angle: F64, crown: F64, edit rng: random.Rng) -> (F64, F64) {
 
 // Returns a path that lacks only its last point. The hair climbs in the stalk as far as its waist,
 // and then flares out. No control point is above the tip, so the hair isn't either.
-fn standing(tip: Tip, crown: F64, edit rng: random.Rng) -> Text {
+fn standing_curve(tip: Tip, crown: F64, edit rng: random.Rng) -> Text {
   (x, y) = tip.in_pixels()
   (root_x, root_y) = root(angle_toward(x, crown - y), crown, edit rng)
   slack = slack_for(tip.charge)
@@ -140,7 +140,7 @@ fn slack_for(charge: F64) -> F64 {
 
 // Returns a path that lacks only its last point. The hair slips off the side of the head, falls in
 // the lock as far as its waist, and then flares out.
-fn drooping(tip: Tip, crown: F64, edit rng: random.Rng) -> Text {
+fn drooping_curve(tip: Tip, crown: F64, edit rng: random.Rng) -> Text {
   (x, y) = tip.in_pixels()
   side = if x < 0.0 { -1.0 } else { 1.0 }
   radians_from_crown = 0.1 + 0.7 * rng.float()
@@ -159,7 +159,7 @@ fn drooping(tip: Tip, crown: F64, edit rng: random.Rng) -> Text {
 
 // Returns a path that lacks only its last point. The hair snakes along an arc, in waves that swell
 // and then fade.
-fn magnificent(tip: Tip, crown: F64, is_drooping: Bool) -> Text {
+fn strand_curve(tip: Tip, crown: F64, is_drooping: Bool) -> Text {
   (x, y) = tip.in_pixels()
   end = vec2(x, y)
   (start, bend) = strand_arc(end, crown, is_drooping)

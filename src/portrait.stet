@@ -16,8 +16,8 @@ const plain_faces: List<Face> = [:grinning, :startled, :gleeful, :dizzy]
 // A child reacts to its own hairdo, whether or not that got a card. `place` is its position in the
 // cast, which keeps neighbors from looking alike.
 pub fn face(child: Child, span: Int, place: Size) -> Face {
-  if shape.strand(child, span) is some(found) {
-    return if found.lone > found.nearest { :awed } else { :startled }
+  if shape.furthest_outlier(child, span) is some(found) {
+    return if found.end is :high { :awed } else { :startled }
   }
 
   if shape.tiers(child, span) is not none { return :torn }

@@ -72,22 +72,22 @@ pub fn Stage.scene(self, child: Child, place: Size) -> Html {
   }
 
   // Every outlier is drawn as a strand, and no other hair is.
-  claim before hair.draw(_, _, strands, _) {
+  claim before hair.draw(_, _, chosen, _) {
     every at in 0..child.readings.size {
-      strands.has(at) == shape.is_outlier(child.readings, at, @scale.span)
+      chosen.has(at) == shape.is_outlier(child.readings, at, @scale.span)
     }
   }
 
   face = portrait.face(child, @scale.span, place)
-  outliers = shape.outliers(child, @scale.span).map(found => found.lone)
+  strands = shape.outliers(child, @scale.span).map(found => found.lone)
   tips = hairdo.tips(child, @scale, @peak_charge)
   """
     <use href="#stage"/>
     <g class="child" transform="translate({head_x})">
     {portrait.draw(face, place, @scale.crown_y)}
     {@placard(child)}
-    {sparks.draw(tips, outliers)}
-    {hair.draw(child, tips, outliers, @scale)}
+    {sparks.draw(tips, strands)}
+    {hair.draw(child, tips, strands, @scale)}
     </g>
     """
 }

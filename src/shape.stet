@@ -9,13 +9,16 @@ import ./cast { Child, Reading }
 const fewest_for_a_shape = 5
 
 // `lone` is the position of an outlier, and `nearest` is that of the reading next to it.
-pub data Strand { lone: Size, nearest: Size, gap: Int }
+pub data Outlier { end: End, lone: Size, nearest: Size, gap: Int }
+
+// Whether an outlier is above the rest of its group, or below it.
+pub type End = high | low
 
 // How many readings are in the lower and the upper tier.
 pub data Tiers { lower: Size, upper: Size, gap: Int }
 
 // Returns the reading that's far above all the others, if there is one, and then the one far below.
-pub fn outliers(child: Child, span: Int) -> List<Strand> {
+pub fn outliers(child: Child, span: Int) -> List<Outlier> {
   claim every at in 0..child.readings.size {
     result.any(found => found.lone == at) == is_outlier(child.readings, at, span)
   }
@@ -23,13 +26,13 @@ pub fn outliers(child: Child, span: Int) -> List<Strand> {
   readings = child.readings
   if readings.size < fewest_for_a_shape { return [] }
   last = readings.size - 1
-  above = Strand { lone: last, nearest: last - 1, gap: gap_before(readings, last) }
-  below = Strand { lone: 0, nearest: 1, gap: gap_before(readings, 1) }
-  [above, below].filter(end => end.gap > 2 * middle_half(readings) and end.gap * 12 >= span)
+  above = Outlier { end: :high, lone: last, nearest: last - 1, gap: gap_before(readings, last) }
+  below = Outlier { end: :low, lone: 0, nearest: 1, gap: gap_before(readings, 1) }
+  [above, below].filter(each => each.gap > 2 * middle_half(readings) and each.gap * 12 >= span)
 }
 
 // Returns the outlier with the wider gap, which is the one that a card or a face reacts to.
-pub fn strand(child: Child, span: Int) -> Strand? {
+pub fn furthest_outlier(child: Child, span: Int) -> Outlier? {
   claim if result is some(found) { stands_alone(child.readings, found) }
   claim (result is not none) == has_outlier(child.readings, span)
   claim if result is some(found) { is_at_the_wider_end(child.readings, found) }
@@ -37,13 +40,13 @@ pub fn strand(child: Child, span: Int) -> Strand? {
   outliers(child, span).max_by(found => found.gap)
 }
 
-// Every other reading is at `nearest` or on the far side of it.
-pub spec fn stands_alone(readings: [Reading], found: Strand) -> Bool {
+// It's at the end that it says, and every other reading is at `nearest` or on the far side of it.
+pub spec fn stands_alone(readings: [Reading], found: Outlier) -> Bool {
   found.lone < readings.size and found.nearest < readings.size and {
     (lone, nearest) = (readings[found.lone].level, readings[found.nearest].level)
     every i in 0..readings.size {
       i == found.lone
-        or if found.lone > found.nearest {
+        or if found.end is :high {
           readings[i].level <= nearest < lone
         } else {
           lone < nearest <= readings[i].level
@@ -74,7 +77,7 @@ pub spec fn end_gap(readings: [Reading]) -> Int {
 }
 
 // A tie goes to the upper end.
-pub spec fn is_at_the_wider_end(readings: [Reading], found: Strand) -> Bool {
+pub spec fn is_at_the_wider_end(readings: [Reading], found: Outlier) -> Bool {
   last = readings.size - 1
   found.gap == end_gap(readings)
     and found.lone == if distance(readings, last - 1, last) == found.gap { last } else { 0 }

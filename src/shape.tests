@@ -7,7 +7,7 @@ fn shapes(groups: [Text], crown: Str = "0") -> Text {
   (child, span) = (children[0], Scale.fitting(children).span)
   var names = List<Text>()
   for found in outliers(child, span) {
-    names.push("strand {child.readings[found.lone].cell.written}")
+    names.push("outlier {child.readings[found.lone].cell.written}")
   }
 
   if tiers(child, span) is some(found) { names.push("tiers {found.lower}+{found.upper}") }
@@ -19,8 +19,8 @@ fn shapes(groups: [Text], crown: Str = "0") -> Text {
 expect shapes(["1 2 3 4 5 6 7 8 9 10"]) == ""
 expect shapes(["7"]) == ""
 
-expect shapes(["10 11 12 13 90"]) == "strand 90"
-expect shapes(["90 80 85 81 10"]) == "strand 10"
+expect shapes(["10 11 12 13 90"]) == "outlier 90"
+expect shapes(["90 80 85 81 10"]) == "outlier 10"
 expect shapes(["10 11 90"]) == ""                       // too few to have an outlier
 expect shapes(["1 2 3 4 5 6 7 8 9 10 11 90 90"]) == ""  // not alone
 
@@ -46,25 +46,25 @@ expect shapes(["-1 0 1 2 3"]) == ""
 fn on_fixed_scale(values: Str) -> Text { shapes([values, "-120 120"]) }
 
 test "an outlier is over twice the interquartile range, and a twelfth of the scale, from the rest" {
-  expect on_fixed_scale("0 10 20 30 70.001") == "strand 70.001"
+  expect on_fixed_scale("0 10 20 30 70.001") == "outlier 70.001"
   expect on_fixed_scale("0 10 20 30 70") == ""
-  expect on_fixed_scale("0 0 0 0 20") == "strand 20"
+  expect on_fixed_scale("0 0 0 0 20") == "outlier 20"
   expect on_fixed_scale("0 0 0 0 19.999") == ""
   expect on_fixed_scale("0 0 0 99") == ""
 }
 
 test "each end is judged by itself" {
-  expect on_fixed_scale("30 50 50 50 70") == "strand 70, strand 30"
-  expect on_fixed_scale("30.001 50 50 50 120") == "strand 120"
-  expect on_fixed_scale("0 50 50 50 69.999") == "strand 0"
-  expect on_fixed_scale("9.999 50 60 70 120") == "strand 120, strand 9.999"
-  expect on_fixed_scale("10 50 60 70 120") == "strand 120"
+  expect on_fixed_scale("30 50 50 50 70") == "outlier 70, outlier 30"
+  expect on_fixed_scale("30.001 50 50 50 120") == "outlier 120"
+  expect on_fixed_scale("0 50 50 50 69.999") == "outlier 0"
+  expect on_fixed_scale("9.999 50 60 70 120") == "outlier 120, outlier 9.999"
+  expect on_fixed_scale("10 50 60 70 120") == "outlier 120"
 }
 
 test "of two outliers, the card is for the further, or else the upper" {
   (values, lone) = each(("9.999 50 50 50 90", 0), ("10 50 50 50 90", 4))
   children = cast_of([values]).children
-  expect strand(children[0], Scale.fitting(children).span)?.lone == lone
+  expect furthest_outlier(children[0], Scale.fitting(children).span)?.lone == lone
 }
 
 test "a flat top is five readings, within a quarter of their size and a sixteenth of the scale" {

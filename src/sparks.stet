@@ -11,12 +11,12 @@ pub const definitions: Html = """
 
 const band_height = 44 * pixel
 
-// A bolt jumps from the outermost tip on each side of each band of heights. An outlier has a
-// halo instead, which is drawn with its strand.
-pub fn draw(tips: [Tip], outliers: [Size]) -> Html {
+// A bolt jumps from the outermost tip on each side of each band of heights. A strand has a halo
+// instead, which is drawn with it. `strands` has their positions among the tips.
+pub fn draw(tips: [Tip], strands: [Size]) -> Html {
   var outermost = Map<(Int, Bool), Tip>(), sparks: Html = ""
   for i, tip in tips {
-    if outliers.has(i) { continue }
+    if strands.has(i) { continue }
     edit leader = outermost.get_or_insert((tip.y / band_height, tip.x < 0), tip)
     if tip.x.abs() > leader.x.abs() { leader = tip }
   }

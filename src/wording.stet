@@ -10,7 +10,7 @@ import ./findings { Gasp }
 import ./ink { label }
 import ./number { Number }
 import ./quote { Quote }
-import ./shape { Strand, Tiers }
+import ./shape { Outlier, Tiers }
 import ./sheet { Columns, Flaw, Sheet }
 
 pub fn opening(columns: Columns) -> List<Passage> {
@@ -94,7 +94,7 @@ pub fn gasp(
   (lead_in, evidence) = match finding {
     :towering => ("And then came", towering(child, decimals))
     :record => ("Hats off to", record(child, decimals))
-    :strand(found) => ("Good heavens,", strand(child, found, decimals))
+    :outlier(found) => ("Good heavens,", outlier(child, found, decimals))
     :tiers(found) => ("In two minds, are we,", tiers(child, found, decimals))
     :flat_top => ("Not a hair out of place,", flat_top(child, decimals))
     :droop(count) => ("Oh, what a droop,", droop(child, count, crown, crown_name, decimals))
@@ -139,20 +139,19 @@ fn record(child: Child, decimals: Decimals?) -> List<Text> {
   ["Its highest reading is {highest}.", boast]
 }
 
-fn strand(child: Child, found: Strand, decimals: Decimals?) -> List<Text> {
+fn outlier(child: Child, found: Outlier, decimals: Decimals?) -> List<Text> {
   lone = quote_at(child, found.lone, decimals)
   nearest = quote_at(child, found.nearest, decimals)
-  (verb, side, end, note) = if found.lone > found.nearest {
-    ("soars", "above", "highest", note_if_blurred(nearest, lone))
-  } else {
-    ("sinks", "below", "lowest", note_if_blurred(lone, nearest))
+  (verb, side, extreme, note) = match found.end {
+    :high => ("soars", "above", "highest", note_if_blurred(nearest, lone))
+    :low => ("sinks", "below", "lowest", note_if_blurred(lone, nearest))
   }
 
   others = (child.readings.size - 1).with_commas()
   rest = if nearest.is_exact {
     "None of its other {others} is {side} {nearest}."
   } else {
-    "The {end} of its other {others} is {nearest}."
+    "The {extreme} of its other {others} is {nearest}."
   }
 
   ["One lone reading {verb} to {lone}.", rest] + note
