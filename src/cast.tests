@@ -20,8 +20,8 @@ test "numbers that share a level are still in their exact order" {
   expect child.readings.map(reading => reading.line) == [3, 4, 2]
 }
 
-fn levels_of(values: Str, crown: Str) -> List<Level> {
-  cast_of([values], crown).children[0].readings.map(reading => reading.level)
+fn levels_of(values: Str, crown_option: Str) -> List<Level> {
+  cast_of([values], crown_option).children[0].readings.map(reading => reading.level)
 }
 
 test "the crown is subtracted before rounding" {

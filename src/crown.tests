@@ -130,8 +130,9 @@ test "nothing is written if the ruler would need too many digits" with scenarios
   with_tool(() => {
     write_file("t.csv", table_of(["A: 10000000.000001", "B: 10000000.000004 n/a"]))
     write_file("old.svg", "kept")
-    (crown, out) = (each("1e7", "1.000000000001", "auto"), each("", "-o old.svg", "-o new.svg"))
-    expect run_command("t.csv -v v -g g --crown {crown} {out}")
+    (crown_option, out) =
+      (each("1e7", "1.000000000001", "auto"), each("", "-o old.svg", "-o new.svg"))
+    expect run_command("t.csv -v v -g g --crown {crown_option} {out}")
       == refusal(2, "with this crown, the ruler would need more than 12 digits")
     expect read_file("old.svg") == "kept" and read_file("new.svg") is none
   })

@@ -24,15 +24,14 @@ pub fn shoot(
   cast = Cast.of(sheet, crown)
   stage = Stage.of(cast)
   gasps = findings.gasps(cast.children, stage.scale.span)
-  crown_name = stage.ruler.crown_label else "zero"
   var frames: List<Html> = [
     card.draw(wording.opening(columns)),
-    card.draw(wording.legend(columns, crown_name)),
+    card.draw(wording.legend(columns, stage.ruler)),
   ]
   for at, child in cast.children {
     for gasp in gasps {
       if gasp.child == at {
-        frames.push(card.draw(wording.gasp(cast.children, gasp, crown, crown_name, decimals)))
+        frames.push(card.draw(wording.gasp(cast.children, gasp, stage.ruler, decimals)))
       }
     }
 

@@ -1,11 +1,12 @@
-// Draws each hair as a curve from the scalp to its tip. The head's middle is at x = 0.
+// Draws each hair as a curve from the scalp to its tip. The head's middle is at x = 0, and any
+// length that's a float is in pixels.
 import markup
 import random
 import vectors { Vec2, vec2 }
 import ./cast { Child, Reading }
 import ./hairdo { Tip, is_true_to, parting }
 import ./ink { black, cream, exact, point }
-import ./scale { Scale, pixel }
+import ./scale { Scale, in_pixels }
 import ./sparks
 
 const head_radius = 48.0
@@ -41,14 +42,14 @@ pub fn draw(child: Child, tips: [Tip], strands: [Size], scale: Scale) -> Html {
   proved require is_true_to(tips, child, scale)
 
   var rng = random.new(tips.size), hairs: Html = ""
-  crown = F64(scale.crown_y) / F64(pixel)
+  crown_y = in_pixels(scale.crown_y)
   for i, tip in tips {
     if strands.has(i) { continue }
     reading = child.readings[i]
     curve = if reading.level < 0 {
-      drooping_curve(tip, crown, edit rng)
+      drooping_curve(tip, crown_y, edit rng)
     } else {
-      standing_curve(tip, crown, edit rng)
+      standing_curve(tip, crown_y, edit rng)
     }
 
     hairs.add("""
@@ -58,8 +59,8 @@ pub fn draw(child: Child, tips: [Tip], strands: [Size], scale: Scale) -> Html {
 
   // Strands come last, so that no other hair can cover them. The longer of two may pass the other's
   // tip on its way, so it goes behind.
-  for at in strands.sorted_by(each => -(tips[each].y - scale.crown_y).abs()) {
-    hairs.add(draw_strand(child.readings[at], tips[at], tips, scale.crown_y))
+  for at in strands.sorted_by(each => -length(tips[each], scale)) {
+    hairs.add(draw_strand(child.readings[at], tips[at], tips, scale))
   }
 
   """
@@ -69,12 +70,12 @@ pub fn draw(child: Child, tips: [Tip], strands: [Size], scale: Scale) -> Html {
 }
 
 // The halo shares the strand's tooltip, since the pointer can't find the dot on a tip.
-fn draw_strand(reading: Reading, tip: Tip, tips: [Tip], crown_y: Int) -> Html {
-  path = ended(strand_curve(tip, F64(crown_y) / F64(pixel), reading.level < 0), tip)
+fn draw_strand(reading: Reading, tip: Tip, tips: [Tip], scale: Scale) -> Html {
+  path = ended(strand_curve(tip, in_pixels(scale.crown_y), reading.level < 0), tip)
 
   // The shortest hair has only dark hair behind it, and needs a pale edge to be seen. A longer one
   // gets clear by itself, and its edge would hide the tips that it passes.
-  is_shortest = tips.all(other => (other.y - crown_y).abs() >= (tip.y - crown_y).abs())
+  is_shortest = tips.all(other => length(other, scale) >= length(tip, scale))
   edge: Html = if is_shortest {
     "<path d=\"{path}\" stroke=\"{cream}\" stroke-width=\"{edge_width}\"/>"
   } else {
@@ -87,6 +88,9 @@ fn draw_strand(reading: Reading, tip: Tip, tips: [Tip], crown_y: Int) -> Html {
     </g>\n
     """
 }
+
+// Returns how far above or below the crown the tip is.
+fn length(tip: Tip, scale: Scale) -> Int { (tip.y - scale.crown_y).abs() }
 
 fn tooltip(reading: Reading) -> Html {
   "<title>line {reading.line}: {reading.cell.written}</title>"
@@ -101,16 +105,16 @@ fn width_for(charge: F64) -> F64 { max(1.1 * (32.0 / max(charge, 32.0)).pow(0.6)
 expect width_for(0.0) == 1.1 and width_for(1000.0) < 0.2 and width_for(1e9) > 0.0
 
 // Returns a place on the scalp, `angle` radians clockwise from the crown.
-fn root(angle: F64, crown: F64, edit rng: random.Rng) -> (F64, F64) {
+fn root(angle: F64, crown_y: F64, edit rng: random.Rng) -> (F64, F64) {
   radius = head_radius - 1.0 - 11.0 * rng.float()
-  (radius * angle.sin(), crown + head_radius - radius * angle.cos())
+  (radius * angle.sin(), crown_y + head_radius - radius * angle.cos())
 }
 
 // Returns a path that lacks only its last point. The hair climbs in the stalk as far as its waist,
 // and then flares out. No control point is above the tip, so the hair isn't either.
-fn standing_curve(tip: Tip, crown: F64, edit rng: random.Rng) -> Text {
+fn standing_curve(tip: Tip, crown_y: F64, edit rng: random.Rng) -> Text {
   (x, y) = tip.in_pixels()
-  (root_x, root_y) = root(angle_toward(x, crown - y), crown, edit rng)
+  (root_x, root_y) = root(angle_toward(x, crown_y - y), crown_y, edit rng)
   slack = slack_for(tip.charge)
   flare = Flare.standing.height(root_y - y, x, slack)
   loose_x = root_x * stalk_root_share + x * stalk_tip_share + wobble(stalk_wobble, edit rng)
@@ -140,29 +144,29 @@ fn slack_for(charge: F64) -> F64 {
 
 // Returns a path that lacks only its last point. The hair slips off the side of the head, falls in
 // the lock as far as its waist, and then flares out.
-fn drooping_curve(tip: Tip, crown: F64, edit rng: random.Rng) -> Text {
+fn drooping_curve(tip: Tip, crown_y: F64, edit rng: random.Rng) -> Text {
   (x, y) = tip.in_pixels()
   side = if x < 0.0 { -1.0 } else { 1.0 }
   radians_from_crown = 0.1 + 0.7 * rng.float()
-  (root_x, root_y) = root(side * radians_from_crown, crown, edit rng)
+  (root_x, root_y) = root(side * radians_from_crown, crown_y, edit rng)
   out = x - side * F64(parting)
-  flare = Flare.drooping.height(y - crown, out)
+  flare = Flare.drooping.height(y - crown_y, out)
   (waist_x, waist_y) = (x - out * lock_pull, y - flare)
 
   // The other factors only place the control points. The first two keep the hair off the face.
-  fall = waist_y - crown
-  over_the_temple = point(waist_x * 0.75, crown - min(fall * 0.2, 12.0))
-  beside_the_ear = point(waist_x, crown + min(fall * 0.45, 50.0))
+  fall = waist_y - crown_y
+  over_the_temple = point(waist_x * 0.75, crown_y - min(fall * 0.2, 12.0))
+  beside_the_ear = point(waist_x, crown_y + min(fall * 0.45, 50.0))
   turning_out = point(waist_x + (x - waist_x) * 0.1, y - flare * 0.3)
   "M{point(root_x, root_y)} C{over_the_temple} {beside_the_ear} {point(waist_x, waist_y)} Q{turning_out}"
 }
 
 // Returns a path that lacks only its last point. The hair snakes along an arc, in waves that swell
 // and then fade.
-fn strand_curve(tip: Tip, crown: F64, is_drooping: Bool) -> Text {
+fn strand_curve(tip: Tip, crown_y: F64, is_drooping: Bool) -> Text {
   (x, y) = tip.in_pixels()
   end = vec2(x, y)
-  (start, bend) = strand_arc(end, crown, is_drooping)
+  (start, bend) = strand_arc(end, crown_y, is_drooping)
   waves = (((bend - start).length() + (end - bend).length()) / 36.0).to_int_clamped(1, 12)
   var path = "M"
   for wave in 0..waves {
@@ -179,19 +183,19 @@ fn strand_curve(tip: Tip, crown: F64, is_drooping: Bool) -> Text {
 }
 
 // Returns the strand's root, and the point that it bends toward on the way to its tip.
-fn strand_arc(tip: Point, crown: F64, is_drooping: Bool) -> (Point, Point) {
+fn strand_arc(tip: Point, crown_y: F64, is_drooping: Bool) -> (Point, Point) {
   side = if tip.x < 0.0 { -1.0 } else { 1.0 }
   if is_drooping {
-    clearance = min((tip.y - crown) * 0.2, 45.0)  // This takes it around the ear and the collar.
-    return (vec2(side * 18.0, crown + 8.0), vec2(tip.x + side * clearance, crown - 8.0))
+    clearance = min((tip.y - crown_y) * 0.2, 45.0)  // This takes it around the ear and the collar.
+    return (vec2(side * 18.0, crown_y + 8.0), vec2(tip.x + side * clearance, crown_y - 8.0))
   }
 
   // Straight up, a short strand would be all halo, so it curls in from the temple.
-  if crown - tip.y < shortest_upright {
-    return (vec2(side * 43.0, crown + 36.0), vec2(side * 72.0, tip.y - 4.0))
+  if crown_y - tip.y < shortest_upright {
+    return (vec2(side * 43.0, crown_y + 36.0), vec2(side * 72.0, tip.y - 4.0))
   }
 
-  scalp = vec2(0.0, crown + 8.0)
+  scalp = vec2(0.0, crown_y + 8.0)
   (scalp, scalp.mix(tip, 0.5))
 }
 

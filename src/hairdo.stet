@@ -1,7 +1,7 @@
 // Decides where each hair ends. The scale alone sets a tip's height, and charge only moves it
 // sideways.
 import ./cast { Child }
-import ./scale { Scale, bunting_y, floor_y, pixel, resting_crown_y }
+import ./scale { Scale, bunting_y, floor_y, in_pixels, pixel, resting_crown_y }
 import ./shape
 
 const reach = 178         // How far, in pixels, a tip can be from the middle of the head.
@@ -21,7 +21,7 @@ expect max(charge_range, band_height) * pixel <= (resting_crown_y - bunting_y) /
 // is about how many other tips are at the same height, on the same side of the crown.
 pub data Tip { x: Int, y: Int, charge: F64 }
 
-pub fn Tip.in_pixels(self) -> (F64, F64) { (F64(@x) / F64(pixel), F64(@y) / F64(pixel)) }
+pub fn Tip.in_pixels(self) -> (F64, F64) { (in_pixels(@x), in_pixels(@y)) }
 
 pub spec fn is_true_to(tips: [Tip], child: Child, scale: Scale) -> Bool {
   tips.size == child.readings.size and every i in 0..tips.size {

@@ -1,8 +1,8 @@
 import decimal
 import ./helpers { cast_of }
 
-fn hairdos(groups: [Text], crown: Str = "0") -> List<List<Tip>> {
-  cast = cast_of(groups, crown)
+fn hairdos(groups: [Text], crown_option: Str = "0") -> List<List<Tip>> {
+  cast = cast_of(groups, crown_option)
   scale = Scale.fitting(cast.children)
   peak = peak_charge(cast.children, scale)
   cast.children.map(child => tips(child, scale, peak))

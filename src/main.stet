@@ -4,7 +4,7 @@ import cli
 import io
 import system
 import ./cell { Decimals }
-import ./crown
+import ./crown { Choice, at_zero }
 import ./film
 import ./guard { Guard }
 import ./ink
@@ -20,13 +20,13 @@ const most_heads = 2_000
 // Charts a CSV table as a strip of silent film, in SVG. Each group is a child fresh off a slide,
 // and each row is a hair whose tip stands at its value.
 data Options {
-  file: cli.FileOrDash,                 // the table, or - for standard input
-  value: Text,                          // the column of numbers
-  group: Text,                          // the column to group by
-  out: cli.File?,                       // save the film here, and don't print it
-  across: Across = 5,                   // the most frames in one length of film
-  crown: crown.Choice = crown.at_zero,  // the value at the top of each head, or auto
-  decimals: Decimals?,                  // round the readings that the cards quote
+  file: cli.FileOrDash,            // the table, or - for standard input
+  value: Text,                     // the column of numbers
+  group: Text,                     // the column to group by
+  out: cli.File?,                  // save the film here, and don't print it
+  across: Across = 5,              // the most frames in one length of film
+  crown_choice: Choice = at_zero,  // the value at the top of each head, or auto
+  decimals: Decimals?,             // round the readings that the cards quote
 }
 
 Options is cli.Cli {
@@ -34,7 +34,7 @@ Options is cli.Cli {
   value as "-v --value COLUMN",
   group as "-g --group COLUMN",
   out as "-o --out",
-  crown as "--crown VALUE"
+  crown_choice as "--crown VALUE"
 }
 
 table Exit    | code: u8 {
@@ -68,8 +68,8 @@ fn run(options: Options) {
   }
 
   picture = {
-    settled = options.crown.settle(sheet)
-    film.shoot(sheet, columns, settled, options.across, options.decimals)
+    crown = options.crown_choice.settle(sheet)
+    film.shoot(sheet, columns, crown, options.across, options.decimals)
   } catch ruler.TooManyDigits(_) {
     message = "with this crown, the ruler would need more than {ruler.most_digits} digits"
     fail Failure { exit: :bad_request, message }

@@ -1,8 +1,8 @@
 import ./helpers { cast_of }
 import ./scale { Scale }
 
-fn face_of(values: Str, crown: Str = "0") -> Face {
-  children = cast_of([values], crown).children
+fn face_of(values: Str, crown_option: Str = "0") -> Face {
+  children = cast_of([values], crown_option).children
   face(children[0], Scale.fitting(children).span, 0)
 }
 

@@ -18,8 +18,12 @@ pub data TooManyDigits {}
 // The crown's mark is the one at level zero.
 pub data Mark { level: Level, label: Text }
 
-// The marks are from the lowest up. `crown_label` is none if the crown is zero.
-pub data Ruler { marks: List<Mark>, crown_label: Text? }
+// Only `Ruler.of` makes one, so the crown and its label always agree.
+pub type Ruler {
+  pub readonly marks: List<Mark>,  // from the lowest up
+  pub readonly crown: Number,
+  pub readonly crown_label: Text?,  // none if the crown is zero
+}
 
 // A level of 1 stands for 10^power more than the crown.
 pub fn Ruler.of(scale: Scale, crown: Number, power: Int) -> Ruler {
@@ -33,6 +37,7 @@ pub fn Ruler.of(scale: Scale, crown: Number, power: Int) -> Ruler {
   labels = notation.labels(numbers, most_plain_digits)
   Ruler {
     marks: List.filled_by(values.size, at => Mark { level: values[at].0, label: labels[at] }),
+    crown,
     crown_label: if crown.sign == 0 { none } else { labels[crown_at] },
   }
 }

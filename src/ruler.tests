@@ -1,14 +1,14 @@
 import decimal
 import ./helpers { cast_of }
 
-fn ruler_of(values: Str, crown: Str) -> Ruler {
-  cast = cast_of([values], crown)
+fn ruler_of(values: Str, crown_option: Str) -> Ruler {
+  cast = cast_of([values], crown_option)
   Ruler.of(Scale.fitting(cast.children), cast.crown, cast.power)
 }
 
 // The crown's label is in brackets.
-fn labels(values: Str, crown: Str) -> Text {
-  marks = ruler_of(values, crown).marks
+fn labels(values: Str, crown_option: Str) -> Text {
+  marks = ruler_of(values, crown_option).marks
   marks.map(mark => if mark.level == 0 { "[{mark.label}]" } else { mark.label }).join(" ")
 }
 
@@ -39,8 +39,8 @@ test "the step goes by the rounded range, as it would with the crown moved to ze
 }
 
 test "with no reading off the crown, it's the only mark" {
-  crown = each("500", "0.5", "-1e400", "1.23456789012e-400")
-  expect labels(each("", crown), crown) == "[{crown}]"
+  label = each("500", "0.5", "-1e400", "1.23456789012e-400")
+  expect labels(each("", label), label) == "[{label}]"
 }
 
 test "labels stay plain up to twelve digits" {

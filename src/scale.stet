@@ -5,6 +5,8 @@ import ./levels { Level }
 
 pub const pixel = 100
 
+pub fn in_pixels(length: Int) -> F64 { F64(length) / F64(pixel) }
+
 pub const bunting_y = 72 * pixel         // No tip is above this,
 pub const floor_y = 602 * pixel          // or below this.
 pub const resting_crown_y = 422 * pixel  // The crown of a child who needs no cushions.

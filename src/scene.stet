@@ -112,8 +112,8 @@ fn gridline(text: Str, y: Int, is_crown: Bool) -> Html {
 fn Stage.placard(self, child: Child) -> Html {
   var count = child.readings.size.with_noun("hair", "hairs")
   drooping = shape.count_below(child, 0)
-  if drooping > 0 and @ruler.crown_label is some(crown) {
-    count.add(", {drooping.with_commas()} below {crown}")
+  if drooping > 0 and @ruler.crown_label is some(crown_label) {
+    count.add(", {drooping.with_commas()} below {crown_label}")
   }
 
   if @namesakes.has(child.name) {

@@ -2,8 +2,8 @@ import ./helpers { cast_of }
 import ./scale { Scale }
 
 // Names the shapes of the first group.
-fn shapes(groups: [Text], crown: Str = "0") -> Text {
-  children = cast_of(groups, crown).children
+fn shapes(groups: [Text], crown_option: Str = "0") -> Text {
+  children = cast_of(groups, crown_option).children
   (child, span) = (children[0], Scale.fitting(children).span)
   var names = List<Text>()
   for found in outliers(child, span) {

@@ -8,8 +8,8 @@ import ./cast { Child }
 import ./cell { Decimals }
 import ./findings { Gasp }
 import ./ink { label }
-import ./number { Number }
 import ./quote { Quote }
+import ./ruler { Ruler }
 import ./shape { Outlier, Tiers }
 import ./sheet { Columns, Flaw, Sheet }
 
@@ -25,12 +25,15 @@ pub fn opening(columns: Columns) -> List<Passage> {
 
 pub fn subject(columns: Columns) -> Text { "{label(columns.value)}, by {label(columns.group)}" }
 
-pub fn legend(columns: Columns, crown: Str) -> List<Passage> {
+pub fn legend(columns: Columns, ruler: Ruler) -> List<Passage> {
   [
     :say(:lead_in, "Down the slide they go!"),
     :flourish,
     :say(:plain, "One child for each “{label(columns.group)}”, and one hair for each row."),
-    :say(:plain, "The height of its tip is its “{label(columns.value)}”. The crown is {crown}."),
+    :say(
+      :plain,
+      "The height of its tip is its “{label(columns.value)}”. The crown is {crown_name(ruler)}.",
+    ),
     :say(:plain, "Where values crowd, the hair bulges."),
   ]
 }
@@ -80,13 +83,7 @@ fn line_list(lines: [Int]) -> Text {
   "{if lines.size == 1 { "line" } else { "lines" }} {first_few}{if lines.size > 3 { ", …" } else { "" }}"
 }
 
-pub fn gasp(
-  children: [Child],
-  chosen: Gasp,
-  crown: Number,
-  crown_name: Str,
-  decimals: Decimals?,
-) -> List<Passage> {
+pub fn gasp(children: [Child], chosen: Gasp, ruler: Ruler, decimals: Decimals?) -> List<Passage> {
   proved require findings.is_true(children, chosen)
 
   child = children[chosen.child]
@@ -97,7 +94,7 @@ pub fn gasp(
     :outlier(found) => ("Good heavens,", outlier(child, found, decimals))
     :tiers(found) => ("In two minds, are we,", tiers(child, found, decimals))
     :flat_top => ("Not a hair out of place,", flat_top(child, decimals))
-    :droop(count) => ("Oh, what a droop,", droop(child, count, crown, crown_name, decimals))
+    :droop(count) => ("Oh, what a droop,", droop(child, count, ruler, decimals))
   }
 
   mark = if finding is :tiers(_) { "?" } else { "!" }
@@ -197,29 +194,23 @@ fn flat_top(child: Child, decimals: Decimals?) -> List<Text> {
     + note_if_blurred(low, high)
 }
 
-fn droop(
-  child: Child,
-  count: Size,
-  crown: Number,
-  crown_name: Str,
-  decimals: Decimals?,
-) -> List<Text> {
+fn droop(child: Child, count: Size, ruler: Ruler, decimals: Decimals?) -> List<Text> {
   lowest = Quote.of(child.lowest().cell, decimals)
 
   // "Below zero, at about 0.00" would contradict itself, so that reading is rounded down instead.
-  (link, place) = if decimals is some(most) and not lowest.shown.number.is_below(crown) {
+  (link, place) = if decimals is some(most) and not lowest.shown.number.is_below(ruler.crown) {
     ("but", "above {child.lowest().cell.rounded(most, :floor).written}")
   } else {
     ("at", "{lowest}")
   }
 
   if child.readings.size == 1 {
-    return ["Its only reading is below {crown_name}, {link} {place}."]
+    return ["Its only reading is below {crown_name(ruler)}, {link} {place}."]
   }
 
   verb = if count == 1 { "is" } else { "are" }
   [
-    "{count.with_commas()} of its {size(child)} readings {verb} below {crown_name}.",
+    "{count.with_commas()} of its {size(child)} readings {verb} below {crown_name(ruler)}.",
     "The lowest is {place}.",
   ]
 }
@@ -228,6 +219,8 @@ fn droop(
 fn note_if_blurred(low: Quote, high: Quote) -> List<Text> {
   if low.shown.number.is_below(high.shown.number) { [] } else { ["Rounding hides the difference."] }
 }
+
+fn crown_name(ruler: Ruler) -> Text { ruler.crown_label else "zero" }
 
 fn size(child: Child) -> Text { child.readings.size.with_commas() }
 

@@ -1,13 +1,12 @@
 import ./card
 import ./helpers { cast_of, sheet_of }
-import ./scale { Scale }
+import ./scene { Stage }
 
-fn cards(groups: [Text], decimals: Decimals? = none, crown: Str? = none) -> List<Text> {
-  made = cast_of(groups, crown else "0")
-  found = findings.gasps(made.children, Scale.fitting(made.children).span)
-  found.map(
-    each => card.transcript(gasp(made.children, each, made.crown, crown else "zero", decimals))
-  )
+fn cards(groups: [Text], decimals: Decimals? = none, crown_option: Str = "0") -> List<Text> {
+  cast = cast_of(groups, crown_option)
+  stage = Stage.of(cast)
+  found = findings.gasps(cast.children, stage.scale.span)
+  found.map(each => card.transcript(gasp(cast.children, each, stage.ruler, decimals)))
 }
 
 expect cards(["1 2 3", "7 8.0 9 10"])
@@ -135,7 +134,7 @@ test "a droop's lowest reading is never rounded onto the crown, or over it" {
 test "the opening cards say which column is which, and how to read a hair" {
   columns = Columns { value: "volts", group: "day" }
   expect card.transcript(opening(columns)).ends_with("Being a true account of volts, by day")
-  expect card.transcript(legend(columns, "zero"))
+  expect card.transcript(legend(columns, Stage.of(cast_of([])).ruler))
     == [
       "Down the slide they go! One child for each “day”, and one hair for each row.",
       "The height of its tip is its “volts”. The crown is zero.",
