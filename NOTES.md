@@ -44,8 +44,7 @@ None.
   ready. Standard input and pipes don't say which file fed them, so then `--out` replaces only an empty file,
   or any file that begins as a film does. The same goes if a named table and `--out` have both changed during
   the run, since the table may have been moved there from another disk.
-- The film is cut into lengths that lie one under another, and differ by one frame at most. A large
-  `--across` gives one strip.
+- The film is cut into lengths that lie one under another, and differ by one frame at most.
 - Children appear in the order that their groups first do.
 - A group's or a column's name of over 48 columns keeps up to its first 24 and last 23, with "…" between.
   No character is split, and a placard's tooltip has the whole name.
@@ -57,7 +56,7 @@ None.
 - The scale is linear and always includes the crown, but needn't include zero. If drooping hair would reach
   the floor, every child sits on the same pile of cushions.
 - The ruler is in the table's units. Its step is the least 1, 2 or 5 times a power of ten that's at least a
-  ninth of the range of the readings and the crown, rounded as for findings. It marks the step's multiples
+  ninth of the range of the readings and the crown, rounded to levels. It marks the step's multiples
   in that range. The crown's solid line has its own label, and replaces any mark less than half a step away.
 - A ruler's labels are all plain if none then has over nine digits, or twelve if the crown isn't zero,
   counting every zero, even the one before a point. Otherwise, all but 0 have exponents.

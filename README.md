@@ -27,6 +27,8 @@ four of its rows are unreadable on purpose, so the program mentions them on stan
 | `--crown VALUE` | What the top of each head stands for, 0 by default. A number as a cell would write it, or `auto`. |
 | `--decimals N` | Rounds the readings that the findings' cards quote to N decimals, from 0 to 9. Without it, they're quoted as written. |
 
+The exit code says whether it worked:
+
 | Exit code | Meaning |
 |-|-|
 | 0 | The film was made. |
@@ -73,15 +75,9 @@ placards and crown don't change. NOTES.md has the finer points of rounding.
 ## What's proved
 The proofs begin with a row's cells, and end with the places of the tips and the choice of findings. They're
 about *levels*: a reading's level is its number minus the crown, rounded to the twelfth digit of the largest
-distance from the crown. So readings that differ only beyond that digit can tie.
+distance from the crown. So readings that differ only beyond that digit can tie. Every rule here also
+relies on the steps before and after the proofs, which are only tested and are listed in the next section.
 
-All the rules below rely on these steps, which are only tested:
-- Splitting the file into rows and cells, and handing each row on.
-- Reading, comparing, subtracting and rounding the table's numbers.
-- Putting each child's scene and each finding's card into the film, once and in the right place.
-- Painting the hair, halos, heads, placards and ruler, and wording the cards, including which readings they quote.
-
-The rules:
 - **Rows.** A row with the right number of cells and a readable number joins its own group, and any other row
   is set aside as unreadable. Together they add up to the rows that were read. Each group becomes one child,
   with its name and exactly its rows, and each reading gets one tip.
@@ -95,7 +91,7 @@ The rules:
   - A clear lead: most of the child's readings reach its median, and no other child has most of its readings
     that high.
   - A record beats every reading of every other child.
-  - An outlier is beyond all the rest of its group.
+  - An outlier is above all the rest of its group, or below them all, as the finding says.
   - Tiers hold just the readings that they count, which are at least 95% of the group.
   - A flat top fits in a sixteenth of the scale.
   - A droop's count of readings below the crown is exact.
@@ -113,42 +109,45 @@ The rules:
 - **The same film.** Making the film uses no clock, file or outside source of chance.
 
 ## What's only tested
-Besides the steps named above: the bulges, the strand and its halo, the faces, the placards, the credits,
-the crown that `auto` picks, the ruler's marks and its limit, that adding one amount to every value and to
-the crown moves no tip, and that a film opens and no cell can run as markup.
+The steps on either side of the proofs are only tested. Before them, the program splits the file into rows and
+cells, hands each row on, and reads, compares, subtracts and rounds the table's numbers. After them, it paints
+the hair, halos, heads, placards and ruler, and words the cards, including which readings they quote. It then
+puts each scene and card into the film, once and in the right place.
 
-test/read_back.py tries the whole program on some 2,000 made-up tables, about 700 of them with `--crown`.
-It works out what a viewer would paint, through every reference, transform and inherited style, and refuses
-any attribute that it doesn't know.
-- In each scene, every row has one visible hair with its own tooltip and a dot on its tip. The tip is
-  measured against that scene's ruler, whose solid line has to be the crown and the top of the head, and
-  whose labels have to share one style. A model in exact fractions says which marks there should be, and
-  which crowns are refused. The placard is read.
-- Each outlier has a visible halo, with nothing but its own strand painted over it, even with two on one
-  head. That strand stands out from longer hair without hiding a tip.
-- Each sentence on the findings' cards is checked in exact fractions, as are the credits and who gets the
-  droop card. On 300 of the tables, a plain model of NOTES.md says just which cards there should be.
-- Another 360 are only filmed with and without `--decimals`, and compared. Just the findings' cards may differ,
-  and not in their kind, child or place. Each has to quote the same readings, rightly rounded, and be true.
-- On a few more, it measures the bulges, rising and drooping, and tries names that look like markup.
+These rules are only tested too:
+- **The hairdos.** Hair bulges where values crowd, a fuller pile is never narrower, and drooping hair clears the
+  face. In the divided groups that are tried, of 60 to 5,000 readings, each tier is at least one and a half times
+  as thick as the waist between them.
+- **The scenes.** Every hair can be seen and pointed at, and nothing hides an outlier's halo. Each face suits its
+  hairdo, and namesakes' placards don't read the same.
+- **The crown and the ruler.** `auto` picks the right crown, and the ruler has the right marks and keeps to its
+  limit on digits. Adding one amount to every value and to the crown moves no tip, and a crown of zero gives
+  the same film as no `--crown`.
+- **The cards.** Each sentence is true of the table, with or without `--decimals`, and that option changes
+  nothing else. The credits count the unreadable rows, and own up to every line that vanishes into a row.
+- **The file.** The film is well-formed, and no cell can run as markup. It opens in Chromium, and no other browser
+  is tried.
+- **Your table.** The check on `--out` recognizes the table whether it's named, linked, redirected, piped,
+  filtered, or moved during the run.
 
-test/tiers.py measures the painted hair of some 130 divided groups of 60 to 5,000 readings, standing and
-drooping. Each tier has to be at least one and a half times as thick as the waist between them. It also checks
-that drooping hair clears the face.
+Most of this is tested by charting made-up tables, working out what a viewer would paint, and comparing that
+with a separate model in exact fractions. Overflow and indexes are checked at run time wherever they aren't
+proved.
 
-test/browser.py opens four films in Chromium, reads the pixels at their tips and halos, and points at the
-halos. It's skipped if there's no Chromium, and no other browser is tried. slow/opens.sh, which is run by
-hand, opens the largest films that get no warning. test/large.sh checks the warning on both sides of each
-limit, and that films of up to a million hairs are well-formed.
+## Working on the code
+A change has to pass `stet prove --thorough` and `stet test --thorough --scripts`. The test in a browser is
+skipped if there's no Chromium. slow/opens.sh opens the largest films that get no warning, and is run by hand.
 
-The other tests cover the hairdos' shapes, both sides of the thresholds, the lengths of film, damaged and
-huge tables, and that `--out` doesn't overwrite the table, whether it's named, linked, redirected, piped,
-filtered, or moved during the run. On drawn tables, the credits have to own up to every line that vanishes into
-a row, a fuller pile may never be narrower, and namesakes' placards may not read the same. Overflow and indexes
-are checked at run time wherever they aren't proved.
+In src/, a table passes through `sheet` (rows), `cast` (children), `scale` (heights) and `hairdo` (tips).
+`shape` and `findings` decide what's remarkable, and `wording` says it. `crown` settles what `--crown` asks for,
+`ruler` chooses the marks around it, and `notation` writes their labels. `film` puts the frames in order, and
+`guard` keeps the film from being saved over the table. `number` does exact arithmetic, `levels` turns
+numbers into levels, and `cell` and `quote` round readings for the cards. The other modules draw, with the fixed
+drawings in src/art/.
 
-## The code
-In src/, a table passes through `sheet` (rows), `cast` (levels), `scale` (heights) and `hairdo` (tips).
-`crown` settles what `--crown` asks for, and `ruler` chooses the marks around it.
-`shape` and `findings` decide what's remarkable, and `wording` says it. `film` puts the frames in
-order, and the other modules draw them, with the fixed drawings in src/art/.
+A few words have one meaning throughout. An *outlier* is a reading, and a *strand* is the hair that's drawn for
+it. Hair either *stands* or *droops*. `crown` is the value that the top of a head stands for, and `crown_y` is
+where that's drawn.
+
+Each module's tests are beside it, and share the helpers in helpers.tests, scrape.tests and command.tests. The
+scripts in test/ try the built program, and share those in test/support/.
